@@ -1,0 +1,23 @@
+# Notes
+
+## Open questions about the spec
+1. **What makes an untreated area "similar"?** The spec gives only each patch's area and treatment,
+   so similar means similar in size: by default, within a factor of two. Soil, slope and aspect
+   aren't considered.
+2. **How untreated must a control be?** Wholly. A little treated ground would hide part of the
+   effect that the control is there to show.
+3. **Is one paired treatment worth more than two unpaired ones?** We say yes, since a reading with
+   no control can't tell a treatment from the weather.
+4. **Is a treatment a hillside or a method?** It's whatever shares a name. One gauge that isolates
+   it is enough, even if more of it lies elsewhere. Replicates need names of their own.
+5. **Is the budget money or a number of gauges?** Either: each site costs 1 unless costs are given.
+
+## Rules that must always hold
+1. Each patch belongs to exactly one gauge, the nearest one downstream, or is marked unmeasured.
+2. A treatment is called isolated only when it makes up the required share of a gauge's own area,
+   and no gauge is credited with two treatments.
+3. Existing gauges stay put.
+4. New gauges go only at possible sites, and together they stay within the budget.
+5. A control has no treated ground, and is similar in size to the area that it's paired with.
+6. Every treatment is accounted for: as isolated, still mixed or unmeasured.
+7. A plan is called the best possible only if no plan within the budget does better.
