@@ -1,0 +1,16 @@
+// The stream tree, and the land that drains into it.
+
+pub type Amount = Decimal(2)
+pub type Cost = Amount where it >= 0
+
+// What the downstream end of a reach offers.
+pub type Site = unsuitable | existing | possible(Cost)
+
+// A stretch of stream. `downstream` is the reach that it flows into, and an outlet has none.
+pub data Reach { name: Text, downstream: Size?, site: Site }
+
+// Every reach comes after the one that it flows into, so the water can't run in a circle.
+pub type Stream { pub reaches: List<Reach> }
+  where every at, reach in reaches {
+    if reach.downstream is some(below) { below < at }
+  }

@@ -1,0 +1,33 @@
+fn refusal(rows: Str) -> Text {
+  _ = parse("reach,flows_into,gauge,cost\n{rows}") catch e { return "{e.line}: {e.message}" }
+  "accepted"
+}
+
+test "rows can come in any order, and there can be several outlets" {
+  stream = parse("reach,flows_into,gauge\ntop,mid,Possible\nmid,low,\nlow,,existing\nother,,\n")
+  expect stream.reaches == [
+    Reach { name: "low", downstream: none, site: :existing },
+    Reach { name: "mid", downstream: 0, site: :unsuitable },
+    Reach { name: "top", downstream: 1, site: :possible(1) },
+    Reach { name: "other", downstream: none, site: :unsuitable },
+  ]
+}
+
+test "only a possible site has a cost" {
+  stream = parse("reach,flows_into,gauge,cost\na,,existing,\nb,a,possible,12.5\nc,a,possible,0\n")
+  expect stream.reaches.map(reach => reach.site) == [:existing, :possible(12.5), :possible(0)]
+}
+
+test "a cost that can't be used is refused" {
+  expect refusal("a,,possible,{each("", "-1", "0.001", "free", "99999999999999999999")}")
+    == "2: a possible site needs a cost of 0 or more, with at most 2 decimal places"
+}
+
+test "what isn't a stream tree is refused" {
+  expect refusal("a,a,,") == `2: the water from reach "a" runs in a circle`
+  expect refusal("a,,,\nb,c,,\nc,b,,") == `3: the water from reach "b" runs in a circle`
+  expect refusal("a,sea,,") == `2: there's no reach called "sea" (leave it blank for an outlet)`
+  expect refusal("a,,,\na,,,") == `3: reach "a" is already on line 2`
+  expect refusal(",,existing,") == "2: the reach has no name"
+  expect refusal("a,,yes,") == `2: the gauge has to be "existing", "possible" or blank`
+}

@@ -1,0 +1,72 @@
+// Reads a CSV file as a person would keep it, and says on which line a mistake is.
+import csv
+
+pub data Mistake { line: Int, message: Text }
+
+// Its cells are trimmed, and found by their column's name in lower case.
+pub type Row { pub readonly line: Int, cells: Map<Text, Text> }
+
+// Returns none if the file has no such column.
+pub fn Row.optional_cell(self, column: Str) -> Str? { try @cells.get(column) }
+
+// For a column that `rows` was told to require.
+pub fn Row.cell(self, column: Str) -> Str {
+  @optional_cell(column) else panic("`rows` checks for the required columns")
+}
+
+pub fn Row.mistake(self, message: Str) -> Mistake { Mistake { line: @line, message } }
+
+// Skips the rows that are blank, which spreadsheets often leave at the end.
+pub fn rows(text: Str, required: [Str]) -> List<Row> {
+  parse(text, required) catch csv.ParseError(e) {
+    fail Mistake { line: e.line, message: "{e.kind.message()}" }
+  }
+}
+
+fn parse(text: Str, required: [Str]) -> List<Row> {
+  var reader = csv.named_reader(text, ',')
+  reader.rename_columns(name => name.trim().lower_ascii())
+  for column in required {
+    if not reader.names.any(name => name == column) {
+      fail Mistake { line: 1, message: "there's no column called \"{column}\"" }
+    }
+  }
+
+  var found = List<Row>()
+  while reader.next() {
+    if reader.row.all(cell => cell.is_blank()) { continue }
+    var cells = Map<Text, Text>()
+    for at, name in reader.names { cells[name] = reader.row[at].trim() }
+    found.push(Row { line: reader.line, cells })
+  }
+
+  found
+}
+
+// Returns the position of the row that has each name in this column. Every row needs its own.
+pub fn index_by_name(named: [Row], column: Str) -> Map<Text, Size> {
+  var positions = Map<Text, Size>()
+  for at, row in named {
+    name = row.cell(column)
+    if name.is_empty() { fail row.mistake("the {column} has no name") }
+    if positions.get(name) is some(first) {
+      fail row.mistake("{column} \"{name}\" is already on line {named[first].line}")
+    }
+
+    positions[name] = at
+  }
+
+  positions
+}
+
+test "headings can be in any case and order, and blank rows are skipped" {
+  found = rows("\u{feff}Notes, Reach \r\n\"wet, steep\", a \r\n,\r\n,b\r\n", ["reach"])
+  expect found.map(row => "{row.line} {row.cell("reach")}") == ["2 a", "4 b"]
+  expect found[0].optional_cell("cost") is none
+}
+
+test "a missing column and a short row are refused" {
+  expect rows("a\n", ["b"]) fails Mistake { line: 1, message: "there's no column called \"b\"" }
+  expect rows("", ["b"]) fails Mistake { line: 1, .. }
+  expect rows("a,b\n1,2\n3\n", ["b"]) fails Mistake { line: 3, .. }
+}
