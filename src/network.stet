@@ -14,3 +14,17 @@ pub type Stream { pub reaches: List<Reach> }
   where every at, reach in reaches {
     if reach.downstream is some(below) { below < at }
   }
+
+// In whatever unit the researchers use.
+pub type Area = Decimal(6)
+pub type PatchArea = Area where it > 0
+
+// `reach` is the one that the patch drains into. Untreated ground has no `treatment`.
+pub data Patch { name: Text, reach: Size, area: PatchArea, treatment: Size? }
+
+// `treatments` has the names, which patches refer to by position.
+pub data Forest { stream: Stream, patches: List<Patch>, treatments: List<Text> }
+  where every patch in patches {
+    patch.reach < stream.reaches.size
+      and if patch.treatment is some(treatment) { treatment < treatments.size }
+  }

@@ -1,0 +1,38 @@
+import ./reaches_file
+
+fn read_rows(rows: Str) -> Forest {
+  stream = reaches_file.parse("reach,flows_into,gauge\nhigh,low,\nlow,,\n")
+  parse("patch,reach,area,treatment\n{rows}", stream)
+}
+
+fn refusal(rows: Str) -> Text {
+  _ = read_rows(rows) catch e { return "{e.line}: {e.message}" }
+  "accepted"
+}
+
+test "patches that name the same treatment share it" {
+  forest = read_rows("a,high,1.5,burn\nb,low,2,thin\nc,low,0.000001,burn\n")
+  expect forest.treatments == ["burn", "thin"]
+  expect forest.patches == [
+    Patch { name: "a", reach: 1, area: 1.5, treatment: 0 },
+    Patch { name: "b", reach: 0, area: 2, treatment: 1 },
+    Patch { name: "c", reach: 0, area: 0.000001, treatment: 0 },
+  ]
+}
+
+test "the usual words for untreated ground aren't treatments" {
+  forest = read_rows("a,low,1,{each("", " ", "none", "Untreated", "CONTROL")}\n")
+  expect forest.treatments.is_empty() and forest.patches[0].treatment is none
+}
+
+test "an area that can't be used is refused" {
+  expect refusal("a,low,{each("", "0", "-2", "3 ha", "0.0000001", "99999999999999")},")
+    == "2: the area has to be a number above 0, with at most 6 decimal places"
+  expect refusal("a,low,9000000000000,\nb,low,9000000000000,")
+    == "3: the total area is too large to add up"
+}
+
+test "a patch needs its own name, and a reach that exists" {
+  expect refusal("a,low,1,\na,high,1,") == `3: patch "a" is already on line 2`
+  expect refusal("a,middle,1,") == `2: there's no reach called "middle"`
+}
