@@ -1,0 +1,89 @@
+// A gauge's zone is its own area: the land that drains to it without passing another gauge. Its
+// reading, less those of the next gauges upstream, measures just that land.
+import ./network { Area, Forest, Stream }
+
+// The reaches that water passes through on its way from `reach` to an outlet, in order.
+pub spec fn course(stream: Stream, reach: Int) -> [Int] {
+  decreases max(reach, 0)
+
+  here = stream.reaches.get(reach) else return []
+  below = here.downstream else return [reach]
+  [reach] + course(stream, below)
+}
+
+pub spec fn first_gauge(stream: Stream, gauged: [Bool], reach: Int) -> Int? {
+  course(stream, reach).first_where(at => gauged.get(at) == true)
+}
+
+// Returns, for each reach, the gauge that its land belongs to, or none if it's unmeasured.
+pub fn nearest_gauges(stream: Stream, gauged: [Bool]) -> List<Size?> {
+  require gauged.size == stream.reaches.size
+  claim result.size == stream.reaches.size
+  claim every at, gauge in result { gauge == first_gauge(stream, gauged, at) }
+
+  var nearest = List<Size?>()
+  for at, reach in stream.reaches {
+    if gauged[at] {
+      nearest.push(at)
+    } else if reach.downstream is some(below) {
+      nearest.push(nearest[below])
+    } else {
+      nearest.push(none)
+    }
+  }
+
+  nearest
+}
+
+// `gauge` is the reach that the gauge is on. `treated` has the area under each treatment present.
+pub data Zone { gauge: Size, area: Area, untreated: Area, treated: Map<Size, Area> }
+
+// These two count in millionths.
+pub spec fn own_area(forest: Forest, nearest: [Size?], gauge: Size) -> Int {
+  forest.patches.sum(patch => if belongs(nearest, patch.reach, gauge) {
+    patch.area.units
+  } else {
+    0
+  })
+}
+
+pub spec fn area_under(forest: Forest, nearest: [Size?], gauge: Size, treatment: Size?) -> Int {
+  forest.patches.sum(patch => {
+    if belongs(nearest, patch.reach, gauge) and patch.treatment == treatment {
+      patch.area.units
+    } else {
+      0
+    }
+  })
+}
+
+pub spec fn belongs(nearest: [Size?], reach: Size, gauge: Size) -> Bool {
+  reach < nearest.size and nearest[reach] == gauge
+}
+
+pub spec fn is_accurate(zone: Zone, forest: Forest, nearest: [Size?]) -> Bool {
+  zone.area.units == own_area(forest, nearest, zone.gauge)
+    and zone.untreated.units == area_under(forest, nearest, zone.gauge, none)
+    and every treatment: Size {
+      (zone.treated.get(treatment) else 0).units
+        == area_under(forest, nearest, zone.gauge, treatment)
+    }
+}
+
+pub fn measure(forest: Forest, nearest: [Size?], gauge: Size) -> Zone {
+  require nearest.size == forest.stream.reaches.size
+  claim result.gauge == gauge and is_accurate(result, forest, nearest)
+
+  var zone = Zone { gauge, area: 0, untreated: 0, treated: Map() }
+  for patch in forest.patches {
+    if nearest[patch.reach] != gauge { continue }
+    zone.area += patch.area
+    if patch.treatment is some(treatment) {
+      zone.treated.get_or_insert(treatment, 0) += patch.area
+    } else {
+      zone.untreated += patch.area
+    }
+  }
+
+  zone
+}
