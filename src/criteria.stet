@@ -1,0 +1,35 @@
+// What the researchers require of an isolated treatment, and of its control.
+import ./network { Area }
+
+// A percentage. Since it's over half, two treatments can't both have it.
+pub type Share = Int where 50 < it <= 100, "has to be a percentage from 51 to 100"
+pub type Ratio = Decimal(2) where it >= 1, "has to be 1 or more"
+
+pub data Criteria { share: Share, area_ratio: Ratio }
+
+pub fn Criteria.is_required_share(self, part: Area, whole: Area) -> Bool {
+  claim result == (whole > 0 and part.units * 100 >= whole.units * @share)
+
+  whole > 0 and i128(part.units) * 100 >= i128(whole.units) * @share
+}
+
+pub fn is_control(untreated: Area, whole: Area) -> Bool { whole > 0 and untreated == whole }
+
+pub fn Criteria.are_similar(self, a: Area, b: Area) -> Bool {
+  i128(max(a, b).units) * 100 <= i128(min(a, b).units) * @area_ratio.units
+}
+
+// Whether `a` is nearer in size to `target` than `b` is. Half the size is as far off as twice.
+pub fn is_closer(target: Area, a: Area, b: Area) -> Bool {
+  i128(max(a, target).units) * min(b, target).units
+    < i128(max(b, target).units) * min(a, target).units
+}
+
+const usual = Criteria { share: 80, area_ratio: 2 }
+
+expect usual.is_required_share(8, 10) and not usual.is_required_share(7.999999, 10)
+expect usual.is_required_share(9_000_000_000_000, 9_000_000_000_000)
+expect not usual.is_required_share(0, 0)
+expect is_control(5, 5) and not is_control(4.999999, 5) and not is_control(0, 0)
+expect usual.are_similar(5, 10) and usual.are_similar(10, 5) and not usual.are_similar(5, 10.000001)
+expect is_closer(10, 19, 5) and not is_closer(10, 20, 5) and not is_closer(10, 5, 20)

@@ -1,0 +1,33 @@
+import ./patches_file
+import ./reaches_file
+
+// Three tributaries, a, b and c, join at the mouth, and all four have a gauge.
+fn isolations(patches: Str) -> List<Isolation?> {
+  stream = reaches_file.parse("reach,flows_into,gauge\nmouth,,\na,mouth,\nb,mouth,\nc,mouth,\n")
+  forest = patches_file.parse("patch,reach,area,treatment\n{patches}", stream)
+  assess(forest, [true; 4], Criteria { share: 80, area_ratio: 2 }).isolations
+}
+
+test "a treatment is isolated at the required share, and not just under it" {
+  expect isolations("1,a,8,burn\n2,a,2,\n3,b,7.999999,thin\n4,b,2,")
+    == [none, Isolation { treatment: 0, control: none }, none, none]
+}
+
+test "the share is of a gauge's own area, not of all that's uphill" {
+  expect isolations("1,mouth,5,burn\n2,a,100,\n3,b,6,")[0] == Isolation { treatment: 0, control: 2 }
+}
+
+test "the control is the closest in size, and the first of two that are as close" {
+  expect isolations("1,mouth,10,burn\n2,a,6,\n3,b,15,\n4,c,19,")[0]?.control == 2
+  expect isolations("1,mouth,10,burn\n2,a,20,\n3,b,5,")[0]?.control == 1
+}
+
+test "an area that's too large, slightly treated or empty is no control" {
+  expect isolations("1,mouth,10,burn\n2,a,21,\n3,b,10,\n4,b,0.01,thin")[0]
+    == Isolation { treatment: 0, control: none }
+}
+
+test "two treatments can share a control" {
+  expect isolations("1,a,10,burn\n2,b,12,thin\n3,c,11,").map(found => found?.control)
+    == [none, 3, 3, none]
+}
