@@ -1,0 +1,147 @@
+// Writes the findings for a person to read.
+import unicode
+import ./findings { Findings }
+import ./network { Area, Forest }
+
+type Table = List<List<Text>>
+
+pub fn describe(forest: Forest, found: Findings) -> Text {
+  var is_isolated = List.filled(forest.treatments.size, false)
+  for isolation in found.isolations {
+    if isolation is some(isolated) { is_isolated[isolated.treatment] = true }
+  }
+
+  sections = [
+    isolated_section(forest, found),
+    mixed_section(forest, found, is_isolated),
+    unmeasured_section(forest, found),
+    gauges_section(forest, found),
+    patches_section(forest, found),
+  ]
+  sections.join("\n")
+}
+
+fn isolated_section(forest: Forest, found: Findings) -> Text {
+  totals = area_by_treatment(forest, _ => true)
+  var rows = Table()
+  for at, zone in found.zones {
+    isolation = found.isolations[at] else continue
+    treatment = isolation.treatment
+    area = zone.treated.get(treatment) else panic("an isolated treatment is in its zone")
+    control: Text = match isolation.control {
+      some(other) => {
+        paired = found.zones[other]
+        "{reach_name(forest, paired.gauge)} (area {number(paired.area)})"
+      }
+      none => "(none)"
+    }
+
+    rows.push([
+      forest.treatments[treatment],
+      "{number(area)} of {number(totals[treatment])}",
+      "{reach_name(forest, zone.gauge)} (area {number(zone.area)})",
+      percentage(area, zone.area),
+      control,
+    ])
+  }
+
+  section("Isolated treatments", ["treatment", "treated area", "gauge", "share", "control"], rows)
+}
+
+// Lists each gauge that measures a treatment which no gauge isolates.
+fn mixed_section(forest: Forest, found: Findings, is_isolated: [Bool]) -> Text {
+  var rows = Table()
+  for zone in found.zones {
+    if zone.treated.all((treatment, _) => is_isolated[treatment]) { continue }
+    var parts = List<Text>()
+    for entry in zone.treated.entry_list().sorted_by(entry => -entry.value) {
+      note = if is_isolated[entry.key] { " (isolated)" } else { "" }
+      parts.push("{forest.treatments[entry.key]} {percentage(entry.value, zone.area)}{note}")
+    }
+
+    if zone.untreated > 0 {
+      parts.push("untreated {percentage(zone.untreated, zone.area)}")
+    }
+
+    rows.push([reach_name(forest, zone.gauge), parts.join(", ")])
+  }
+
+  section("Treatments still mixed", ["gauge", "its own area"], rows)
+}
+
+fn unmeasured_section(forest: Forest, found: Findings) -> Text {
+  totals = area_by_treatment(forest, _ => true)
+  var rows = Table()
+  for at, area in area_by_treatment(forest, reach => found.nearest[reach] is none) {
+    if area > 0 {
+      rows.push([forest.treatments[at], "{number(area)} of {number(totals[at])}"])
+    }
+  }
+
+  section("Treated ground that no gauge measures", ["treatment", "area"], rows)
+}
+
+fn gauges_section(forest: Forest, found: Findings) -> Text {
+  var readings = forest.stream.reaches.map(reach => reach.name)
+  for zone in found.zones {
+    below = forest.stream.reaches[zone.gauge].downstream else continue
+    if found.nearest[below] is some(next) {
+      readings[next] += " - {reach_name(forest, zone.gauge)}"
+    }
+  }
+
+  var rows = Table()
+  for zone in found.zones {
+    reach = forest.stream.reaches[zone.gauge]
+    status = if reach.site is :existing { "existing" } else { "new" }
+    rows.push([reach.name, status, number(zone.area), readings[zone.gauge]])
+  }
+
+  section("Gauges", ["gauge", "status", "own area", "reading for its own area"], rows)
+}
+
+fn patches_section(forest: Forest, found: Findings) -> Text {
+  var rows = Table()
+  for patch in forest.patches {
+    rows.push([
+      patch.name,
+      number(patch.area),
+      if patch.treatment is some(at) { forest.treatments[at] } else { "untreated" },
+      if found.nearest[patch.reach] is some(at) { reach_name(forest, at) } else { "(unmeasured)" },
+    ])
+  }
+
+  section("Patches", ["patch", "area", "treatment", "gauge"], rows)
+}
+
+fn area_by_treatment(forest: Forest, is_counted: fn(Size) -> Bool) -> List<Area> {
+  var totals = List<Area>.filled(forest.treatments.size, 0)
+  for patch in forest.patches {
+    if patch.treatment is some(at) and is_counted(patch.reach) { totals[at] += patch.area }
+  }
+
+  totals
+}
+
+// `format_table` also makes the names, which come from a file, safe to show in a terminal.
+fn section(title: Str, take headings: List<Text>, take rows: Table) -> Text {
+  if rows.is_empty() { return "{title}: none\n" }
+  rows.insert(0, headings)
+  var text = "{title}\n"
+  for line in unicode.format_table(rows, []).lines() { text.add("  {line}\n") }
+  text
+}
+
+fn reach_name(forest: Forest, reach: Size) -> Str { forest.stream.reaches[reach].name }
+
+fn number<D: Decimal>(value: D) -> Text { value.text().without_trailing_zeros() }
+
+// Rounds down, so that a share which falls just short never looks like enough.
+fn percentage(part: Area, whole: Area) -> Text {
+  tenths = i128(part.units) * 1000 / whole.units
+  if tenths == 0 { "<0.1%" } else { "{tenths / 10}.{tenths % 10}%" }
+}
+
+expect percentage(79.999, 100) == "79.9%" and percentage(3, 3) == "100.0%"
+expect percentage(0.000001, 100) == "<0.1%"
+expect number(Area.units(100_000_000)) == "100" and number(Area.units(2_500_000)) == "2.5"
