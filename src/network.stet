@@ -28,3 +28,20 @@ pub data Forest { stream: Stream, patches: List<Patch>, treatments: List<Text> }
     patch.reach < stream.reaches.size
       and if patch.treatment is some(treatment) { treatment < treatments.size }
   }
+
+// Takes the position that each item flows into, and lists the positions so that each is directly
+// followed by all that's upstream of it. One whose water never gets to an outlet is left out.
+pub fn outlets_first(downstream: [Size?]) -> List<Size> {
+  var inflows = List.filled(downstream.size, List<Size>()), waiting = List<Size>()
+  for at, target in reverse downstream {
+    if target is some(below) { inflows[below].push(at) } else { waiting.push(at) }
+  }
+
+  var order = List<Size>()
+  while waiting.pop() is some(at) {
+    order.push(at)
+    waiting.extend(inflows[at])
+  }
+
+  order
+}

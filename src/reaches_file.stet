@@ -8,7 +8,7 @@ pub fn parse(text: Str) -> Stream {
   downstream = rows.map(row => read_downstream(row, positions))
 
   var reaches = List<Reach>(), moved_to = List<Size?>.filled(rows.size, none)
-  for at in outlets_first(downstream) {
+  for at in network.outlets_first(downstream) {
     moved_to[at] = reaches.size
     reaches.push(Reach {
       name: rows[at].cell("reach"),
@@ -47,21 +47,4 @@ fn read_cost(row: Row) -> Cost {
   cell = row.optional_cell("cost") else return 1
   if Amount.read(cell) is some(amount) and Cost.of(amount) is some(cost) { return cost }
   fail row.mistake("a possible site needs a cost of 0 or more, with at most 2 decimal places")
-}
-
-// Lists the rows so that each comes after the one that it flows into, and a tributary stays
-// together. A row whose water never gets to an outlet is left out.
-fn outlets_first(downstream: [Size?]) -> List<Size> {
-  var inflows = List.filled(downstream.size, List<Size>()), waiting = List<Size>()
-  for at, target in reverse downstream {
-    if target is some(below) { inflows[below].push(at) } else { waiting.push(at) }
-  }
-
-  var order = List<Size>()
-  while waiting.pop() is some(at) {
-    order.push(at)
-    waiting.extend(inflows[at])
-  }
-
-  order
 }

@@ -1,0 +1,72 @@
+// Random forests, and a slow model of the rules that calls none of the program's functions.
+import random
+import ./criteria { Criteria }
+import ./network { Amount, Area, Forest, Patch, Reach, Site, Stream }
+
+// Its numbers are small and whole, so that ties and exact thresholds are common. It may have
+// several outlets, reaches with no land, free sites, and treatments that are scattered.
+pub fn random_forest(seed: Int, size: Size, treatments: Size) -> Forest {
+  var rng = random.new(seed), reaches = List<Reach>(), patches = List<Patch>()
+  for at in 0..size {
+    site: Site = match rng.below(8) {
+      0 => :existing
+      1 => :unsuitable
+      2 | 3 => :possible(Amount.units(100 * rng.below(4)))
+      else => :possible(1)
+    }
+
+    downstream: Size? = if at == 0 or rng.chance(0.05) { none } else { rng.below(at) }
+    reaches.push(Reach { name: "r{at}", downstream, site })
+
+    for _ in 0..rng.below(3) {
+      treatment: Size? = if rng.chance(0.5) { rng.below(treatments) } else { none }
+      area = Area.units(1_000_000 * rng.between(1, 8))
+      patches.push(Patch { name: "p{patches.size}", reach: at, area, treatment })
+    }
+  }
+
+  names = List.filled_by(treatments, at => "t{at}")
+  Forest { stream: Stream { reaches }, patches, treatments: names }
+}
+
+fn gauge_for(forest: Forest, gauged: [Bool], reach: Size) -> Size? {
+  if gauged[reach] { return reach }
+  gauge_for(forest, gauged, try forest.stream.reaches[reach].downstream)
+}
+
+// How many treatments are paired and isolated, and then the cost and the number of the new gauges,
+// both negated so that higher is better.
+pub fn rank(forest: Forest, gauged: [Bool], criteria: Criteria) -> (Int, Int, Amount, Int) {
+  var land = List.filled(gauged.size, List<Patch>())
+  for patch in forest.patches {
+    if gauge_for(forest, gauged, patch.reach) is some(gauge) { land[gauge].push(patch) }
+  }
+
+  land.retain(own => not own.is_empty())
+  controls = land.filter(own => own.all(patch => patch.treatment is none)).map(own => size_of(own))
+  var isolated = Set<Int>(), paired = Set<Int>()
+  for own in land {
+    whole = size_of(own)
+    ratio = i128(criteria.area_ratio.units)
+    for treatment in 0..forest.treatments.size {
+      part = size_of(own.filter(patch => patch.treatment == treatment))
+      if part * 100 < whole * criteria.share { continue }
+      isolated.add(treatment)
+      if controls.any(area => area * 100 <= whole * ratio and whole * 100 <= area * ratio) {
+        paired.add(treatment)
+      }
+    }
+  }
+
+  var cost: Amount = 0, count = 0
+  for at, reach in forest.stream.reaches {
+    if gauged[at] and reach.site is :possible(price) {
+      cost += price
+      count += 1
+    }
+  }
+
+  (paired.size, isolated.size, -cost, -count)
+}
+
+fn size_of(patches: [Patch]) -> Int { patches.sum(patch => patch.area.units) }

@@ -1,0 +1,119 @@
+// Scores a set of gauges. The search does this millions of times, so it works by subtracting the
+// stations' totals, and never looks at a patch.
+import ./criteria { Criteria, is_control }
+import ./network { Amount, Area }
+import ./stations { Station }
+
+// `paired` and `isolated` count treatments, and `cost` and `new_gauges` are what's spent on them.
+pub data Score { paired: Int, isolated: Int, cost: Amount, new_gauges: Int, blur: F64 = 0.0 }
+
+// The higher rank is the better plan.
+pub fn Score.rank(self) -> (Int, Int, Amount, Int) { (@paired, @isolated, -@cost, -@new_gauges) }
+
+// Blur only settles ties. It's lower if the shares are higher and the controls closer in size.
+pub fn Score.beats(self, other: Score) -> Bool {
+  @rank() > other.rank() or (@rank() == other.rank() and @blur < other.blur)
+}
+
+// A gauge that isolates a treatment. `part` is the treatment's area, out of the gauge's own `area`.
+pub data Isolating { station: Size, treatment: Size, part: Area, area: Area }
+pub data Control { station: Size, area: Area }
+
+// The lists are about the last set that was scored, and are kept to save allocating them.
+pub type Scorer {
+  pub readonly stations: [Station],
+  pub readonly criteria: Criteria,
+  pub readonly work: Int = 0,  // This counts steps, so that a search's limit is the same anywhere.
+  pub readonly isolating: List<Isolating> = [],
+  pub readonly controls: List<Control> = [],
+  uphill: List<Size> = [],
+  own_treated: List<Area>,
+}
+
+pub fn Scorer.new(all: [Station], treatments: Size, criteria: Criteria) -> Scorer {
+  Scorer { stations: all, criteria, own_treated: List<Area>.filled(treatments, 0) }
+}
+
+// `gauges` has stations in rising order, and includes the existing ones.
+pub fn Scorer.score(edit self, gauges: [Size]) -> Score {
+  @isolating.clear()
+  @controls.clear()
+  @uphill.clear()
+  @work += 1 + gauges.size
+
+  var score = Score { paired: 0, isolated: 0, cost: 0, new_gauges: 0 }
+  for gauge in reverse gauges {
+    if @stations[gauge].cost is some(cost) {
+      score.cost += cost
+      score.new_gauges += 1
+    }
+
+    // `uphill` has the gauges that no other has subtracted yet, and this one's are on top.
+    var first = @uphill.size
+    while first > 0 and @uphill[first - 1] < @stations[gauge].end { first -= 1 }
+    @classify(gauge, first)
+    @uphill.truncate(first)
+    @uphill.push(gauge)
+  }
+
+  @count_treatments(edit score)
+  score
+}
+
+// Records whether a gauge isolates a treatment or is a control, once `uphill[first..]` are
+// subtracted from it.
+fn Scorer.classify(edit self, gauge: Size, first: Size) {
+  var area = @stations[gauge].area, untreated = @stations[gauge].untreated
+  for other in @uphill[first..] {
+    area -= @stations[other].area
+    untreated -= @stations[other].untreated
+  }
+
+  if is_control(untreated, area) { @controls.push(Control { station: gauge, area }) }
+  if not @criteria.is_required_share(area - untreated, area) { return }
+
+  @work += @stations[gauge].treated.size
+  for (treatment, part) in @stations[gauge].treated { @own_treated[treatment] = part }
+  for other in @uphill[first..] {
+    for (treatment, part) in @stations[other].treated { @own_treated[treatment] -= part }
+  }
+
+  for (treatment, _) in @stations[gauge].treated {
+    part = @own_treated[treatment]
+    if @criteria.is_required_share(part, area) {
+      @isolating.push(Isolating { station: gauge, treatment, part, area })
+    }
+  }
+}
+
+// A treatment counts once, by its best gauge, however many isolate it.
+fn Scorer.count_treatments(edit self, edit score: Score) {
+  @work += @isolating.size * (1 + @controls.size)
+  @isolating.sort_by(found => found.treatment)
+  for same in @isolating.chunks_by(found => found.treatment) {
+    var is_paired = false, least_blur = F64.infinity()
+    for found in same {
+      mismatch = @mismatch(found.area)
+      is_paired = is_paired or mismatch is not none
+      least_blur = min(least_blur, shortfall(found.part, found.area) + (mismatch else 1.0))
+    }
+
+    score.isolated += 1
+    if is_paired { score.paired += 1 }
+    score.blur += least_blur
+  }
+}
+
+// How far the closest similar control is from this size, from 0 to 1. It's none if there isn't one.
+fn Scorer.mismatch(self, area: Area) -> F64? {
+  var least: F64? = none
+  for control in @controls {
+    if not @criteria.are_similar(area, control.area) { continue }
+    gap = shortfall(min(area, control.area), max(area, control.area))
+    least = min(least else gap, gap)
+  }
+
+  least
+}
+
+fn shortfall(part: Area, whole: Area) -> F64 { 1.0 - F64(part.units) / F64(whole.units) }

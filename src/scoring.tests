@@ -1,0 +1,50 @@
+import ./findings
+import ./model
+import ./patches_file
+import ./reaches_file
+
+test "the scorer, the findings and the model agree" (
+  seed: Int,
+  wanted: [Bool; 14],
+  criteria: Criteria,
+) {
+  forest = model.random_forest(seed, 14, 4)
+  all = stations.list(forest)
+  var gauges = List<Size>(), gauged = List.filled(14, false)
+  for at, station in all {
+    if station.cost is none or wanted[at] {
+      gauges.push(at)
+      gauged[station.reach] = true
+    }
+  }
+
+  // What's left from scoring another set mustn't matter.
+  var scorer = Scorer.new(all, 4, criteria)
+  _ = scorer.score(List<Size>.filled_by(all.size, at => at))
+  expected = model.rank(forest, gauged, criteria)
+  expect scorer.score(gauges).rank() == expected
+
+  isolations = findings.assess(forest, gauged, criteria).isolations.filter_map(found => found)
+  paired = isolations.filter(found => found.control is not none)
+  expect Set.of(paired.map(found => found.treatment)).size == expected.0
+  expect Set.of(isolations.map(found => found.treatment)).size == expected.1
+}
+
+fn score_of(patches: Str) -> Score {
+  stream = reaches_file.parse("reach,flows_into,gauge\na,,existing\nb,,existing\n")
+  forest = patches_file.parse("patch,reach,area,treatment\n{patches}", stream)
+  all = stations.list(forest)
+  var scorer = Scorer.new(all, forest.treatments.size, Criteria { share: 80, area_ratio: 2 })
+  scorer.score([0, 1])
+}
+
+test "a higher share or a closer control settles a tie" {
+  clean = score_of("1,a,10,burn\n2,b,10,")
+  expect clean.beats(score_of("1,a,9,burn\n2,a,1,\n3,b,10,"))
+  expect clean.beats(score_of("1,a,10,burn\n2,b,12,"))
+  expect not clean.beats(clean)
+}
+
+test "one paired treatment beats two with no control" {
+  expect score_of("1,a,10,burn\n2,b,20,").beats(score_of("1,a,10,burn\n2,b,10,thin"))
+}
