@@ -70,3 +70,20 @@ pub fn rank(forest: Forest, gauged: [Bool], criteria: Criteria) -> (Int, Int, Am
 }
 
 fn size_of(patches: [Patch]) -> Int { patches.sum(patch => patch.area.units) }
+
+// Tries every set of possible sites.
+pub fn best_rank(forest: Forest, budget: Amount, criteria: Criteria) -> (Int, Int, Amount, Int) {
+  reaches = forest.stream.reaches
+  var options = [reaches.map(reach => reach.site is :existing)] + List<List<Bool>>()
+  for at, reach in reaches {
+    if reach.site is not :possible(_) { continue }
+    for option in copy options {
+      var with_site = option
+      with_site[at] = true
+      options.push(with_site)
+    }
+  }
+
+  ranks = options.map(gauged => rank(forest, gauged, criteria))
+  ranks.filter(each_rank => -each_rank.2 <= budget).max() else panic("building nothing is free")
+}

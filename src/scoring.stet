@@ -15,11 +15,14 @@ pub fn Score.beats(self, other: Score) -> Bool {
   @rank() > other.rank() or (@rank() == other.rank() and @blur < other.blur)
 }
 
+// `gauges` has stations in rising order, and includes the existing ones.
+pub data Candidate { gauges: List<Size>, score: Score }
+
 // A gauge that isolates a treatment. `part` is the treatment's area, out of the gauge's own `area`.
 pub data Isolating { station: Size, treatment: Size, part: Area, area: Area }
 pub data Control { station: Size, area: Area }
 
-// The lists are about the last set that was scored, and are kept to save allocating them.
+// `isolating`, which is sorted by treatment, and `controls` describe the last set that was scored.
 pub type Scorer {
   pub readonly stations: [Station],
   pub readonly criteria: Criteria,
@@ -32,6 +35,17 @@ pub type Scorer {
 
 pub fn Scorer.new(all: [Station], treatments: Size, criteria: Criteria) -> Scorer {
   Scorer { stations: all, criteria, own_treated: List<Area>.filled(treatments, 0) }
+}
+
+pub fn Scorer.treatment_count(self) -> Size { @own_treated.size }
+
+pub fn Scorer.existing_gauges(self) -> List<Size> {
+  var gauges = List<Size>()
+  for at, station in @stations {
+    if station.cost is none { gauges.push(at) }
+  }
+
+  gauges
 }
 
 // `gauges` has stations in rising order, and includes the existing ones.

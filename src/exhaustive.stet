@@ -1,0 +1,80 @@
+// Tries every affordable set of new gauges, apart from those that a bound rules out.
+//
+// Gauges are added from the last station to the first. A gauge's zone only depends on the stations
+// after it, so what the later gauges isolate is settled, and that's what makes the bound tight.
+import ./network { Amount, Cost }
+import ./scoring { Candidate, Score, Scorer }
+
+// Replaces `best` with any better set that it finds. Returns true if it got to the end, which
+// means that no set ranks higher, and false if it ran out of work first.
+pub fn search(edit scorer: Scorer, budget: Cost, work_limit: Int, edit best: Candidate) -> Bool {
+  stations = scorer.stations
+  bound = Bound { budget, prices: stations.filter_map(station => station.cost).sorted() }
+  var gauges = scorer.existing_gauges(), added = List<Size>(), left: Amount = budget
+  var next = stations.size, steps = 0
+  last_step = scorer.work + work_limit
+
+  while scorer.work + steps <= last_step {
+    steps += 1
+    if next > 0 {
+      next -= 1
+      cost = stations[next].cost else continue
+      if cost > left { continue }
+      gauges.insert(gauges.partition_point(gauge => gauge < next), next)
+      added.push(next)
+      left -= cost
+
+      score = scorer.score(gauges)
+      if score.beats(best.score) { best = Candidate { gauges, score } }
+      if bound.could_outrank(scorer, gauges, score, next, best.score) { continue }
+    }
+
+    // Take back the latest gauge, and go on with the stations before it.
+    next = added.pop() else return true
+    _ = gauges.remove(gauges.partition_point(gauge => gauge < next))
+    left += stations[next].cost else panic("only new gauges are added")
+  }
+
+  false
+}
+
+// `prices` has the cost of every possible site, cheapest first.
+data Bound { budget: Cost, prices: List<Cost> }
+
+// Whether adding gauges before station `next` might outrank `best`. The scorer has to have just
+// given `score` to `gauges`.
+fn Bound.could_outrank(
+  self,
+  scorer: Scorer,
+  gauges: [Size],
+  score: Score,
+  next: Size,
+  best: Score,
+) -> Bool {
+  var settled = 0
+  for same in scorer.isolating.chunks_by(found => found.treatment) {
+    if same.any(found => found.station >= next) { settled += 1 }
+  }
+
+  // The gauges before `next` are existing ones, whose zones can still change.
+  unsettled = gauges.partition_point(gauge => gauge < next)
+  has_control = scorer.controls.any(control => control.station >= next)
+
+  var cost = score.cost
+  for at, price in @prices.first_items(next) {
+    if price > @budget - cost { return false }
+    cost += price
+    more = at + 1
+
+    // Each gauge isolates at most one treatment, and a control isolates none. A new gauge changes
+    // only its own zone and the next one downstream.
+    by_gauges = settled + unsettled + more
+    isolated = min(min(by_gauges, score.isolated + 2 * more), scorer.treatment_count())
+    paired = min(isolated, if has_control { by_gauges } else { by_gauges - 1 })
+    hope = Score { paired, isolated, cost, new_gauges: score.new_gauges + more }
+    if hope.rank() > best.rank() { return true }
+    if paired == scorer.treatment_count() { return false }
+  }
+
+  false
+}
