@@ -29,34 +29,49 @@ spec fn can_be_paired(zone: Zone, control: Zone, criteria: Criteria) -> Bool {
     and zone.area.units * 100 <= control.area.units * criteria.area_ratio.units
 }
 
-pub fn assess(forest: Forest, gauged: [Bool], criteria: Criteria) -> Findings {
-  require gauged.size == forest.stream.reaches.size
+// Land belongs to the first gauge downstream, and each gauge's areas are those of its land.
+spec fn is_measured_rightly(found: Findings, forest: Forest, gauged: [Bool]) -> Bool {
+  found.nearest.size == gauged.size
+    and every at, gauge in found.nearest { gauge == zones.first_gauge(forest.stream, gauged, at) }
+    and every zone in found.zones { zones.is_accurate(zone, forest, found.nearest) }
+    and every at, is_gauged in gauged {
+      is_gauged == any zone in found.zones { zone.gauge == at }
+    }
+}
 
-  // Land belongs to the first gauge downstream, and each gauge's areas are those of its land.
-  claim result.nearest.size == gauged.size
-  claim every at, gauge in result.nearest { gauge == zones.first_gauge(forest.stream, gauged, at) }
-  claim every zone in result.zones { zones.is_accurate(zone, forest, result.nearest) }
-  claim every at, is_gauged in gauged {
-    is_gauged == any zone in result.zones { zone.gauge == at }
-  }
-
-  // A gauge isolates a treatment if one has the required share, and only then.
-  claim result.isolations.size == result.zones.size
-  claim every at, zone in result.zones {
-    match result.isolations[at] {
-      some(found) => has_share(forest, result.nearest, zone.gauge, found.treatment, criteria.share)
+// A gauge isolates a treatment if one has the required share, and only then.
+spec fn is_isolated_rightly(found: Findings, forest: Forest, share: Int) -> Bool {
+  found.isolations.size == found.zones.size and every at, zone in found.zones {
+    match found.isolations[at] {
+      some(isolated) => has_share(forest, found.nearest, zone.gauge, isolated.treatment, share)
       none => every treatment: Size {
-        not has_share(forest, result.nearest, zone.gauge, treatment, criteria.share)
+        not has_share(forest, found.nearest, zone.gauge, treatment, share)
       }
     }
   }
+}
 
-  // It has a control if any zone is untreated and similar, and the control is such a zone.
-  claim every at, zone in result.zones {
-    if result.isolations[at] is some(found) {
-      is_paired_rightly(zone, found.control, result.zones, criteria)
-    }
+// A zone has a control if any is untreated and similar, and its control is such a one.
+spec fn is_paired_rightly(zone: Zone, control: Size?, all: [Zone], criteria: Criteria) -> Bool {
+  match control {
+    some(at) => at < all.size and can_be_paired(zone, all[at], criteria)
+    none => every other in all { not can_be_paired(zone, other, criteria) }
   }
+}
+
+pub spec fn are_right(found: Findings, forest: Forest, gauged: [Bool], criteria: Criteria) -> Bool {
+  is_measured_rightly(found, forest, gauged)
+    and is_isolated_rightly(found, forest, criteria.share)
+    and every at, zone in found.zones {
+      if found.isolations[at] is some(isolated) {
+        is_paired_rightly(zone, isolated.control, found.zones, criteria)
+      }
+    }
+}
+
+pub fn assess(forest: Forest, gauged: [Bool], criteria: Criteria) -> Findings {
+  require gauged.size == forest.stream.reaches.size
+  claim are_right(result, forest, gauged, criteria)
 
   nearest = zones.nearest_gauges(forest.stream, gauged)
   var measured = List<Zone>()
@@ -66,13 +81,6 @@ pub fn assess(forest: Forest, gauged: [Bool], criteria: Criteria) -> Findings {
 
   isolations = measured.map(zone => isolation(zone, measured, criteria))
   Findings { nearest, zones: measured, isolations }
-}
-
-spec fn is_paired_rightly(zone: Zone, control: Size?, all: [Zone], criteria: Criteria) -> Bool {
-  match control {
-    some(at) => at < all.size and can_be_paired(zone, all[at], criteria)
-    none => every other in all { not can_be_paired(zone, other, criteria) }
-  }
 }
 
 fn isolation(zone: Zone, all: [Zone], criteria: Criteria) -> Isolation? {

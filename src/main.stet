@@ -3,20 +3,26 @@ import cli
 import io
 import system
 import ./criteria { Criteria, Ratio, Share }
-import ./findings
-import ./network { Forest }
+import ./network { Cost, Forest }
 import ./patches_file
-import ./placement
+import ./planner
 import ./reaches_file
 import ./report
 import ./sheet
+
+// About a second of searching.
+const work_per_effort = 50_000_000
+
+type Effort = u16 where it >= 1, "has to be 1 or more"
 
 // Places gauges on a stream, so that their readings tell one treatment from another.
 data Options {
   reaches: cli.File,  // a CSV file with the columns reach, flows_into, gauge and, if you like, cost
   patches: cli.File,  // a CSV file with the columns patch, reach, area and treatment
+  budget: Cost,  // how many new gauges there may be, or their total cost if the sites have costs
   share: Share = 80,  // how much of a gauge's own area a treatment needs, to count as isolated
   area_ratio: Ratio = 2,  // how many times larger or smaller a control may be
+  effort: Effort = 3,  // about how many seconds the search may take
 }
 
 Options is cli.Cli {
@@ -46,8 +52,8 @@ fn main() -> u8 {
   }
 
   criteria = Criteria { share: options.share, area_ratio: options.area_ratio }
-  existing = placement.build(forest.stream, Set(), 0) else panic("existing gauges cost nothing")
-  text = report.describe(forest, findings.assess(forest, existing.gauged, criteria))
+  plan = planner.plan(forest, options.budget, criteria, Int(options.effort) * work_per_effort)
+  text = report.describe(forest, options.budget, plan)
   io.with_stdout(print => print(text)) catch e {
     return io.report(3, "gauges: the report is incomplete: {e}")
   }

@@ -31,6 +31,12 @@ fn refusal(message: Str) -> CommandResult {
 
 test "the report accounts for every treatment, gauge and patch" with scenarios {
   expected = """
+    Treatments: 1 isolated with a control, 0 isolated without one, 2 mixed, 1 unmeasured.
+    Budget: 0 of 0 spent.
+    No plan within the budget does better.
+
+    New gauges: none
+
     Isolated treatments
       treatment  treated area  gauge           share  control
       clearcut   9 of 10.5     east (area 10)  90.0%  spring (area 11)
@@ -61,32 +67,73 @@ test "the report accounts for every treatment, gauge and patch" with scenarios {
 
     """
   with_tool(() => {
-    expect run_command("r.csv p.csv") == CommandResult { stdout: expected }
+    expect run_command("r.csv p.csv --budget 0") == CommandResult { stdout: expected }
+  })
+}
+
+test "a new gauge separates two treatments, and the rest of the budget is kept" with scenarios {
+  expected = """
+    Treatments: 3 isolated with a control, 0 isolated without one, 0 mixed, 1 unmeasured.
+    Budget: 1 of 5 spent.
+    No plan within the budget does better.
+
+    New gauges
+      site  cost
+      west  1
+
+    Isolated treatments
+      treatment  treated area  gauge           share   control
+      thin       6 of 6        weir (area 6)   100.0%  spring (area 11)
+      clearcut   9 of 10.5     east (area 10)  90.0%   spring (area 11)
+      burn       12.5 of 12.5  west (area 14)  89.2%   spring (area 11)
+
+    Treatments still mixed: none
+    """
+  with_tool(() => {
+    expect run_command("r.csv p.csv --budget 5").stdout.first_bytes(expected.size) == expected
+  })
+}
+
+test "files with no rows make an empty plan" with scenarios {
+  with_tool(() => {
+    write_file("r.csv", "reach,flows_into,gauge\n")
+    write_file("p.csv", "patch,reach,area,treatment\n")
+    expect run_command("r.csv p.csv --budget 2").stdout.ends_with("Gauges: none\n\nPatches: none\n")
+  })
+}
+
+test "the budget has to be given, and can't be negative" with scenarios {
+  with_tool(() => {
+    ended = run_command(each("r.csv p.csv", "r.csv p.csv --budget=-1"))
+    expect ended.exit_code == 2 and ended.stderr.contains("--budget")
   })
 }
 
 test "the share and the area ratio can be set" with scenarios {
   with_tool(() => {
-    expect run_command("r.csv p.csv --share 91").stdout.contains("Isolated treatments: none\n")
-    expect run_command("r.csv p.csv --area-ratio 1.09").stdout.contains("90.0%  (none)\n")
+    expect run_command("r.csv p.csv --budget 0 --share 91").stdout
+      .contains("Isolated treatments: none\n")
+    expect run_command("r.csv p.csv --budget 0 --area-ratio 1.09").stdout
+      .contains("90.0%  (none)\n")
   })
 }
 
 test "an option that's out of range is refused" with scenarios {
-  option = each("--share 50", "--share 101", "--share 0.8", "--area-ratio 0.5")
+  option = each("--share 50", "--share 101", "--share 0.8", "--area-ratio 0.5", "--effort 0")
   with_tool(() => {
-    ended = run_command("r.csv p.csv {option}")
+    ended = run_command("r.csv p.csv --budget 0 {option}")
     expect ended.exit_code == 2 and ended.stdout == "" and ended.stderr.contains(option.cut(' ').0)
   })
 }
 
 test "a mistake in the input is reported with its file and line" with scenarios {
   with_tool(() => {
-    expect run_command("r.csv x.csv") == refusal("x.csv: no such file or folder")
-    expect run_command("p.csv r.csv")
+    expect run_command("r.csv x.csv --budget 0") == refusal("x.csv: no such file or folder")
+    expect run_command("p.csv r.csv --budget 0")
       == refusal(`p.csv: line 1: there's no column called "flows_into"`)
     write_file("p.csv", "patch,reach,area,treatment\na,weir,1,\nb,north,1,\n")
-    expect run_command("r.csv p.csv") == refusal(`p.csv: line 3: there's no reach called "north"`)
+    expect run_command("r.csv p.csv --budget 0")
+      == refusal(`p.csv: line 3: there's no reach called "north"`)
   })
 }
 
@@ -96,14 +143,14 @@ test "a name can't send control characters to the terminal" with scenarios {
       "p.csv",
       "patch,reach,area,treatment\na\u{1b}[2J,{each("weir", "\u{1b}")},1,b\u{1b}\n",
     )
-    ended = run_command("r.csv p.csv")
+    ended = run_command("r.csv p.csv --budget 0")
     expect not (ended.stdout + ended.stderr).contains("\u{1b}")
   })
 }
 
 test "a reader that goes away ends the tool with 141" with scenarios {
   with_tool(() => {
-    process = start_command("r.csv p.csv")
+    process = start_command("r.csv p.csv --budget 0")
     process.close_output()
     expect process.wait_for_exit(1m) == 141
   })

@@ -1,24 +1,73 @@
 // Writes the findings for a person to read.
 import unicode
 import ./findings { Findings }
-import ./network { Area, Forest }
+import ./network { Amount, Area, Cost, Forest }
+import ./planner { Plan }
 
 type Table = List<List<Text>>
 
-pub fn describe(forest: Forest, found: Findings) -> Text {
-  var is_isolated = List.filled(forest.treatments.size, false)
-  for isolation in found.isolations {
-    if isolation is some(isolated) { is_isolated[isolated.treatment] = true }
-  }
+// The best that any gauge does for a treatment.
+table Outcome | label: Str {
+  paired      | "isolated with a control"
+  unpaired    | "isolated without one"
+  mixed       | "mixed"
+  unmeasured  | "unmeasured"
+}
 
+pub fn describe(forest: Forest, budget: Cost, plan: Plan) -> Text {
+  found = plan.findings
+  outcomes = treatment_outcomes(forest, found)
   sections = [
+    summary(plan, budget, outcomes),
+    sites_section(forest, found),
     isolated_section(forest, found),
-    mixed_section(forest, found, is_isolated),
+    mixed_section(forest, found, outcomes.map(outcome => outcome is :paired | :unpaired)),
     unmeasured_section(forest, found),
     gauges_section(forest, found),
     patches_section(forest, found),
   ]
   sections.join("\n")
+}
+
+fn treatment_outcomes(forest: Forest, found: Findings) -> List<Outcome> {
+  var outcomes = List.filled(forest.treatments.size, Outcome.unmeasured)
+  for zone in found.zones {
+    for treatment, _ in zone.treated { outcomes[treatment] = :mixed }
+  }
+
+  for isolation in found.isolations {
+    isolated = isolation else continue
+    edit outcome = outcomes[isolated.treatment]
+    outcome = if isolated.control is not none or outcome is :paired { :paired } else { :unpaired }
+  }
+
+  outcomes
+}
+
+fn summary(plan: Plan, budget: Cost, outcomes: [Outcome]) -> Text {
+  counts = Outcome.all.map(kind => "{outcomes.count(outcome => outcome == kind)} {kind.label}")
+  verdict = if plan.is_best {
+    "No plan within the budget does better."
+  } else {
+    "This is the best plan found, and a better one may exist. A higher --effort searches longer."
+  }
+
+  """
+    Treatments: {counts.join(", ")}.
+    Budget: {number<Amount>(plan.placement.cost)} of {number<Amount>(budget)} spent.
+    {verdict}
+
+    """
+}
+
+fn sites_section(forest: Forest, found: Findings) -> Text {
+  var rows = Table()
+  for zone in found.zones {
+    reach = forest.stream.reaches[zone.gauge]
+    if reach.site is :possible(cost) { rows.push([reach.name, number<Amount>(cost)]) }
+  }
+
+  section("New gauges", ["site", "cost"], rows)
 }
 
 fn isolated_section(forest: Forest, found: Findings) -> Text {

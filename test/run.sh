@@ -20,10 +20,10 @@ expect_text() {
 
 printf 'reach,flows_into,gauge\nweir,,existing\n' > reaches.csv
 printf 'patch,reach,area,treatment\nridge,weir,9,burn\n' > patches.csv
-expect_exit 0 "$PROGRAM" reaches.csv patches.csv
+expect_exit 0 "$PROGRAM" reaches.csv patches.csv --budget 1
 expect_text out 'weir (area 9)  100.0%'
 
-expect_exit 2 "$PROGRAM" reaches.csv missing.csv
+expect_exit 2 "$PROGRAM" reaches.csv missing.csv --budget 1
 expect_text err 'no such file or folder'
 
 expect_exit 0 "$PROGRAM" --help

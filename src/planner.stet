@@ -1,0 +1,32 @@
+// Chooses the new gauges. The search only proposes sites, and proved code does the rest.
+import ./criteria { Criteria }
+import ./exhaustive
+import ./findings { Findings }
+import ./network { Cost, Forest }
+import ./placement { Placement }
+import ./scoring { Candidate, Scorer }
+import ./stations
+
+// `is_best` is false if the search stopped before it had ruled out every other plan.
+pub data Plan { placement: Placement, findings: Findings, is_best: Bool }
+
+// `work_limit` is in the scorer's steps.
+pub fn plan(forest: Forest, budget: Cost, criteria: Criteria, work_limit: Int) -> Plan {
+  claim placement.is_allowed(forest.stream, budget, result.placement)
+  claim findings.are_right(result.findings, forest, result.placement.gauged, criteria)
+
+  (sites, is_best) = propose(forest, budget, criteria, work_limit)
+  placed =
+    placement.build(forest.stream, sites, budget) else panic("the search keeps within the budget")
+  Plan { placement: placed, findings: findings.assess(forest, placed.gauged, criteria), is_best }
+}
+
+// Returns the reaches to gauge, and whether they're known to be the best.
+fn propose(forest: Forest, budget: Cost, criteria: Criteria, work_limit: Int) -> (Set<Size>, Bool) {
+  all = stations.list(forest)
+  var scorer = Scorer.new(all, forest.treatments.size, criteria)
+  gauges = scorer.existing_gauges()
+  var best = Candidate { gauges, score: scorer.score(gauges) }
+  is_best = exhaustive.search(edit scorer, budget, work_limit, edit best)
+  (Set.of(best.gauges.map(gauge => all[gauge].reach)), is_best)
+}
