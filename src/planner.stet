@@ -1,4 +1,5 @@
 // Chooses the new gauges. The search only proposes sites, and proved code does the rest.
+import ./annealing
 import ./criteria { Criteria }
 import ./exhaustive
 import ./findings { Findings }
@@ -27,6 +28,10 @@ fn propose(forest: Forest, budget: Cost, criteria: Criteria, work_limit: Int) ->
   var scorer = Scorer.new(all, forest.treatments.size, criteria)
   gauges = scorer.existing_gauges()
   var best = Candidate { gauges, score: scorer.score(gauges) }
-  is_best = exhaustive.search(edit scorer, budget, work_limit, edit best)
+
+  // Annealing goes first, since the better the plan to beat, the more the bound rules out.
+  annealing_work = min(work_limit / 2, all.size * all.size * 5000)
+  annealing.search(edit scorer, budget, annealing_work, edit best)
+  is_best = exhaustive.search(edit scorer, budget, work_limit - annealing_work, edit best)
   (Set.of(best.gauges.map(gauge => all[gauge].reach)), is_best)
 }

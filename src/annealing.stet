@@ -1,0 +1,109 @@
+// Finds a good set of gauges quickly, where there are too many sets to try them all. It changes a
+// set at random, keeps the changes that help, and early in a round also some that don't.
+import random
+import ./network { Amount, Cost }
+import ./scoring { Candidate, Score, Scorer }
+import ./stations { Station }
+
+// Several short rounds get out of a dead end more often than one long one.
+const rounds = 8
+const first_temperature = 0.4
+const last_temperature = 0.005
+
+// Replaces `best` with any better set that it finds. The same input always gives the same result.
+pub fn search(edit scorer: Scorer, budget: Cost, work_limit: Int, edit best: Candidate) {
+  var mover = Mover.new(scorer.stations, budget) else return
+  round_work = work_limit / rounds
+  for _ in 0..rounds {
+    var current = copy best, gauges = List<Size>()
+    start = scorer.work
+    while scorer.work - start < round_work {
+      gauges.clear()
+      gauges.extend(current.gauges)
+      mover.change(edit gauges)
+      score = scorer.score(gauges)
+      if score.beats(best.score) { best = Candidate { gauges, score } }
+
+      progress = F64(scorer.work - start) / F64(round_work)
+      temperature = first_temperature * (last_temperature / first_temperature).pow(progress)
+      gain = mover.worth(score) - mover.worth(current.score)
+      if gain >= 0.0 or mover.rng.chance((gain / temperature).exp()) {
+        swap(edit current.gauges, edit gauges)
+        current.score = score
+      }
+    }
+  }
+}
+
+// `sites` has the stations where a new gauge is affordable, and is never empty.
+type Mover { stations: [Station], budget: Cost, sites: List<Size>, mean_cost: F64, rng: random.Rng }
+
+// Returns none if no site is affordable.
+fn Mover.new(all: [Station], budget: Cost) -> Mover? {
+  var sites = List<Size>(), total = 0.0
+  for at, station in all {
+    if station.cost is some(cost) and cost <= budget {
+      sites.push(at)
+      total += F64(cost.units)
+    }
+  }
+
+  if sites.is_empty() { return none }
+  mean_cost = total / F64(sites.size)
+  Mover { stations: all, budget, sites, mean_cost, rng: random.new(1) }
+}
+
+// A smooth stand-in for a score's rank. It only steers the search, and never picks the winner.
+fn Mover.worth(self, score: Score) -> F64 {
+  spent = if @mean_cost > 0.0 { F64(score.cost.units) / @mean_cost } else { 0.0 }
+  benefit = F64(score.paired) + 0.3 * F64(score.isolated)
+  benefit - 0.04 * spent - 0.01 * F64(score.new_gauges) - 0.02 * score.blur
+}
+
+// Makes one random change, which leaves the existing gauges alone and keeps within the budget.
+fn Mover.change(edit self, edit gauges: List<Size>) {
+  match @rng.below(4) {
+    0 => _ = @remove_any(edit gauges)
+    1 => @add(edit gauges, [@any_site()])
+    2 => {
+      _ = @remove_any(edit gauges)
+      @add(edit gauges, [@any_site()])
+    }
+    else => if @remove_any(edit gauges) is some(gauge) { @add(edit gauges, [@neighbor(gauge)]) }
+  }
+}
+
+fn Mover.any_site(edit self) -> Size { @sites[@rng.below(@sites.size)] }
+
+// A station that's a little way downstream or upstream, or on a branch beside this one.
+fn Mover.neighbor(edit self, station: Size) -> Size {
+  start = if @rng.chance(0.6) { @stations[station].below else station } else { station }
+  if start != station and @rng.chance(0.5) { return start }
+
+  var at = @rng.between(start, @stations[start].end - 1)
+  while at != start and @stations[at].below is some(below) and below != start { at = below }
+  at
+}
+
+// Removes a new gauge at random and returns it, or returns none if there isn't one.
+fn Mover.remove_any(edit self, edit gauges: List<Size>) -> Size? {
+  removable = gauges.filter(gauge => @stations[gauge].cost is not none)
+  gauge = try @rng.choice(removable)
+  gauges.remove(gauges.partition_point(other => other < gauge))
+}
+
+// Puts gauges at these stations, and removes others at random to pay for them.
+fn Mover.add(edit self, edit gauges: List<Size>, wanted: [Size]) {
+  var left: Amount = @budget
+  for station in wanted {
+    cost = @stations[station].cost else continue
+    if cost > left { return }
+    left -= cost
+  }
+
+  gauges.retain(gauge => not wanted.has(gauge))
+  while gauges.sum(gauge => @stations[gauge].cost else 0) > left { _ = @remove_any(edit gauges) }
+  for station in wanted {
+    gauges.insert(gauges.partition_point(gauge => gauge < station), station)
+  }
+}

@@ -1,0 +1,38 @@
+import ./criteria { Criteria }
+import ./exhaustive
+import ./model
+import ./stations
+
+const usual = Criteria { share: 80, area_ratio: 2 }
+
+fn annealed(edit scorer: Scorer, budget: Cost, work: Int) -> Candidate {
+  gauges = scorer.existing_gauges()
+  var best = Candidate { gauges, score: scorer.score(gauges) }
+  search(edit scorer, budget, work, edit best)
+  best
+}
+
+test "every change keeps the existing gauges and the budget" (seed: Int, cents: u16) {
+  all = stations.list(model.random_forest(seed, 20, 4))
+  budget = Amount.units(Int(cents))
+  existing = Scorer.new(all, 4, usual).existing_gauges()
+  var mover = Mover.new(all, budget) else return
+  var gauges = copy existing
+  for _ in 0..100 {
+    mover.change(edit gauges)
+    expect gauges.filter(gauge => all[gauge].cost is none) == existing
+    expect gauges.sum(gauge => all[gauge].cost else 0) <= budget
+    expect gauges.is_sorted() and Set.of(gauges).size == gauges.size
+  }
+}
+
+test "on its own, it finds the best set among 30 reaches" {
+  set_time_limit(120s)
+  for seed in 0..20 {
+    all = stations.list(model.random_forest(seed, 30, 8))
+    var scorer = Scorer.new(all, 8, usual), best = annealed(edit scorer, 5, 1_000_000)
+    found = best.score.rank()
+    expect exhaustive.search(edit scorer, 5, 100_000_000, edit best)
+    expect (seed, found) == (seed, best.score.rank())
+  }
+}
