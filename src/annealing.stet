@@ -1,6 +1,7 @@
 // Finds a good set of gauges quickly, where there are too many sets to try them all. It changes a
 // set at random, keeps the changes that help, and early in a round also some that don't.
 import random
+import ./carving { Goal }
 import ./network { Amount, Cost }
 import ./scoring { Candidate, Score, Scorer }
 import ./stations { Station }
@@ -9,22 +10,23 @@ import ./stations { Station }
 const rounds = 8
 const first_temperature = 0.4
 const last_temperature = 0.005
+const usual_branch_size = 16
 
 // Replaces `best` with any better set that it finds. The same input always gives the same result.
 pub fn search(edit scorer: Scorer, budget: Cost, work_limit: Int, edit best: Candidate) {
-  var mover = Mover.new(scorer.stations, budget) else return
+  var mover = Mover.new(scorer.stations, budget, scorer.criteria.share) else return
   round_work = work_limit / rounds
   for _ in 0..rounds {
     var current = copy best, gauges = List<Size>()
-    start = scorer.work
-    while scorer.work - start < round_work {
+    start = scorer.work + mover.work
+    while scorer.work + mover.work - start < round_work {
       gauges.clear()
       gauges.extend(current.gauges)
       mover.change(edit gauges)
       score = scorer.score(gauges)
       if score.beats(best.score) { best = Candidate { gauges, score } }
 
-      progress = F64(scorer.work - start) / F64(round_work)
+      progress = F64(scorer.work + mover.work - start) / F64(round_work)
       temperature = first_temperature * (last_temperature / first_temperature).pow(progress)
       gain = mover.worth(score) - mover.worth(current.score)
       if gain >= 0.0 or mover.rng.chance((gain / temperature).exp()) {
@@ -36,12 +38,23 @@ pub fn search(edit scorer: Scorer, budget: Cost, work_limit: Int, edit best: Can
 }
 
 // `sites` has the stations where a new gauge is affordable, and is never empty.
-type Mover { stations: [Station], budget: Cost, sites: List<Size>, mean_cost: F64, rng: random.Rng }
+// `with_treatment` has those with treated ground uphill.
+type Mover {
+  stations: [Station],
+  budget: Cost,
+  share: Int,
+  sites: List<Size>,
+  with_treatment: List<Size>,
+  mean_cost: F64,
+  rng: random.Rng,
+  work: Int = 0,
+}
 
 // Returns none if no site is affordable.
-fn Mover.new(all: [Station], budget: Cost) -> Mover? {
-  var sites = List<Size>(), total = 0.0
+fn Mover.new(all: [Station], budget: Cost, share: Int) -> Mover? {
+  var sites = List<Size>(), with_treatment = List<Size>(), total = 0.0
   for at, station in all {
+    if not station.treated.is_empty() { with_treatment.push(at) }
     if station.cost is some(cost) and cost <= budget {
       sites.push(at)
       total += F64(cost.units)
@@ -50,7 +63,7 @@ fn Mover.new(all: [Station], budget: Cost) -> Mover? {
 
   if sites.is_empty() { return none }
   mean_cost = total / F64(sites.size)
-  Mover { stations: all, budget, sites, mean_cost, rng: random.new(1) }
+  Mover { stations: all, budget, share, sites, with_treatment, mean_cost, rng: random.new(1) }
 }
 
 // A smooth stand-in for a score's rank. It only steers the search, and never picks the winner.
@@ -62,15 +75,30 @@ fn Mover.worth(self, score: Score) -> F64 {
 
 // Makes one random change, which leaves the existing gauges alone and keeps within the budget.
 fn Mover.change(edit self, edit gauges: List<Size>) {
-  match @rng.below(4) {
-    0 => _ = @remove_any(edit gauges)
-    1 => @add(edit gauges, [@any_site()])
-    2 => {
+  match @rng.below(8) {
+    0 | 1 => _ = @remove_any(edit gauges)
+    2 => @add(edit gauges, [@any_site()])
+    3 => @carve_treatment(edit gauges)
+    4 => @carve(edit gauges, @rng.below(@stations.size), Goal { treatment: none, share: 100 })
+    5 => {
       _ = @remove_any(edit gauges)
       @add(edit gauges, [@any_site()])
     }
     else => if @remove_any(edit gauges) is some(gauge) { @add(edit gauges, [@neighbor(gauge)]) }
   }
+}
+
+fn Mover.carve_treatment(edit self, edit gauges: List<Size>) {
+  station = @rng.choice(@with_treatment) else return
+  (treatment, _) = @rng.choice(@stations[station].treated) else panic("it has treated ground")
+  @carve(edit gauges, station, Goal { treatment, share: @share })
+}
+
+fn Mover.carve(edit self, edit gauges: List<Size>, station: Size, goal: Goal) {
+  // Carving takes time in proportion to the branch, so a large one is tried less often.
+  if @rng.below(@stations[station].end - station) >= usual_branch_size { return }
+  wanted = carving.carve(@stations, gauges, station, goal, @budget, edit @work) else return
+  @add(edit gauges, wanted)
 }
 
 fn Mover.any_site(edit self) -> Size { @sites[@rng.below(@sites.size)] }

@@ -16,7 +16,7 @@ test "every change keeps the existing gauges and the budget" (seed: Int, cents: 
   all = stations.list(model.random_forest(seed, 20, 4))
   budget = Amount.units(Int(cents))
   existing = Scorer.new(all, 4, usual).existing_gauges()
-  var mover = Mover.new(all, budget) else return
+  var mover = Mover.new(all, budget, 80) else return
   var gauges = copy existing
   for _ in 0..100 {
     mover.change(edit gauges)

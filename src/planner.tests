@@ -1,5 +1,7 @@
 import ./model
 import ./network { Amount }
+import ./patches_file
+import ./reaches_file
 
 test "a plan is as good as the best that the model can find" (
   seed: Int,
@@ -13,4 +15,18 @@ test "a plan is as good as the best that the model can find" (
   expect chosen.is_best
   expect model.rank(forest, chosen.placement.gauged, criteria)
     == model.best_rank(forest, budget, criteria)
+}
+
+test "a treatment on the main stem gets all of the gauges that it needs, among 300 sites" {
+  var reaches = "reach,flows_into,gauge\nmain,,existing\n"
+  var patches = "patch,reach,area,treatment\nhill,main,100,burn\n"
+  for at in 0..300 {
+    reaches.add("r{at},main,possible\n")
+    patches.add("p{at},r{at},{if at % 30 == 0 { "60" } else { "0.01" }},\n")
+  }
+
+  forest = patches_file.parse(patches, reaches_file.parse(reaches))
+  criteria = Criteria { share: 80, area_ratio: 2 }
+  chosen = plan(forest, 10, criteria, 2_000_000)
+  expect model.rank(forest, chosen.placement.gauged, criteria) == (1, 1, -10, -10)
 }

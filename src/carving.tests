@@ -1,0 +1,41 @@
+import ./patches_file
+import ./reaches_file
+
+// The stations are numbered main 0, a 1, b 2, spring 3 and c 4. The treatments are burn 0 and
+// thin 1.
+fn carved(gauges: [Size], gauge: Size, goal: Goal, budget: Amount) -> List<Size>? {
+  reaches = """
+    reach,flows_into,gauge
+    main,,possible
+    a,main,possible
+    b,main,possible
+    spring,b,possible
+    c,main,possible
+    """
+  patches = """
+    patch,reach,area,treatment
+    1,main,10,burn
+    2,a,30,
+    3,b,15,
+    4,spring,5,thin
+    5,c,1,
+    """
+  all = stations.list(patches_file.parse(patches, reaches_file.parse(reaches)))
+  var work = 0
+  carve(all, gauges, gauge, goal, budget, edit work)
+}
+
+const burn = Goal { treatment: 0, share: 80 }
+
+test "it cuts off the large tributaries, and leaves the small one" {
+  expect carved([], 0, burn, 3) == [0, 1, 2]
+  expect carved([], 0, burn, 2) is none
+}
+
+test "it makes use of the gauges that are there" { expect carved([1], 0, burn, 2) == [0, 2] }
+
+test "it makes a control, unless the treated ground can't be cut off" {
+  untreated = Goal { treatment: none, share: 100 }
+  expect carved([], 2, untreated, 9) == [2, 3]
+  expect carved([], 0, untreated, 9) is none
+}
