@@ -4,12 +4,13 @@
 // after it, so what the later gauges isolate is settled, and that's what makes the bound tight.
 import ./network { Amount, Cost }
 import ./scoring { Candidate, Score, Scorer }
+import ./separable
 
 // Replaces `best` with any better set that it finds. Returns true if it got to the end, which
 // means that no set ranks higher, and false if it ran out of work first.
 pub fn search(edit scorer: Scorer, budget: Cost, work_limit: Int, edit best: Candidate) -> Bool {
   stations = scorer.stations
-  bound = Bound { budget, prices: stations.filter_map(station => station.cost).sorted() }
+  bound = Bound.new(scorer, budget)
   var gauges = scorer.existing_gauges(), added = List<Size>(), left: Amount = budget
   var next = stations.size, steps = 0
   last_step = scorer.work + work_limit
@@ -38,8 +39,19 @@ pub fn search(edit scorer: Scorer, budget: Cost, work_limit: Int, edit best: Can
   false
 }
 
-// `prices` has the cost of every possible site, cheapest first.
-data Bound { budget: Cost, prices: List<Cost> }
+data Bound {
+  budget: Cost,
+  prices: List<Cost>,          // This has every possible site's cost, cheapest first.
+  first_stations: List<Size>,  // No station before these can isolate each treatment.
+  sorted_first_stations: List<Size>,
+}
+
+fn Bound.new(scorer: Scorer, budget: Cost) -> Bound {
+  all = scorer.stations
+  first_stations = separable.first_stations(all, scorer.treatment_count(), scorer.criteria.share)
+  prices = all.filter_map(station => station.cost).sorted()
+  Bound { budget, prices, first_stations, sorted_first_stations: first_stations.sorted() }
+}
 
 // Whether adding gauges before station `next` might outrank `best`. The scorer has to have just
 // given `score` to `gauges`.
@@ -51,9 +63,12 @@ fn Bound.could_outrank(
   next: Size,
   best: Score,
 ) -> Bool {
-  var settled = 0
+  // `attainable` counts the treatments that are settled, or that an earlier station could isolate.
+  var settled = 0, attainable = @sorted_first_stations.partition_point(first => first < next)
   for same in scorer.isolating.chunks_by(found => found.treatment) {
-    if same.any(found => found.station >= next) { settled += 1 }
+    if not same.any(found => found.station >= next) { continue }
+    settled += 1
+    if @first_stations[same[0].treatment] >= next { attainable += 1 }
   }
 
   // The gauges before `next` are existing ones, whose zones can still change.
@@ -69,11 +84,11 @@ fn Bound.could_outrank(
     // Each gauge isolates at most one treatment, and a control isolates none. A new gauge changes
     // only its own zone and the next one downstream.
     by_gauges = settled + unsettled + more
-    isolated = min(min(by_gauges, score.isolated + 2 * more), scorer.treatment_count())
+    isolated = min(min(by_gauges, score.isolated + 2 * more), attainable)
     paired = min(isolated, if has_control { by_gauges } else { by_gauges - 1 })
     hope = Score { paired, isolated, cost, new_gauges: score.new_gauges + more }
     if hope.rank() > best.rank() { return true }
-    if paired == scorer.treatment_count() { return false }
+    if paired == attainable { return false }
   }
 
   false
