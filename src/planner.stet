@@ -33,5 +33,22 @@ fn propose(forest: Forest, budget: Cost, criteria: Criteria, work_limit: Int) ->
   annealing_work = min(work_limit / 2, all.size * all.size * 5000)
   annealing.search(edit scorer, budget, annealing_work, edit best)
   is_best = exhaustive.search(edit scorer, budget, work_limit - annealing_work, edit best)
+  drop_idle_gauges(edit scorer, edit best)
   (Set.of(best.gauges.map(gauge => all[gauge].reach)), is_best)
+}
+
+// A search that's cut short can leave new gauges that add nothing, and nobody should pay for those.
+fn drop_idle_gauges(edit scorer: Scorer, edit best: Candidate) {
+  loop {
+    count = best.gauges.size
+    for at in reverse 0..count {
+      if scorer.stations[best.gauges[at]].cost is none { continue }
+      var gauges = best.gauges
+      _ = gauges.remove(at)
+      score = scorer.score(gauges)
+      if score.beats(best.score) { best = Candidate { gauges, score } }
+    }
+
+    if best.gauges.size == count { return }
+  }
 }

@@ -30,3 +30,17 @@ test "a treatment on the main stem gets all of the gauges that it needs, among 3
   chosen = plan(forest, 10, criteria, 2_000_000)
   expect model.rank(forest, chosen.placement.gauged, criteria) == (1, 1, -10, -10)
 }
+
+test "every new gauge is needed, even if the search is cut short" (seed: Int, work: u16) {
+  set_time_limit(120s)
+  forest = model.random_forest(seed, 40, 8)
+  criteria = Criteria { share: 80, area_ratio: 2 }
+  gauged = plan(forest, 30, criteria, Int(work) % 5000).placement.gauged
+  with_all = model.rank(forest, gauged, criteria)
+  for at, reach in forest.stream.reaches {
+    if not gauged[at] or reach.site is :existing { continue }
+    var without = copy gauged
+    without[at] = false
+    expect model.rank(forest, without, criteria) < with_all
+  }
+}
