@@ -38,7 +38,7 @@ pub fn search(edit scorer: Scorer, budget: Cost, work_limit: Int, edit best: Can
 }
 
 // `sites` has the stations where a new gauge is affordable, and is never empty.
-// `with_treatment` has those with treated ground uphill.
+// `with_treatment` has those with treated ground of their own.
 type Mover {
   stations: [Station],
   budget: Cost,
@@ -54,7 +54,7 @@ type Mover {
 fn Mover.new(all: [Station], budget: Cost, share: Int) -> Mover? {
   var sites = List<Size>(), with_treatment = List<Size>(), total = 0.0
   for at, station in all {
-    if not station.treated.is_empty() { with_treatment.push(at) }
+    if not station.local_treatments.is_empty() { with_treatment.push(at) }
     if station.cost is some(cost) and cost <= budget {
       sites.push(at)
       total += F64(cost.units)
@@ -88,9 +88,11 @@ fn Mover.change(edit self, edit gauges: List<Size>) {
   }
 }
 
+// Tries to isolate a treatment just below its ground, or a little further downstream.
 fn Mover.carve_treatment(edit self, edit gauges: List<Size>) {
-  station = @rng.choice(@with_treatment) else return
-  (treatment, _) = @rng.choice(@stations[station].treated) else panic("it has treated ground")
+  var station = @rng.choice(@with_treatment) else return
+  treatment = @rng.choice(@stations[station].local_treatments) else panic("it has treated ground")
+  while @stations[station].below is some(below) and @rng.chance(0.5) { station = below }
   @carve(edit gauges, station, Goal { treatment, share: @share })
 }
 
@@ -103,14 +105,12 @@ fn Mover.carve(edit self, edit gauges: List<Size>, station: Size, goal: Goal) {
 
 fn Mover.any_site(edit self) -> Size { @sites[@rng.below(@sites.size)] }
 
-// A station that's a little way downstream or upstream, or on a branch beside this one.
+// The next station downstream, or one that's just upstream of this one or of that one.
 fn Mover.neighbor(edit self, station: Size) -> Size {
   start = if @rng.chance(0.6) { @stations[station].below else station } else { station }
   if start != station and @rng.chance(0.5) { return start }
 
-  var at = @rng.between(start, @stations[start].end - 1)
-  while at != start and @stations[at].below is some(below) and below != start { at = below }
-  at
+  @rng.choice(@stations[start].above) else start
 }
 
 // Removes a new gauge at random and returns it, or returns none if there isn't one.

@@ -5,9 +5,12 @@ import ./zones
 // Its areas are those of all the land uphill, which is what a gauge there reads.
 pub data Station {
   reach: Size,
-  cost: Cost?,   // An existing gauge has none.
-  below: Size?,  // This is the next station downstream.
-  end: Size,     // The stations upstream are those after this one, and before `end`.
+  cost: Cost?,             // An existing gauge has none.
+  below: Size?,            // This is the next station downstream.
+  end: Size,               // The stations upstream are those after this one, and before `end`.
+  above: List<Size> = [],  // These are the next stations upstream.
+  // These are on land that drains here before any other station.
+  local_treatments: List<Size> = [],
   area: Area = 0,
   untreated: Area = 0,
   treated: List<(Size, Area)> = [],
@@ -28,6 +31,7 @@ pub fn list(forest: Forest) -> List<Station> {
 
     station_on[reach] = stations.size
     below = if next_below[reach] is some(next) { station_on[next] } else { none }
+    if below is some(next) { stations[next].above.push(stations.size) }
     stations.push(Station { reach, cost, below, end: stations.size + 1 })
   }
 
@@ -42,6 +46,8 @@ pub fn list(forest: Forest) -> List<Station> {
       stations[at].untreated += patch.area
     }
   }
+
+  for at, own in treated { stations[at].local_treatments = own.keys() }
 
   // Each station passes its totals on to the next one downstream.
   for at in reverse 0..stations.size {

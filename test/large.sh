@@ -1,0 +1,30 @@
+#!/bin/sh
+# Runs the built program on networks of 100,000 reaches, far larger than any experimental forest's.
+set -eu
+
+# Every reach is a possible site and has one patch, and 20 of the patches are treated. Reach i flows
+# into the one that the awk expression $1 gives.
+plan() {
+  awk 'BEGIN {
+    print "reach,flows_into,gauge" > "reaches.csv"
+    print "patch,reach,area,treatment" > "patches.csv"
+    for (i = 0; i < 100000; i++) {
+      print "r" i "," (i == 0 ? ",existing" : "r" ('"$1"') ",possible") > "reaches.csv"
+      print "p" i ",r" i ",10," (i % 5000 == 4999 ? "t" i : "") > "patches.csv"
+    }
+  }'
+  "$PROGRAM" reaches.csv patches.csv --budget "$2" > out
+  head -n 3 out
+  grep -q "^Treatments: $3 isolated with a control" out
+  grep -q "^Budget: $2 of $2 spent" out
+  [ "$(grep -c '^  p[0-9]' out)" = 100000 ]
+}
+
+# In a star, each treatment takes one gauge, and they share a control.
+plan '0' 6 5
+
+# In a binary tree, the last ten treatments are on headwaters, and take one gauge each too.
+plan 'int((i - 1) / 2)' 6 5
+
+# In one long channel, only the top treatment can do with one gauge. The control is just below it.
+plan 'i - 1' 2 1
