@@ -21,3 +21,18 @@
 5. A control has no treated ground, and is similar in size to the area that it's paired with.
 6. Every treatment is accounted for: as isolated, still mixed or unmeasured.
 7. A plan is called the best possible only if no plan within the budget does better.
+
+## Other rules
+- Several treatments can share a control. Each gets the closest in size, by ratio, and the one
+  that's listed first if two are as close.
+- A gauge whose own area is empty neither isolates a treatment nor serves as a control.
+- A treatment that isn't isolated is "mixed" if any of it is measured, even if it's only diluted by
+  untreated ground, and "unmeasured" if none is.
+- Among plans that tie, the search leans to higher shares and closer controls, but doesn't promise
+  the best of those.
+- The same files and options always give the same plan. Effort is counted in steps, not by a clock.
+- Shares are compared exactly, and printed rounded down.
+- Names are case-sensitive. Headings, the words in the gauge column and the words for untreated
+  ground aren't. Spaces around a cell and blank rows are ignored.
+- If there's a cost column, every possible site needs a cost, which may be 0.
+- A number with too many decimal places is refused, not rounded. A cost or a ratio may have 2.

@@ -155,3 +155,16 @@ test "a reader that goes away ends the tool with 141" with scenarios {
     expect process.wait_for_exit(1m) == 141
   })
 }
+
+const example_reaches: [u8] = embed "../example/reaches.csv"
+const example_patches: [u8] = embed "../example/patches.csv"
+const readme: [u8] = embed "../README.md"
+
+test "the example prints what the README shows" with scenarios {
+  with_tool(() => {
+    write_file("r.csv", example_reaches)
+    write_file("p.csv", example_patches)
+    (shown, rest) = run_command("r.csv p.csv --budget 21000").stdout.cut_text("\nPatches\n")
+    expect rest is not none and readme.contains("```text\n{shown}```")
+  })
+}
