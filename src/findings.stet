@@ -29,14 +29,25 @@ spec fn can_be_paired(zone: Zone, control: Zone, criteria: Criteria) -> Bool {
     and zone.area.units * 100 <= control.area.units * criteria.area_ratio.units
 }
 
+// Each gauge has exactly one zone, in the order of the reaches, and nothing else has one.
+spec fn is_one_for_each_gauge(all: [Zone], gauged: [Bool]) -> Bool {
+  every zone in all { gauged.get(zone.gauge) == true }
+    and every at, is_gauged in gauged {
+      if is_gauged {
+        any zone in all { zone.gauge == at }
+      }
+    }
+    and every later, zone in all {
+      every earlier in 0..later { all[earlier].gauge < zone.gauge }
+    }
+}
+
 // Land belongs to the first gauge downstream, and each gauge's areas are those of its land.
 spec fn is_measured_rightly(found: Findings, forest: Forest, gauged: [Bool]) -> Bool {
   found.nearest.size == gauged.size
     and every at, gauge in found.nearest { gauge == zones.first_gauge(forest.stream, gauged, at) }
     and every zone in found.zones { zones.is_accurate(zone, forest, found.nearest) }
-    and every at, is_gauged in gauged {
-      is_gauged == any zone in found.zones { zone.gauge == at }
-    }
+    and is_one_for_each_gauge(found.zones, gauged)
 }
 
 // A gauge isolates a treatment if one has the required share, and only then.
@@ -74,13 +85,24 @@ pub fn assess(forest: Forest, gauged: [Bool], criteria: Criteria) -> Findings {
   claim are_right(result, forest, gauged, criteria)
 
   nearest = zones.nearest_gauges(forest.stream, gauged)
+  measured = measure_each(forest, gauged, nearest)
+  isolations = measured.map(zone => isolation(zone, measured, criteria))
+  Findings { nearest, zones: measured, isolations }
+}
+
+fn measure_each(forest: Forest, gauged: [Bool], nearest: [Size?]) -> List<Zone> {
+  require nearest.size == forest.stream.reaches.size
+  claim is_one_for_each_gauge(result, gauged)
+  claim every zone in result { zones.is_accurate(zone, forest, nearest) }
+
   var measured = List<Zone>()
   for at, is_gauged in gauged {
+    invariant every zone in measured { zone.gauge < at }
+
     if is_gauged { measured.push(zones.measure(forest, nearest, at)) }
   }
 
-  isolations = measured.map(zone => isolation(zone, measured, criteria))
-  Findings { nearest, zones: measured, isolations }
+  measured
 }
 
 fn isolation(zone: Zone, all: [Zone], criteria: Criteria) -> Isolation? {

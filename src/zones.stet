@@ -68,6 +68,7 @@ pub spec fn is_accurate(zone: Zone, forest: Forest, nearest: [Size?]) -> Bool {
       (zone.treated.get(treatment) else 0).units
         == area_under(forest, nearest, zone.gauge, treatment)
     }
+    and every _, area in zone.treated { area > 0 }
 }
 
 pub fn measure(forest: Forest, nearest: [Size?], gauge: Size) -> Zone {
