@@ -62,10 +62,28 @@ spec fn is_isolated_rightly(found: Findings, forest: Forest, share: Int) -> Bool
   }
 }
 
-// A zone has a control if any is untreated and similar, and its control is such a one.
+// Whether `a` is off from the zone's size by a smaller factor than `b` is.
+spec fn is_better_match(zone: Zone, a: Zone, b: Zone) -> Bool {
+  size = zone.area.units
+  max(a.area.units, size) * min(b.area.units, size)
+    < max(b.area.units, size) * min(a.area.units, size)
+}
+
+// A zone has a control if any is untreated and similar. Its control is the closest of those in
+// size, and the first if several are as close.
 spec fn is_paired_rightly(zone: Zone, control: Size?, all: [Zone], criteria: Criteria) -> Bool {
   match control {
-    some(at) => at < all.size and can_be_paired(zone, all[at], criteria)
+    some(at) => at < all.size
+      and can_be_paired(zone, all[at], criteria)
+      and every rival, other in all {
+        if can_be_paired(zone, other, criteria) {
+          if rival < at {
+            is_better_match(zone, all[at], other)
+          } else {
+            not is_better_match(zone, other, all[at])
+          }
+        }
+      }
     none => every other in all { not can_be_paired(zone, other, criteria) }
   }
 }
@@ -120,6 +138,8 @@ fn closest_control(zone: Zone, all: [Zone], criteria: Criteria) -> Size? {
 
   var closest: Size? = none
   for at, other in all {
+    invariant is_paired_rightly(zone, closest, all[..at], criteria)
+
     if not is_control(other.untreated, other.area) { continue }
     if not criteria.are_similar(zone.area, other.area) { continue }
     if closest is some(best) and not is_closer(zone.area, other.area, all[best].area) { continue }
