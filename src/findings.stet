@@ -2,13 +2,18 @@
 // of it from the search's own arithmetic.
 import ./criteria { Criteria, is_closer, is_control }
 import ./network { Forest }
+import ./outcomes { Outcome }
 import ./zones { Zone }
 
 // `control` is a position in the list of zones.
 pub data Isolation { treatment: Size, control: Size? }
 
-// `nearest` has an item for each reach. `zones` and `isolations` have one for each gauge.
-pub data Findings { nearest: List<Size?>, zones: List<Zone>, isolations: List<Isolation?> }
+pub data Findings {
+  nearest: List<Size?>,  // This has an item for each reach.
+  zones: List<Zone>,     // This and `isolations` have one for each gauge.
+  isolations: List<Isolation?>,
+  outcomes: List<Outcome>,  // This has one for each treatment.
+}
 
 spec fn has_share(
   forest: Forest,
@@ -88,9 +93,29 @@ spec fn is_paired_rightly(zone: Zone, control: Size?, all: [Zone], criteria: Cri
   }
 }
 
+spec fn has_measured_patch(forest: Forest, gauged: [Bool], treatment: Size) -> Bool {
+  any patch in forest.patches {
+    patch.treatment == treatment
+      and zones.first_gauge(forest.stream, gauged, patch.reach) is not none
+  }
+}
+
+// Every treatment has an outcome. One that isn't isolated is mixed if the water from any of its
+// patches meets a gauge, and otherwise unmeasured.
+spec fn is_accounted_for(found: Findings, forest: Forest, gauged: [Bool]) -> Bool {
+  found.outcomes.size == forest.treatments.size and every treatment, outcome in found.outcomes {
+    outcome == outcomes.expected(
+      treatment,
+      has_measured_patch(forest, gauged, treatment),
+      found.isolations,
+    )
+  }
+}
+
 pub spec fn are_right(found: Findings, forest: Forest, gauged: [Bool], criteria: Criteria) -> Bool {
   is_measured_rightly(found, forest, gauged)
     and is_isolated_rightly(found, forest, criteria.share)
+    and is_accounted_for(found, forest, gauged)
     and every at, zone in found.zones {
       if found.isolations[at] is some(isolated) {
         is_paired_rightly(zone, isolated.control, found.zones, criteria)
@@ -105,7 +130,20 @@ pub fn assess(forest: Forest, gauged: [Bool], criteria: Criteria) -> Findings {
   nearest = zones.nearest_gauges(forest.stream, gauged)
   measured = measure_each(forest, gauged, nearest)
   isolations = measured.map(zone => isolation(zone, measured, criteria))
-  Findings { nearest, zones: measured, isolations }
+  found = Findings {
+    nearest,
+    zones: measured,
+    isolations,
+    outcomes: outcomes.list(forest.treatments.size, measured, isolations),
+  }
+
+  prove every treatment in 0..forest.treatments.size {
+    outcomes.is_in_a_zone(found.zones, treatment) == has_measured_patch(forest, gauged, treatment)
+  } by {
+    zones_have_the_measured_treatments(found, forest, gauged, treatment)
+  }
+
+  found
 }
 
 fn measure_each(forest: Forest, gauged: [Bool], nearest: [Size?]) -> List<Zone> {
@@ -189,4 +227,23 @@ proof fn treatments_do_not_overlap(
   require a != b
   claim zones.area_under(forest, nearest, gauge, a) + zones.area_under(forest, nearest, gauge, b)
     <= zones.own_area(forest, nearest, gauge)
+}
+
+proof fn zones_have_the_measured_treatments(
+  found: Findings,
+  forest: Forest,
+  gauged: [Bool],
+  treatment: Size,
+) {
+  require gauged.size == forest.stream.reaches.size, is_measured_rightly(found, forest, gauged)
+  claim outcomes.is_in_a_zone(found.zones, treatment)
+    == has_measured_patch(forest, gauged, treatment)
+
+  prove every zone in found.zones {
+    zone.treated.has(treatment) == any patch in forest.patches {
+      patch.treatment == treatment and zones.belongs(found.nearest, patch.reach, zone.gauge)
+    }
+  } by {
+    zones.lists_just_its_treatments(zone, forest, found.nearest, treatment)
+  }
 }

@@ -5,7 +5,7 @@ import ./network { Amount, Area, Forest, Patch, Reach, Site, Stream }
 
 // Its numbers are small and whole, so that ties and exact thresholds are common. It may have
 // several outlets, reaches with no land, free sites, and treatments that are scattered.
-pub fn random_forest(seed: Int, size: Size, treatments: Size) -> Forest {
+pub fn random_forest(seed: Int, size: Size, treatment_count: Size) -> Forest {
   var rng = random.new(seed), reaches = List<Reach>(), patches = List<Patch>()
   for at in 0..size {
     site: Site = match rng.below(8) {
@@ -19,45 +19,59 @@ pub fn random_forest(seed: Int, size: Size, treatments: Size) -> Forest {
     reaches.push(Reach { name: "r{at}", downstream, site })
 
     for _ in 0..rng.below(3) {
-      treatment: Size? = if rng.chance(0.5) { rng.below(treatments) } else { none }
+      treatment: Size? = if rng.chance(0.5) { rng.below(treatment_count) } else { none }
       area = Area.units(1_000_000 * rng.between(1, 8))
       patches.push(Patch { name: "p{patches.size}", reach: at, area, treatment })
     }
   }
 
-  names = List.filled_by(treatments, at => "t{at}")
+  names = List.filled_by(treatment_count, at => "t{at}")
   Forest { stream: Stream { reaches }, patches, treatments: names }
 }
 
-fn gauge_for(forest: Forest, gauged: [Bool], reach: Size) -> Size? {
+pub fn gauge_for(forest: Forest, gauged: [Bool], reach: Size) -> Size? {
   if gauged[reach] { return reach }
   gauge_for(forest, gauged, try forest.stream.reaches[reach].downstream)
 }
 
-// How many treatments are paired and isolated, and then the cost and the number of the new gauges,
-// both negated so that higher is better.
-pub fn rank(forest: Forest, gauged: [Bool], criteria: Criteria) -> (Int, Int, Amount, Int) {
+// The patches that belong to each reach's gauge. A reach with no gauge has none.
+pub fn own_land(forest: Forest, gauged: [Bool]) -> List<List<Patch>> {
   var land = List.filled(gauged.size, List<Patch>())
   for patch in forest.patches {
     if gauge_for(forest, gauged, patch.reach) is some(gauge) { land[gauge].push(patch) }
   }
 
+  land
+}
+
+// Sets of treatments, each of which is a part of the next.
+pub data Treatments { paired: Set<Int>, isolated: Set<Int>, measured: Set<Int> }
+
+pub fn treatments(forest: Forest, gauged: [Bool], criteria: Criteria) -> Treatments {
+  var land = own_land(forest, gauged)
   land.retain(own => not own.is_empty())
   controls = land.filter(own => own.all(patch => patch.treatment is none)).map(own => size_of(own))
-  var isolated = Set<Int>(), paired = Set<Int>()
+  var found = Treatments { paired: Set(), isolated: Set(), measured: Set() }
   for own in land {
     whole = size_of(own)
     ratio = i128(criteria.area_ratio.units)
     for treatment in 0..forest.treatments.size {
       part = size_of(own.filter(patch => patch.treatment == treatment))
+      if part > 0 { found.measured.add(treatment) }
       if part * 100 < whole * criteria.share { continue }
-      isolated.add(treatment)
+      found.isolated.add(treatment)
       if controls.any(area => area * 100 <= whole * ratio and whole * 100 <= area * ratio) {
-        paired.add(treatment)
+        found.paired.add(treatment)
       }
     }
   }
 
+  found
+}
+
+// How many treatments are paired and isolated, and then the cost and the number of the new gauges,
+// both negated so that higher is better.
+pub fn rank(forest: Forest, gauged: [Bool], criteria: Criteria) -> (Int, Int, Amount, Int) {
   var cost: Amount = 0, count = 0
   for at, reach in forest.stream.reaches {
     if gauged[at] and reach.site is :possible(price) {
@@ -66,10 +80,11 @@ pub fn rank(forest: Forest, gauged: [Bool], criteria: Criteria) -> (Int, Int, Am
     }
   }
 
-  (paired.size, isolated.size, -cost, -count)
+  found = treatments(forest, gauged, criteria)
+  (found.paired.size, found.isolated.size, -cost, -count)
 }
 
-fn size_of(patches: [Patch]) -> Int { patches.sum(patch => patch.area.units) }
+pub fn size_of(patches: [Patch]) -> Int { patches.sum(patch => patch.area.units) }
 
 // Tries every set of possible sites.
 pub fn best_rank(forest: Forest, budget: Amount, criteria: Criteria) -> (Int, Int, Amount, Int) {

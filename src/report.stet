@@ -2,26 +2,18 @@
 import unicode
 import ./findings { Findings }
 import ./network { Amount, Area, Cost, Forest }
+import ./outcomes { Outcome }
 import ./planner { Plan }
 
 type Table = List<List<Text>>
 
-// The best that any gauge does for a treatment.
-table Outcome | label: Str {
-  paired      | "isolated with a control"
-  unpaired    | "isolated without one"
-  mixed       | "mixed"
-  unmeasured  | "unmeasured"
-}
-
 pub fn describe(forest: Forest, budget: Cost, plan: Plan) -> Text {
   found = plan.findings
-  outcomes = treatment_outcomes(forest, found)
   sections = [
-    summary(plan, budget, outcomes),
+    summary(plan, budget),
     sites_section(forest, found),
     isolated_section(forest, found),
-    mixed_section(forest, found, outcomes.map(outcome => outcome is :paired | :unpaired)),
+    mixed_section(forest, found),
     unmeasured_section(forest, found),
     gauges_section(forest, found),
     patches_section(forest, found),
@@ -29,22 +21,8 @@ pub fn describe(forest: Forest, budget: Cost, plan: Plan) -> Text {
   sections.join("\n")
 }
 
-fn treatment_outcomes(forest: Forest, found: Findings) -> List<Outcome> {
-  var outcomes = List.filled(forest.treatments.size, Outcome.unmeasured)
-  for zone in found.zones {
-    for treatment, _ in zone.treated { outcomes[treatment] = :mixed }
-  }
-
-  for isolation in found.isolations {
-    isolated = isolation else continue
-    edit outcome = outcomes[isolated.treatment]
-    outcome = if isolated.control is not none or outcome is :paired { :paired } else { :unpaired }
-  }
-
-  outcomes
-}
-
-fn summary(plan: Plan, budget: Cost, outcomes: [Outcome]) -> Text {
+fn summary(plan: Plan, budget: Cost) -> Text {
+  outcomes = plan.findings.outcomes
   counts = Outcome.all.map(kind => "{outcomes.count(outcome => outcome == kind)} {kind.label}")
   verdict = if plan.is_best {
     "No plan within the budget does better."
@@ -98,7 +76,8 @@ fn isolated_section(forest: Forest, found: Findings) -> Text {
 }
 
 // Lists each gauge that measures a treatment which no gauge isolates.
-fn mixed_section(forest: Forest, found: Findings, is_isolated: [Bool]) -> Text {
+fn mixed_section(forest: Forest, found: Findings) -> Text {
+  is_isolated = found.outcomes.map(outcome => outcome is :paired | :unpaired)
   var rows = Table()
   for zone in found.zones {
     if zone.treated.all((treatment, _) => is_isolated[treatment]) { continue }

@@ -1,27 +1,68 @@
+// These tests read the printed report back, and compare it with the model.
 import ./criteria { Criteria }
 import ./model
 
-test "every treatment is counted once, and named in the right section" (seed: Int, dollars: u8) {
-  set_time_limit(120s)
+// A random forest, the reaches that its plan gauges, and the report on that plan.
+data Printed { forest: Forest, criteria: Criteria, gauged: List<Bool>, text: Text }
+
+fn print_plan(seed: Int, dollars: u8) -> Printed {
   forest = model.random_forest(seed, 20, 5)
-  criteria = Criteria { share: 80, area_ratio: 2 }
+  criteria = Criteria { share: [80, 51, 100][seed.floor_mod(3)], area_ratio: 2 }
   budget = Amount.units(100 * (Int(dollars) % 6))
   plan = planner.plan(forest, budget, criteria, 2000)
-  (paired, isolated, _, _) = model.rank(forest, plan.placement.gauged, criteria)
-  outcomes = treatment_outcomes(forest, plan.findings)
-  expect outcomes.count(outcome => outcome is :paired) == paired
-  expect outcomes.count(outcome => outcome is :unpaired) == isolated - paired
+  text = describe(forest, budget, plan)
+  Printed { forest, criteria, gauged: plan.placement.gauged, text }
+}
 
-  sections = describe(forest, budget, plan).split_text("\n\n").map(part => "{part}")
-  for at, name in forest.treatments {
-    // A treatment comes from a patch in a real file, but a random forest's may have none.
-    if not forest.patches.any(patch => patch.treatment == at) { continue }
-    title = match outcomes[at] {
-      :paired | :unpaired => "Isolated treatments\n"
-      :mixed => "Treatments still mixed\n"
-      :unmeasured => "Treated ground that no gauge measures\n"
+// The cells of a section, without its headings.
+fn Printed.rows(self, title: Str) -> Table {
+  part = @text.split_text("\n\n").first_where(each_part => each_part.starts_with(title))
+    else panic("the report has every section")
+  if part.trim() == "{title}: none" { return [] }
+  part.lines()[2..].map(line => {
+    line.split_text("  ").filter(cell => not cell.is_blank()).map(cell => "{cell.trim()}")
+  })
+}
+
+fn Printed.names(self, treatments: Set<Int>) -> Set<Text> {
+  Set.of(treatments.map(at => @forest.treatments[at]))
+}
+
+fn first_cells(rows: Table) -> Set<Text> { Set.of(rows.map(row => row[0])) }
+
+test "every treatment is counted once, and named in the right section" (seed: Int, dollars: u8) {
+  set_time_limit(120s)
+  printed = print_plan(seed, dollars)
+  forest = printed.forest
+  expected = model.treatments(forest, printed.gauged, printed.criteria)
+  mixed = expected.measured.difference(expected.isolated)
+  counts = [
+    "{expected.paired.size} isolated with a control",
+    "{expected.isolated.size - expected.paired.size} isolated without one",
+    "{mixed.size} mixed",
+    "{forest.treatments.size - expected.measured.size} unmeasured",
+  ]
+  expect printed.text.lines()[0] == "Treatments: {counts.join(", ")}."
+
+  isolated = printed.rows("Isolated treatments")
+  expect first_cells(isolated) == printed.names(expected.isolated)
+  expect first_cells(isolated.filter(row => row[4] != "(none)")) == printed.names(expected.paired)
+
+  var called_mixed = Set<Text>()
+  for row in printed.rows("Treatments still mixed") {
+    for part in row[1].split_text(", ") {
+      name = part.cut(' ').0
+      if name != "untreated" and not part.ends_with("(isolated)") { called_mixed.add(name) }
     }
-
-    expect sections.any(part => part.starts_with(title) and part.contains(" {name} "))
   }
+
+  expect called_mixed == printed.names(mixed)
+
+  var missed = Set<Int>()
+  for patch in forest.patches {
+    if model.gauge_for(forest, printed.gauged, patch.reach) is not none { continue }
+    if patch.treatment is some(treatment) { missed.add(treatment) }
+  }
+
+  expect first_cells(printed.rows("Treated ground that no gauge measures")) == printed.names(missed)
 }

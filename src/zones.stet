@@ -88,3 +88,15 @@ pub fn measure(forest: Forest, nearest: [Size?], gauge: Size) -> Zone {
 
   zone
 }
+
+pub proof fn lists_just_its_treatments(
+  zone: Zone,
+  forest: Forest,
+  nearest: [Size?],
+  treatment: Size,
+) {
+  require is_accurate(zone, forest, nearest)
+  claim zone.treated.has(treatment) == any patch in forest.patches {
+    patch.treatment == treatment and belongs(nearest, patch.reach, zone.gauge)
+  }
+}
