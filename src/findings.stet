@@ -3,16 +3,20 @@
 import ./criteria { Criteria, is_closer, is_control }
 import ./network { Forest }
 import ./outcomes { Outcome }
+import ./subtractions
 import ./zones { Zone }
 
 // `control` is a position in the list of zones.
 pub data Isolation { treatment: Size, control: Size? }
 
+// `nearest` and `subtracted` have an item for each reach, `zones` and `isolations` one for each
+// gauge, and `outcomes` one for each treatment.
 pub data Findings {
-  nearest: List<Size?>,  // This has an item for each reach.
-  zones: List<Zone>,     // This and `isolations` have one for each gauge.
+  nearest: List<Size?>,
+  subtracted: List<List<Size>>,
+  zones: List<Zone>,
   isolations: List<Isolation?>,
-  outcomes: List<Outcome>,  // This has one for each treatment.
+  outcomes: List<Outcome>,
 }
 
 spec fn has_share(
@@ -114,6 +118,7 @@ spec fn is_accounted_for(found: Findings, forest: Forest, gauged: [Bool]) -> Boo
 
 pub spec fn are_right(found: Findings, forest: Forest, gauged: [Bool], criteria: Criteria) -> Bool {
   is_measured_rightly(found, forest, gauged)
+    and subtractions.are_exact(forest.stream, gauged, found.subtracted)
     and is_isolated_rightly(found, forest, criteria.share)
     and is_accounted_for(found, forest, gauged)
     and every at, zone in found.zones {
@@ -132,6 +137,7 @@ pub fn assess(forest: Forest, gauged: [Bool], criteria: Criteria) -> Findings {
   isolations = measured.map(zone => isolation(zone, measured, criteria))
   found = Findings {
     nearest,
+    subtracted: subtractions.list(forest.stream, gauged),
     zones: measured,
     isolations,
     outcomes: outcomes.list(forest.treatments.size, measured, isolations),

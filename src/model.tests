@@ -34,6 +34,12 @@ pub fn gauge_for(forest: Forest, gauged: [Bool], reach: Size) -> Size? {
   gauge_for(forest, gauged, try forest.stream.reaches[reach].downstream)
 }
 
+// Whether the water from `reach` is in the reading of a gauge at `gauge`.
+pub fn passes(forest: Forest, reach: Size, gauge: Size) -> Bool {
+  reach == gauge
+    or (forest.stream.reaches[reach].downstream is some(below) and passes(forest, below, gauge))
+}
+
 // The patches that belong to each reach's gauge. A reach with no gauge has none.
 pub fn own_land(forest: Forest, gauged: [Bool]) -> List<List<Patch>> {
   var land = List.filled(gauged.size, List<Patch>())

@@ -110,22 +110,18 @@ fn unmeasured_section(forest: Forest, found: Findings) -> Text {
 }
 
 fn gauges_section(forest: Forest, found: Findings) -> Text {
-  var readings = forest.stream.reaches.map(reach => reach.name)
-  for zone in found.zones {
-    below = forest.stream.reaches[zone.gauge].downstream else continue
-    if found.nearest[below] is some(next) {
-      readings[next] += " - {reach_name(forest, zone.gauge)}"
-    }
-  }
-
   var rows = Table()
   for zone in found.zones {
     reach = forest.stream.reaches[zone.gauge]
     status = if reach.site is :existing { "existing" } else { "new" }
-    rows.push([reach.name, status, number(zone.area), readings[zone.gauge]])
+    rows.push([reach.name, status, number(zone.area), subtraction(forest, found, zone.gauge)])
   }
 
   section("Gauges", ["gauge", "status", "own area", "reading for its own area"], rows)
+}
+
+fn subtraction(forest: Forest, found: Findings, gauge: Size) -> Text {
+  ([gauge] + found.subtracted[gauge]).map(reach => reach_name(forest, reach)).join(" - ")
 }
 
 fn patches_section(forest: Forest, found: Findings) -> Text {

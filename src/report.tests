@@ -66,3 +66,37 @@ test "every treatment is counted once, and named in the right section" (seed: In
 
   expect first_cells(printed.rows("Treated ground that no gauge measures")) == printed.names(missed)
 }
+
+// Each patch gives off a different power of two, so a reading says which patches are in it.
+fn flow_from(forest: Forest, is_counted: fn(Size) -> Bool) -> Int {
+  var total = 0
+  for at, patch in forest.patches {
+    if is_counted(patch.reach) { total += 1 << at }
+  }
+
+  total
+}
+
+fn reach_called(forest: Forest, name: Str) -> Size {
+  forest.stream.reaches.find_where(reach => reach.name == name) else panic("no reach is {name}")
+}
+
+test "each printed subtraction leaves the water from that gauge's own area" (
+  seed: Int,
+  dollars: u8,
+) {
+  set_time_limit(120s)
+  printed = print_plan(seed, dollars)
+  forest = printed.forest
+  rows = printed.rows("Gauges")
+  expect rows.size == printed.gauged.count(is_gauged => is_gauged)
+  expect first_cells(rows).size == rows.size
+  for row in rows {
+    gauge = reach_called(forest, row[0])
+    terms = row[3].split_text(" - ").map(name => reach_called(forest, name))
+    expect terms[0] == gauge and terms.all(term => printed.gauged[term])
+    readings = terms.map(term => flow_from(forest, reach => model.passes(forest, reach, term)))
+    expect readings[0] - readings[1..].sum()
+      == flow_from(forest, reach => model.gauge_for(forest, printed.gauged, reach) == gauge)
+  }
+}
