@@ -21,6 +21,7 @@
 5. A control has no treated ground, and is similar in size to the area that it's paired with.
 6. Every treatment is accounted for: as isolated, still mixed or unmeasured.
 7. A plan is called the best possible only if no plan within the budget does better.
+8. The subtraction that's printed for a gauge leaves exactly its own area.
 
 ## Other rules
 - Several treatments can share a control. Each gets the closest in size, by ratio, and the one
@@ -31,6 +32,8 @@
 - Among plans that tie, the search leans to higher shares and closer controls, but doesn't promise
   the best of those.
 - The same files and options always give the same plan. Effort is counted in steps, not by a clock.
+- In a subtraction, a name that has a quotation mark, or both a dash and a space, is quoted as in
+  CSV, so that a reach called "east - upper" isn't read as two gauges.
 - Shares are compared exactly, and printed rounded down.
 - Names are case-sensitive. Headings, the words in the gauge column and the words for untreated
   ground aren't. Spaces around a cell and blank rows are ignored.

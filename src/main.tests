@@ -94,6 +94,24 @@ test "a new gauge separates two treatments, and the rest of the budget is kept" 
   })
 }
 
+test "a dash in a name can't be taken for a subtraction" with scenarios {
+  gauges = """
+    Gauges
+      gauge         status    own area  reading for its own area
+      weir          existing  0         weir - "east - upper" - east
+      east - upper  existing  0         "east - upper"
+      east          existing  0         east - upper
+      upper         existing  0         upper
+
+    """
+  with_tool(() => {
+    rows = ["weir,", "east - upper,weir", "east,weir", "upper,east"].map(row => "{row},existing\n")
+    write_file("r.csv", "reach,flows_into,gauge\n{rows.join("")}")
+    write_file("p.csv", "patch,reach,area,treatment\n")
+    expect run_command("r.csv p.csv --budget 0").stdout.contains(gauges)
+  })
+}
+
 test "files with no rows make an empty plan" with scenarios {
   with_tool(() => {
     write_file("r.csv", "reach,flows_into,gauge\n")

@@ -121,7 +121,16 @@ fn gauges_section(forest: Forest, found: Findings) -> Text {
 }
 
 fn subtraction(forest: Forest, found: Findings, gauge: Size) -> Text {
-  ([gauge] + found.subtracted[gauge]).map(reach => reach_name(forest, reach)).join(" - ")
+  ([gauge] + found.subtracted[gauge]).map(reach => term(reach_name(forest, reach))).join(" - ")
+}
+
+// Quotes a name as CSV does, if it could be taken for a subtraction or for a quoted name.
+fn term(name: Str) -> Text {
+  if (name.has('-') and name.has(' ')) or name.has('"') {
+    "\"{name.replace(`"`, `""`)}\""
+  } else {
+    name
+  }
 }
 
 fn patches_section(forest: Forest, found: Findings) -> Text {
@@ -169,3 +178,5 @@ fn percentage(part: Area, whole: Area) -> Text {
 expect percentage(79.999, 100) == "79.9%" and percentage(3, 3) == "100.0%"
 expect percentage(0.000001, 100) == "<0.1%"
 expect number(Area.units(100_000_000)) == "100" and number(Area.units(2_500_000)) == "2.5"
+expect term("W-3") == "W-3" and term("north fork") == "north fork"
+expect term("- a") == `"- a"` and term(`6" pipe`) == `"6"" pipe"`

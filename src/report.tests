@@ -94,8 +94,8 @@ test "each printed subtraction leaves the water from that gauge's own area" (
   for row in rows {
     gauge = reach_called(forest, row[0])
     terms = row[3].split_text(" - ").map(name => reach_called(forest, name))
-    expect terms[0] == gauge and terms.all(term => printed.gauged[term])
-    readings = terms.map(term => flow_from(forest, reach => model.passes(forest, reach, term)))
+    expect terms[0] == gauge and terms.all(at => printed.gauged[at])
+    readings = terms.map(at => flow_from(forest, reach => model.passes(forest, reach, at)))
     expect readings[0] - readings[1..].sum()
       == flow_from(forest, reach => model.gauge_for(forest, printed.gauged, reach) == gauge)
   }
