@@ -29,16 +29,41 @@ pub data Forest { stream: Stream, patches: List<Patch>, treatments: List<Text> }
       and if patch.treatment is some(treatment) { treatment < treatments.size }
   }
 
+// No position is listed twice, and each comes after the one that it flows into.
+pub spec fn is_outlets_first(order: [Size], downstream: [Size?]) -> Bool {
+  order.all_distinct(at => at) and every place, at in order {
+    at < downstream.size and if downstream[at] is some(below) { order[..place].has(below) }
+  }
+}
+
 // Takes the position that each item flows into, and lists the positions so that each is directly
 // followed by all that's upstream of it. One whose water never gets to an outlet is left out.
 pub fn outlets_first(downstream: [Size?]) -> List<Size> {
+  claim is_outlets_first(result, downstream)
+
   var inflows = List.filled(downstream.size, List<Size>()), waiting = List<Size>()
   for at, target in reverse downstream {
+    invariant inflows.size == downstream.size
+    invariant waiting.all_distinct(item => item)
+    invariant every item in waiting { at <= item < downstream.size and downstream[item] is none }
+    invariant every items in inflows { items.all_distinct(item => item) }
+    invariant every below, items in inflows {
+      every item in items { at <= item < downstream.size and downstream[item] == below }
+    }
+
     if target is some(below) { inflows[below].push(at) } else { waiting.push(at) }
   }
 
   var order = List<Size>()
   while waiting.pop() is some(at) {
+    invariant is_outlets_first(order, downstream)
+    invariant waiting.all_distinct(item => item)
+    invariant every item in waiting {
+      item < downstream.size
+        and not order.has(item)
+        and if downstream[item] is some(below) { order.has(below) }
+    }
+
     order.push(at)
     waiting.extend(inflows[at])
   }

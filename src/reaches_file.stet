@@ -2,13 +2,66 @@
 import ./network { Amount, Cost, Reach, Site, Stream }
 import ./sheet { Row }
 
+spec fn is_site_of(site: Site, row: Row) -> Bool {
+  word = row.text("gauge").lower_ascii()
+  match site {
+    :unsuitable => word == ""
+    :existing => word == "existing"
+    :possible(cost) => word == "possible" and match row.optional_cell("cost") {
+      some(cell) => Amount.read(cell) == cost
+      none => cost == 1
+    }
+  }
+}
+
+// `reach` has the row's name and site, and flows into the reach that the row names.
+spec fn is_read_from(reach: Reach, row: Row, all: [Reach]) -> Bool {
+  reach.name == row.text("reach") and is_site_of(reach.site, row) and match reach.downstream {
+    some(below) => below < all.size and all[below].name == row.text("flows_into")
+    none => row.text("flows_into") == ""
+  }
+}
+
 pub fn parse(text: Str) -> Stream {
-  rows = sheet.rows(text, ["reach", "flows_into", "gauge"])
+  from_rows(sheet.rows(text, ["reach", "flows_into", "gauge"]))
+}
+
+fn from_rows(rows: [Row]) -> Stream {
+  // The reaches are reordered, but none is lost, added or changed, and a name picks out just one.
+  claim if succeeds {
+    every row in rows {
+      any reach in result.reaches { is_read_from(reach, row, result.reaches) }
+    }
+  }
+
+  claim if succeeds {
+    every reach in result.reaches {
+      any row in rows { is_read_from(reach, row, result.reaches) }
+    }
+  }
+
+  claim if succeeds { result.reaches.all_distinct(reach => reach.name) }
+
   positions = sheet.index_by_name(rows, "reach")
   downstream = rows.map(row => read_downstream(row, positions))
+  order = network.outlets_first(downstream)
+  prove every at, row in rows {
+    match downstream[at] {
+      some(below) => below < rows.size and rows[below].text("reach") == row.text("flows_into")
+      none => row.text("flows_into") == ""
+    }
+  }
 
   var reaches = List<Reach>(), moved_to = List<Size?>.filled(rows.size, none)
-  for at in network.outlets_first(downstream) {
+  for done, at in order {
+    invariant reaches.size == done and moved_to.size == rows.size
+    invariant every place in 0..done { moved_to[order[place]] == place }
+    invariant every from, to in moved_to {
+      if to is some(place) { place < done and order[place] == from }
+    }
+
+    invariant every place, reach in reaches { is_read_from(reach, rows[order[place]], reaches) }
+
     moved_to[at] = reaches.size
     reaches.push(Reach {
       name: rows[at].cell("reach"),
@@ -34,6 +87,8 @@ fn read_downstream(row: Row, positions: Map<Text, Size>) -> Size? {
 }
 
 fn read_site(row: Row) -> Site {
+  claim if succeeds { is_site_of(result, row) }
+
   match row.cell("gauge").lower_ascii() {
     "" => :unsuitable
     "existing" => :existing

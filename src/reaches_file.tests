@@ -1,3 +1,6 @@
+import ./model
+import ./samples
+
 fn refusal(rows: Str) -> Text {
   _ = parse("reach,flows_into,gauge,cost\n{rows}") catch e { return "{e.line}: {e.message}" }
   "accepted"
@@ -30,4 +33,30 @@ test "what isn't a stream tree is refused" {
   expect refusal("a,,,\na,,,") == `3: reach "a" is already on line 2`
   expect refusal(",,existing,") == "2: the reach has no name"
   expect refusal("a,,yes,") == `2: the gauge has to be "existing", "possible" or blank`
+}
+
+test "each reach keeps its downstream reach, site and cost, whatever the rows' order" (
+  seed: Int,
+  size: u8,
+) {
+  stream = model.random_forest(seed, Int(size) % 60, 1).stream
+  parsed = parse(samples.reaches_csv(stream, seed))
+  expect samples.reach_rows(parsed).sorted() == samples.reach_rows(stream).sorted()
+}
+
+test "a file is accepted just when all of its water gets to an outlet" {
+  // Each of four reaches flows into one of the four, or is an outlet, which is written as 4.
+  targets = [each(0..=4), each(0..=4), each(0..=4), each(0..=4)]
+  rows = List.filled_by(4, at => "{at},{["0", "1", "2", "3", ""][targets[at]]},,\n")
+  var places = [0, 1, 2, 3] + List<Int>()
+  for _ in 0..4 { places = places.map(at => targets.get(at) else 4) }
+  expect refusal(rows.join("")) == match places.find_where(at => at != 4) {
+    some(at) => "{at + 2}: the water from reach \"{at}\" runs in a circle"
+    none => "accepted"
+  }
+}
+
+test "names are matched exactly" {
+  stream = parse("reach,flows_into,gauge\nb,A,\nc,a,\na,,\nA,,\n")
+  expect samples.reach_rows(stream).map(row => row[..2].join(">")) == ["a>", "c>a", "A>", "b>A"]
 }

@@ -9,6 +9,9 @@ pub type Row { pub readonly line: Int, cells: Map<Text, Text> }
 // Returns none if the file has no such column.
 pub fn Row.optional_cell(self, column: Str) -> Str? { try @cells.get(column) }
 
+// A cell's text, for claims. It's empty if the file has no such column.
+pub spec fn Row.text(self, column: Str) -> Str { @optional_cell(column) else "" }
+
 // For a column that `rows` was told to require.
 pub fn Row.cell(self, column: Str) -> Str {
   @optional_cell(column) else panic("`rows` checks for the required columns")
@@ -43,10 +46,19 @@ fn parse(text: Str, required: [Str]) -> List<Row> {
   found
 }
 
+pub spec fn is_index(positions: Map<Text, Size>, named: [Row], column: Str) -> Bool {
+  every at, row in named { positions.get(row.text(column)) == at }
+    and every name, at in positions { at < named.size and named[at].text(column) == name }
+}
+
 // Returns the position of the row that has each name in this column. Every row needs its own.
 pub fn index_by_name(named: [Row], column: Str) -> Map<Text, Size> {
+  claim if succeeds { is_index(result, named, column) }
+
   var positions = Map<Text, Size>()
   for at, row in named {
+    invariant is_index(positions, named[..at], column)
+
     name = row.cell(column)
     if name.is_empty() { fail row.mistake("the {column} has no name") }
     if positions.get(name) is some(first) {
