@@ -2,15 +2,64 @@
 import ./network { Area, Forest, Patch, PatchArea, Stream }
 import ./sheet { Row }
 
+// `patch` has the row's name and area, and refers to the reach and the treatment that the row
+// names.
+spec fn is_read_from(patch: Patch, row: Row, stream: Stream, treatments: [Text]) -> Bool {
+  patch.name == row.text("patch")
+    and patch.reach < stream.reaches.size
+    and stream.reaches[patch.reach].name == row.text("reach")
+    and Area.read(row.text("area")) == patch.area
+    and (patch.treatment is none)
+      == ["", "none", "untreated", "control"].has(row.text("treatment").lower_ascii())
+    and if patch.treatment is some(at) {
+      at < treatments.size and treatments[at] == row.text("treatment")
+    }
+}
+
 pub fn parse(text: Str, take stream: Stream) -> Forest {
-  rows = sheet.rows(text, ["patch", "reach", "area", "treatment"])
+  from_rows(sheet.rows(text, ["patch", "reach", "area", "treatment"]), stream)
+}
+
+fn from_rows(rows: [Row], take stream: Stream) -> Forest {
+  claim if succeeds {
+    result.stream == old stream and result.patches.size == rows.size
+  }
+
+  claim if succeeds {
+    every at, patch in result.patches {
+      is_read_from(patch, rows[at], result.stream, result.treatments)
+    }
+  }
+
+  // No treatment is listed twice, or has no land.
+  claim if succeeds { result.treatments.all_distinct(name => name) }
+  claim if succeeds {
+    every at in 0..result.treatments.size {
+      any patch in result.patches { patch.treatment == at }
+    }
+  }
+
   _ = sheet.index_by_name(rows, "patch")
 
   var reaches = Map<Text, Size>()
-  for at, reach in stream.reaches { reaches[reach.name] = at }
+  for at, reach in stream.reaches {
+    invariant every name, place in reaches { place < at and stream.reaches[place].name == name }
+
+    reaches[reach.name] = at
+  }
 
   var patches = List<Patch>(), treatments = Map<Text, Size>(), total: Area = 0
-  for row in rows {
+  for done, row in rows {
+    invariant patches.size == done
+    invariant every at, entry in treatments.entry_list() { entry.value == at }
+    invariant every at, patch in patches {
+      is_read_from(patch, rows[at], stream, treatments.keys())
+    }
+
+    invariant every at in 0..treatments.size {
+      any patch in patches { patch.treatment == at }
+    }
+
     reach = reaches.get(row.cell("reach"))
       else fail row.mistake("there's no reach called \"{row.cell("reach")}\"")
     area = read_area(row)

@@ -1,4 +1,6 @@
+import ./model
 import ./reaches_file
+import ./samples
 
 fn read_rows(rows: Str) -> Forest {
   stream = reaches_file.parse("reach,flows_into,gauge\nhigh,low,\nlow,,\n")
@@ -35,4 +37,19 @@ test "an area that can't be used is refused" {
 test "a patch needs its own name, and a reach that exists" {
   expect refusal("a,low,1,\na,high,1,") == `3: patch "a" is already on line 2`
   expect refusal("a,middle,1,") == `2: there's no reach called "middle"`
+}
+
+test "each patch keeps its reach, area and treatment, whatever the rows' order" (
+  seed: Int,
+  size: u8,
+) {
+  forest = model.random_forest(seed, Int(size) % 60, 5)
+  stream = reaches_file.parse(samples.reaches_csv(forest.stream, seed))
+  parsed = parse(samples.patches_csv(forest, seed), stream)
+  expect samples.patch_rows(parsed).sorted() == samples.patch_rows(forest).sorted()
+}
+
+test "a treatment's name is matched exactly" {
+  expect read_rows("a,low,1,burn\nb,low,1,Burn\nc,low,1,control_burn\n").treatments
+    == ["burn", "Burn", "control_burn"]
 }

@@ -1,7 +1,7 @@
 // Writes a forest as the CSV files that a researcher might give, in no particular order.
 import csv
 import random
-import ./network { Stream }
+import ./network { Forest, Stream }
 
 // Shuffles the rows and the columns, and adds a column of notes, stray spaces and blank rows.
 fn untidy_csv(headings: [Text], take rows: List<List<Text>>, seed: Int) -> Text {
@@ -34,4 +34,22 @@ pub fn reach_rows(stream: Stream) -> List<List<Text>> {
 
 pub fn reaches_csv(stream: Stream, seed: Int) -> Text {
   untidy_csv(["reach", "flows_into", "gauge", "cost"], reach_rows(stream), seed)
+}
+
+// What each patch's row says: its name, its reach, its area and its treatment.
+pub fn patch_rows(forest: Forest) -> List<List<Text>> {
+  forest.patches.map(patch => {
+    treatment: Text = if patch.treatment is some(at) { forest.treatments[at] } else { "" }
+    cells: List<Text> = [
+      patch.name,
+      forest.stream.reaches[patch.reach].name,
+      "{patch.area}",
+      treatment,
+    ]
+    cells
+  })
+}
+
+pub fn patches_csv(forest: Forest, seed: Int) -> Text {
+  untidy_csv(["patch", "reach", "area", "treatment"], patch_rows(forest), seed)
 }
