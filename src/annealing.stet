@@ -4,7 +4,7 @@ import random
 import ./carving { Goal }
 import ./network { Amount, Cost }
 import ./scoring { Candidate, Score, Scorer }
-import ./stations { Station }
+import ./stations { Station, price }
 
 // Several short rounds get out of a dead end more often than one long one.
 const rounds = 8
@@ -14,12 +14,27 @@ const usual_branch_size = 16
 
 // Replaces `best` with any better set that it finds. The same input always gives the same result.
 pub fn search(edit scorer: Scorer, budget: Cost, work_limit: Int, edit best: Candidate) {
+  proved require price(scorer.stations, best.gauges) <= budget.units
+  claim identical(scorer.stations, old scorer.stations)
+  claim price(scorer.stations, best.gauges) <= budget.units
+
   var mover = Mover.new(scorer.stations, budget, scorer.criteria.share) else return
   round_work = work_limit / rounds
   for _ in 0..rounds {
+    invariant identical(scorer.stations, old scorer.stations)
+      and identical(mover.stations, scorer.stations)
+      and mover.budget == budget
+    invariant price(scorer.stations, best.gauges) <= budget.units
+
     var current = copy best, gauges = List<Size>()
     start = scorer.work + mover.work
     while scorer.work + mover.work - start < round_work {
+      invariant identical(scorer.stations, old scorer.stations)
+        and identical(mover.stations, scorer.stations)
+        and mover.budget == budget
+      invariant price(scorer.stations, best.gauges) <= budget.units
+      invariant price(scorer.stations, current.gauges) <= budget.units
+
       gauges.clear()
       gauges.extend(current.gauges)
       mover.change(edit gauges)
@@ -75,6 +90,10 @@ fn Mover.worth(self, score: Score) -> F64 {
 
 // Makes one random change, which leaves the existing gauges alone and keeps within the budget.
 fn Mover.change(edit self, edit gauges: List<Size>) {
+  proved require price(@stations, gauges) <= @budget.units
+  claim identical(@stations, old @stations) and @budget == old @budget
+  claim price(@stations, gauges) <= @budget.units
+
   match @rng.below(8) {
     0 | 1 => _ = @remove_any(edit gauges)
     2 => @add(edit gauges, [@any_site()])
@@ -122,8 +141,13 @@ fn Mover.remove_any(edit self, edit gauges: List<Size>) -> Size? {
 
 // Puts gauges at these stations, and removes others at random to pay for them.
 fn Mover.add(edit self, edit gauges: List<Size>, wanted: [Size]) {
+  claim identical(@stations, old @stations) and @budget == old @budget
+  claim gauges == old gauges or price(@stations, gauges) <= @budget.units
+
   var left: Amount = @budget
-  for station in wanted {
+  for at, station in wanted {
+    invariant left.units + price(@stations, wanted[..at]) == @budget.units
+
     cost = @stations[station].cost else continue
     if cost > left { return }
     left -= cost
@@ -131,7 +155,9 @@ fn Mover.add(edit self, edit gauges: List<Size>, wanted: [Size]) {
 
   gauges.retain(gauge => not wanted.has(gauge))
   while gauges.sum(gauge => @stations[gauge].cost else 0) > left { _ = @remove_any(edit gauges) }
-  for station in wanted {
+  for at, station in wanted {
+    invariant price(@stations, gauges) <= left.units + price(@stations, wanted[..at])
+
     gauges.insert(gauges.partition_point(gauge => gauge < station), station)
   }
 }

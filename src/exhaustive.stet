@@ -5,23 +5,37 @@
 import ./network { Amount, Cost }
 import ./scoring { Candidate, Score, Scorer }
 import ./separable
+import ./stations { price }
 
 // Replaces `best` with any better set that it finds. Returns true if it got to the end, which
 // means that no set ranks higher, and false if it ran out of work first.
 pub fn search(edit scorer: Scorer, budget: Cost, work_limit: Int, edit best: Candidate) -> Bool {
-  stations = scorer.stations
+  proved require price(scorer.stations, best.gauges) <= budget.units
+  claim identical(scorer.stations, old scorer.stations)
+  claim price(scorer.stations, best.gauges) <= budget.units
+
+  all = scorer.stations
   bound = Bound.new(scorer, budget)
   var gauges = scorer.existing_gauges(), added = List<Size>(), left: Amount = budget
-  var next = stations.size, steps = 0
+  var next = all.size, steps = 0
   last_step = scorer.work + work_limit
 
   while scorer.work + steps <= last_step {
+    invariant identical(scorer.stations, all)
+    invariant price(all, best.gauges) <= budget.units
+    invariant left >= 0 and price(all, gauges) + left.units == budget.units
+    invariant gauges.is_sorted()
+    invariant every gauge in added { gauge >= next and gauges.has(gauge) }
+    invariant every later, gauge in added {
+      every earlier in 0..later { added[earlier] > gauge }
+    }
+
     steps += 1
     if next > 0 {
       next -= 1
-      cost = stations[next].cost else continue
+      cost = all[next].cost else continue
       if cost > left { continue }
-      gauges.insert(gauges.partition_point(gauge => gauge < next), next)
+      insert(edit gauges, next)
       added.push(next)
       left -= cost
 
@@ -32,11 +46,25 @@ pub fn search(edit scorer: Scorer, budget: Cost, work_limit: Int, edit best: Can
 
     // Take back the latest gauge, and go on with the stations before it.
     next = added.pop() else return true
-    _ = gauges.remove(gauges.partition_point(gauge => gauge < next))
-    left += stations[next].cost else panic("only new gauges are added")
+    remove(edit gauges, next)
+    left += all[next].cost else panic("only new gauges are added")
   }
 
   false
+}
+
+fn insert(edit gauges: List<Size>, station: Size) {
+  proved require gauges.is_sorted()
+  claim gauges.is_sorted() and is_permutation(gauges, old gauges + [station])
+
+  gauges.insert(gauges.partition_point(gauge => gauge < station), station)
+}
+
+fn remove(edit gauges: List<Size>, station: Size) {
+  proved require gauges.is_sorted() and gauges.has(station)
+  claim gauges.is_sorted() and is_permutation(gauges + [station], old gauges)
+
+  _ = gauges.remove(gauges.partition_point(gauge => gauge < station))
 }
 
 data Bound {
@@ -76,9 +104,9 @@ fn Bound.could_outrank(
   has_control = scorer.controls.any(control => control.station >= next)
 
   var cost = score.cost
-  for at, price in @prices.first_items(next) {
-    if price > @budget - cost { return false }
-    cost += price
+  for at, cheapest in @prices.first_items(next) {
+    if cheapest > @budget - cost { return false }
+    cost += cheapest
     more = at + 1
 
     // Each gauge isolates at most one treatment, and a control isolates none. A new gauge changes

@@ -6,7 +6,7 @@ import ./findings { Findings }
 import ./network { Cost, Forest }
 import ./placement { Placement }
 import ./scoring { Candidate, Scorer }
-import ./stations
+import ./stations { price }
 
 // `is_best` is false if the search stopped before it had ruled out every other plan.
 pub data Plan { placement: Placement, findings: Findings, is_best: Bool }
@@ -39,6 +39,9 @@ fn propose(forest: Forest, budget: Cost, criteria: Criteria, work_limit: Int) ->
 
 // A search that's cut short can leave new gauges that add nothing, and nobody should pay for those.
 fn drop_idle_gauges(edit scorer: Scorer, edit best: Candidate) {
+  claim identical(scorer.stations, old scorer.stations)
+  claim price(scorer.stations, best.gauges) <= price(scorer.stations, old best.gauges)
+
   loop {
     count = best.gauges.size
     for at in reverse 0..count {

@@ -2,7 +2,7 @@
 // stations' totals, and never looks at a patch.
 import ./criteria { Criteria, is_control }
 import ./network { Amount, Area }
-import ./stations { Station }
+import ./stations { Station, price }
 
 // `paired` and `isolated` count treatments, and `cost` and `new_gauges` are what's spent on them.
 pub data Score { paired: Int, isolated: Int, cost: Amount, new_gauges: Int, blur: F64 = 0.0 }
@@ -40,8 +40,12 @@ pub fn Scorer.new(all: [Station], treatments: Size, criteria: Criteria) -> Score
 pub fn Scorer.treatment_count(self) -> Size { @own_treated.size }
 
 pub fn Scorer.existing_gauges(self) -> List<Size> {
+  claim result.is_sorted() and price(@stations, result) == 0
+
   var gauges = List<Size>()
   for at, station in @stations {
+    invariant every gauge in gauges { gauge < at }
+
     if station.cost is none { gauges.push(at) }
   }
 
@@ -50,6 +54,8 @@ pub fn Scorer.existing_gauges(self) -> List<Size> {
 
 // `gauges` has stations in rising order, and includes the existing ones.
 pub fn Scorer.score(edit self, gauges: [Size]) -> Score {
+  claim identical(@stations, old @stations)
+
   @isolating.clear()
   @controls.clear()
   @uphill.clear()

@@ -16,6 +16,11 @@ pub data Station {
   treated: List<(Size, Area)> = [],
 }
 
+// What the new gauges among these stations cost, in hundredths.
+pub spec fn price(all: [Station], gauges: [Size]) -> Int {
+  gauges.sum(gauge => (all.get(gauge)?.cost else 0).units)
+}
+
 pub fn list(forest: Forest) -> List<Station> {
   reaches = forest.stream.reaches
   nearest = zones.nearest_gauges(forest.stream, reaches.map(reach => reach.site is not :unsuitable))
