@@ -17,13 +17,16 @@ pub fn plan(forest: Forest, budget: Cost, criteria: Criteria, work_limit: Int) -
   claim findings.are_right(result.findings, forest, result.placement.gauged, criteria)
 
   (sites, is_best) = propose(forest, budget, criteria, work_limit)
-  placed =
-    placement.build(forest.stream, sites, budget) else panic("the search keeps within the budget")
+  built = placement.build(forest.stream, sites, budget)
+  prove built is not none  // This is what rules out the panic below.
+  placed = built else panic("the search keeps within the budget")
   Plan { placement: placed, findings: findings.assess(forest, placed.gauged, criteria), is_best }
 }
 
 // Returns the reaches to gauge, and whether they're known to be the best.
 fn propose(forest: Forest, budget: Cost, criteria: Criteria, work_limit: Int) -> (Set<Size>, Bool) {
+  claim placement.is_affordable(forest.stream, result.0, budget)
+
   all = stations.list(forest)
   var scorer = Scorer.new(all, forest.treatments.size, criteria)
   gauges = scorer.existing_gauges()
@@ -34,7 +37,10 @@ fn propose(forest: Forest, budget: Cost, criteria: Criteria, work_limit: Int) ->
   annealing.search(edit scorer, budget, annealing_work, edit best)
   is_best = exhaustive.search(edit scorer, budget, work_limit - annealing_work, edit best)
   drop_idle_gauges(edit scorer, edit best)
-  (Set.of(best.gauges.map(gauge => all[gauge].reach)), is_best)
+  reaches = best.gauges.map(gauge => all[gauge].reach)
+  sites = Set.of(reaches)
+  proof placement.a_set_costs_no_more(forest.stream, reaches, sites, budget)
+  (sites, is_best)
 }
 
 // A search that's cut short can leave new gauges that add nothing, and nobody should pay for those.

@@ -1,5 +1,6 @@
 // The stream as the search sees it: just the places that have a gauge or could have one.
-import ./network { Area, Cost, Forest }
+import ./network { Area, Cost, Forest, Stream }
+import ./placement
 import ./zones
 
 // Its areas are those of all the land uphill, which is what a gauge there reads.
@@ -21,17 +22,28 @@ pub spec fn price(all: [Station], gauges: [Size]) -> Int {
   gauges.sum(gauge => (all.get(gauge)?.cost else 0).units)
 }
 
+// Each station costs what a new gauge on its reach does.
+pub spec fn are_priced_rightly(all: [Station], stream: Stream) -> Bool {
+  every station in all {
+    (station.cost else 0).units == placement.site_price(stream, station.reach)
+  }
+}
+
 pub fn list(forest: Forest) -> List<Station> {
+  claim are_priced_rightly(result, forest.stream)
+
   reaches = forest.stream.reaches
   nearest = zones.nearest_gauges(forest.stream, reaches.map(reach => reach.site is not :unsuitable))
   next_below = reaches.map(reach => nearest[try reach.downstream])
 
   var stations = List<Station>(), station_on = List<Size?>.filled(reaches.size, none)
   for reach in network.outlets_first(reaches.map(reach => reach.downstream)) {
+    invariant are_priced_rightly(stations, forest.stream)
+
     cost: Cost? = match reaches[reach].site {
       :unsuitable => continue
       :existing => none
-      :possible(price) => price
+      :possible(amount) => amount
     }
 
     station_on[reach] = stations.size
@@ -42,6 +54,8 @@ pub fn list(forest: Forest) -> List<Station> {
 
   var treated = List.filled(stations.size, Map<Size, Area>())
   for patch in forest.patches {
+    invariant are_priced_rightly(stations, forest.stream)
+
     reach = nearest[patch.reach] else continue
     at = station_on[reach] else panic("every site is a station")
     stations[at].area += patch.area
@@ -56,6 +70,8 @@ pub fn list(forest: Forest) -> List<Station> {
 
   // Each station passes its totals on to the next one downstream.
   for at in reverse 0..stations.size {
+    invariant are_priced_rightly(stations, forest.stream)
+
     stations[at].treated =
       replace(edit treated[at], Map()).map((treatment, area) => (treatment, area))
     below = stations[at].below else continue
