@@ -1,4 +1,5 @@
 import ./criteria { Criteria }
+import ./joined
 import ./model
 import ./stations
 
@@ -34,4 +35,21 @@ test "a search that runs out of work says so" {
   var scorer = Scorer.new(all, 8, Criteria { share: 80, area_ratio: 2 })
   var best = existing_only(edit scorer)
   expect not search(edit scorer, 6, 100, edit best)
+}
+
+// Annealing hasn't gone first, so it can't make up for a set that this search skips.
+test "among 40 sites, it finds the set that's known to be best" {
+  set_time_limit(120s)
+  (treatments_each, dollars) = each((4, 2), (4, 3), (2, 4), (1, 5))
+  seed = each(0..6)
+  criteria = Criteria { share: [51, 80, 100][seed % 3], area_ratio: 2 }
+  budget = Amount.units(100 * dollars)
+  known = joined.solved(seed, treatments_each, budget, criteria)
+  all = stations.list(known.forest)
+  expect all.count(station => station.cost is not none) == 40
+
+  var scorer = Scorer.new(all, known.forest.treatments.size, criteria)
+  var best = existing_only(edit scorer)
+  expect search(edit scorer, budget, 1_000_000_000, edit best)
+  expect best.score.rank() == known.best
 }

@@ -4,8 +4,9 @@ import ./criteria { Criteria }
 import ./network { Amount, Area, Forest, Patch, Reach, Site, Stream }
 
 // Its numbers are small and whole, so that ties and exact thresholds are common. It may have
-// several outlets, reaches with no land, free sites, and treatments that are scattered.
-pub fn random_forest(seed: Int, size: Size, treatment_count: Size) -> Forest {
+// several outlets, reaches with no land, free sites, and treatments that are scattered. Each reach
+// flows into one of the `spread` before it, so a small spread makes long channels.
+pub fn random_forest(seed: Int, size: Size, treatment_count: Size, spread: Size = 1000) -> Forest {
   var rng = random.new(seed), reaches = List<Reach>(), patches = List<Patch>()
   for at in 0..size {
     site: Site = match rng.below(8) {
@@ -15,7 +16,13 @@ pub fn random_forest(seed: Int, size: Size, treatment_count: Size) -> Forest {
       else => :possible(1)
     }
 
-    downstream: Size? = if at == 0 or rng.chance(0.05) { none } else { rng.below(at) }
+    first = max(at - spread, 0)
+    downstream: Size? = if at == 0 or rng.chance(0.05) {
+      none
+    } else {
+      first + rng.below(at - first)
+    }
+
     reaches.push(Reach { name: "r{at}", downstream, site })
 
     for _ in 0..rng.below(3) {
@@ -77,7 +84,9 @@ pub fn treatments(forest: Forest, gauged: [Bool], criteria: Criteria) -> Treatme
 
 // How many treatments are paired and isolated, and then the cost and the number of the new gauges,
 // both negated so that higher is better.
-pub fn rank(forest: Forest, gauged: [Bool], criteria: Criteria) -> (Int, Int, Amount, Int) {
+pub type Rank = (Int, Int, Amount, Int)
+
+pub fn rank(forest: Forest, gauged: [Bool], criteria: Criteria) -> Rank {
   var cost: Amount = 0, count = 0
   for at, reach in forest.stream.reaches {
     if gauged[at] and reach.site is :possible(price) {
@@ -92,19 +101,25 @@ pub fn rank(forest: Forest, gauged: [Bool], criteria: Criteria) -> (Int, Int, Am
 
 pub fn size_of(patches: [Patch]) -> Int { patches.sum(patch => patch.area.units) }
 
-// Tries every set of possible sites.
-pub fn best_rank(forest: Forest, budget: Amount, criteria: Criteria) -> (Int, Int, Amount, Int) {
+// The rank of every set of possible sites that's within the budget.
+pub fn all_ranks(forest: Forest, budget: Amount, criteria: Criteria) -> List<Rank> {
   reaches = forest.stream.reaches
-  var options = [reaches.map(reach => reach.site is :existing)] + List<List<Bool>>()
+  var options: List<(List<Bool>, Amount)> = [
+    (reaches.map(reach => reach.site is :existing), budget),
+  ]
   for at, reach in reaches {
-    if reach.site is not :possible(_) { continue }
-    for option in copy options {
-      var with_site = option
+    :possible(price) = reach.site else continue
+    for (gauged, left) in copy options {
+      if price > left { continue }
+      var with_site = gauged
       with_site[at] = true
-      options.push(with_site)
+      options.push((with_site, left - price))
     }
   }
 
-  ranks = options.map(gauged => rank(forest, gauged, criteria))
-  ranks.filter(each_rank => -each_rank.2 <= budget).max() else panic("building nothing is free")
+  options.map(((gauged, _)) => rank(forest, gauged, criteria))
+}
+
+pub fn best_rank(forest: Forest, budget: Amount, criteria: Criteria) -> Rank {
+  all_ranks(forest, budget, criteria).max() else panic("building nothing is free")
 }

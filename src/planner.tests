@@ -1,3 +1,4 @@
+import ./joined
 import ./model
 import ./network { Amount }
 import ./patches_file
@@ -15,6 +16,27 @@ test "a plan is as good as the best that the model can find" (
   expect chosen.is_best
   expect model.rank(forest, chosen.placement.gauged, criteria)
     == model.best_rank(forest, budget, criteria)
+}
+
+test "among 40 sites, a plan is only called the best if it is, wherever the search is stopped" {
+  set_time_limit(120s)
+  var finished = 0, fell_short = 0
+  for seed in 0..120 {
+    criteria = Criteria { share: [51, 80, 100][seed % 3], area_ratio: 2 }
+    budget = Amount.units(100 * (seed % 11))
+    known = joined.solved(seed, 1 + seed % 4, budget, criteria)
+    chosen = plan(known.forest, budget, criteria, 10.pow(2 + seed % 5))
+    rank = model.rank(known.forest, chosen.placement.gauged, criteria)
+    if chosen.is_best {
+      expect (seed, rank) == (seed, known.best)
+      finished += 1
+    } else if rank != known.best {
+      expect (seed, rank) < (seed, known.best)
+      fell_short += 1
+    }
+  }
+
+  expect finished >= 10 and fell_short >= 10
 }
 
 test "a treatment on the main stem gets all of the gauges that it needs, among 300 sites" {
