@@ -1,6 +1,8 @@
-import ./criteria { Criteria }
+import ./annealing
+import ./criteria { Criteria, Ratio }
 import ./joined
 import ./model
+import ./network { Forest, Stream }
 import ./stations
 
 fn existing_only(edit scorer: Scorer) -> Candidate {
@@ -52,4 +54,57 @@ test "among 40 sites, it finds the set that's known to be best" {
   var best = existing_only(edit scorer)
   expect search(edit scorer, budget, 1_000_000_000, edit best)
   expect best.score.rank() == known.best
+}
+
+// Unlike the joined forests', these treatments are scattered and share controls.
+test "among about 40 sites, it finds what trying every set of up to three does" {
+  set_time_limit(120s)
+  seed = each(0..12)
+  criteria = Criteria { share: [51, 80, 100][seed % 3], area_ratio: 2 }
+  drawn = model.random_forest(seed, 54, 10, [2, 6, 54, 54][seed % 4])
+  var reaches = drawn.stream.reaches
+  for edit reach in reaches {
+    if reach.site is :possible(_) { reach.site = :possible(1) }
+  }
+
+  forest = Forest { ..drawn, stream: Stream { reaches } }
+  all = stations.list(forest)
+  var scorer = Scorer.new(all, 10, criteria), best = existing_only(edit scorer)
+  expect search(edit scorer, 3, 1_000_000_000, edit best)
+  expect best.score.rank() == model.best_rank(forest, 3, criteria)
+}
+
+// Follows the search's path to `target`, and expects the bound to leave each step open. The budget
+// has nothing to spare, and the plan to beat is only worse by one gauge that costs nothing.
+fn expect_a_way_to(target: Candidate, edit scorer: Scorer) {
+  bound = Bound.new(scorer, target.score.cost)
+  to_beat = Score { ..target.score, new_gauges: target.score.new_gauges + 1 }
+  new_gauges = target.gauges.filter(gauge => scorer.stations[gauge].cost is not none)
+  for at in 1..new_gauges.size {
+    next = new_gauges[at]
+    gauges = target.gauges.filter(gauge => gauge >= next or not new_gauges.has(gauge))
+    score = scorer.score(gauges)
+    expect bound.could_outrank(scorer, gauges, score, next, to_beat)
+  }
+}
+
+// This needs no brute force, so it can try any size and budget. The sets come from annealing, since
+// a bound that's too low shows first on a set that wastes nothing.
+test "among up to 90 sites, the bound never cuts off the way to a good set" {
+  set_time_limit(120s)
+  ratios: List<Ratio> = [1.2, 2, 5, 50]
+  for seed in 0..600 {
+    criteria = Criteria { share: [51, 80, 100][seed % 3], area_ratio: ratios[seed % 4] }
+    treatments = 1 + seed % 29
+    forest = model.random_forest(seed, 20 + seed % 101, treatments, [1, 2, 4, 12, 120][seed % 5])
+    all = stations.list(forest)
+    var scorer = Scorer.new(all, treatments, criteria), good = existing_only(edit scorer)
+    annealing.search(edit scorer, Amount.units(100 * (seed % 31)), 100_000, edit good)
+    expect_a_way_to(good, edit scorer)
+
+    // The bound and the search go by the scorer, so that has to be right at this size too.
+    var gauged = List.filled(forest.stream.reaches.size, false)
+    for gauge in good.gauges { gauged[all[gauge].reach] = true }
+    expect (seed, good.score.rank()) == (seed, model.rank(forest, gauged, criteria))
+  }
 }
