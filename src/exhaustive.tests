@@ -3,6 +3,8 @@ import ./criteria { Criteria, Ratio }
 import ./joined
 import ./model
 import ./network { Forest, Stream }
+import ./patches_file
+import ./reaches_file
 import ./stations
 
 fn existing_only(edit scorer: Scorer) -> Candidate {
@@ -107,4 +109,23 @@ test "among up to 90 sites, the bound never cuts off the way to a good set" {
     for gauge in good.gauges { gauged[all[gauge].reach] = true }
     expect (seed, good.score.rank()) == (seed, model.rank(forest, gauged, criteria))
   }
+}
+
+test "nor where each new gauge isolates two treatments, by parting them" {
+  var reaches = "reach,flows_into,gauge\n", patches = "patch,reach,area,treatment\n"
+  for at in 0..40 {
+    reaches.add("low{at},,existing\nhigh{at},low{at},possible\n")
+    patches.add("a{at},low{at},1,burn{at}\nb{at},high{at},1,thin{at}\n")
+  }
+
+  // With no control, the mere hope of one would keep every step open.
+  reaches.add("spring,,existing\n")
+  patches.add("grove,spring,1,\n")
+
+  all = stations.list(patches_file.parse(patches, reaches_file.parse(reaches)))
+  var scorer = Scorer.new(all, 80, Criteria { share: 80, area_ratio: 2 })
+  gauges = List<Size>.filled_by(all.size, at => at)
+  everywhere = Candidate { gauges, score: scorer.score(gauges) }
+  expect everywhere.score.rank() == (80, 80, -40, -40)
+  expect_a_way_to(everywhere, edit scorer)
 }

@@ -1,3 +1,5 @@
+import random
+import ./criteria { Ratio }
 import ./findings
 import ./model
 import ./patches_file
@@ -28,6 +30,29 @@ test "the scorer, the findings and the model agree" (
   paired = isolations.filter(found => found.control is not none)
   expect Set.of(paired.map(found => found.treatment)).size == expected.0
   expect Set.of(isolations.map(found => found.treatment)).size == expected.1
+}
+
+test "the scorer agrees with the model on 80 reaches, with few gauges or many" (seed: Int) {
+  set_time_limit(120s)
+  var rng = random.new(seed)
+  forest = model.random_forest(seed, 80, 25, rng.between(1, 20))
+  criteria = Criteria {
+    share: rng.between(51, 100),
+    area_ratio: Ratio.units(rng.between(100, 200)),
+  }
+
+  all = stations.list(forest)
+  density = rng.float()
+  var gauges = List<Size>(), gauged = List.filled(80, false)
+  for at, station in all {
+    if station.cost is none or rng.chance(density) {
+      gauges.push(at)
+      gauged[station.reach] = true
+    }
+  }
+
+  var scorer = Scorer.new(all, 25, criteria)
+  expect scorer.score(gauges).rank() == model.rank(forest, gauged, criteria)
 }
 
 fn score_of(patches: Str) -> Score {

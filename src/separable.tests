@@ -1,3 +1,5 @@
+import random
+import ./model
 import ./patches_file
 import ./reaches_file
 
@@ -16,4 +18,29 @@ test "a site upstream can be used or not, but an existing gauge always cuts its 
   patches = "1,high,8,burn\n2,low,2,"
   expect first_for("possible", patches) == [0] and first_for("existing", patches) == [1]
   expect first_for("possible", "1,high,80,\n2,low,2,burn") == [0]
+}
+
+// If it ruled out too much, the search would call a plan the best too soon.
+test "among 80 reaches, no gauge isolates a treatment before its first station" (seed: Int) {
+  set_time_limit(120s)
+  var rng = random.new(seed)
+  forest = model.random_forest(seed, 80, 25, rng.between(1, 20))
+  share = rng.between(51, 100)
+  all = stations.list(forest)
+  first = first_stations(all, 25, share)
+  for _ in 0..10 {
+    var gauged = List.filled(80, false)
+    for station in all {
+      gauged[station.reach] = station.cost is none or rng.chance(0.5)
+    }
+
+    land = model.own_land(forest, gauged)
+    for at, station in all {
+      own = land[station.reach]
+      for treatment in own.filter_map(patch => patch.treatment) {
+        part = model.size_of(own.filter(patch => patch.treatment == treatment))
+        if part * 100 >= model.size_of(own) * share { expect first[treatment] <= at }
+      }
+    }
+  }
 }
