@@ -1,6 +1,7 @@
 // These tests read the printed report back, and compare it with the model.
 import ./criteria { Criteria }
 import ./model
+import ./network { Patch }
 
 // A random forest, the reaches that its plan gauges, and the report on that plan.
 data Printed { forest: Forest, criteria: Criteria, gauged: List<Bool>, text: Text }
@@ -99,4 +100,73 @@ test "each printed subtraction leaves the water from that gauge's own area" (
     expect readings[0] - readings[1..].sum()
       == flow_from(forest, reach => model.gauge_for(forest, printed.gauged, reach) == gauge)
   }
+}
+
+// A random forest's areas and costs are whole numbers.
+fn whole_area(patches: [Patch]) -> Int { model.size_of(patches) / 1_000_000 }
+
+test "each patch is printed with its gauge, and each gauge with its area and cost" (
+  seed: Int,
+  dollars: u8,
+) {
+  set_time_limit(120s)
+  printed = print_plan(seed, dollars)
+  forest = printed.forest
+  reaches = forest.stream.reaches
+  expect printed.rows("Patches").map(row => "{row[0]} {row[3]}") == forest.patches.map(patch => {
+    gauge = model.gauge_for(forest, printed.gauged, patch.reach)
+    "{patch.name} {if gauge is some(at) { reaches[at].name } else { "(unmeasured)" }}"
+  })
+
+  land = model.own_land(forest, printed.gauged)
+  var gauges = List<Text>(), built = List<Text>(), spent = 0
+  for at, reach in reaches {
+    if reach.site is :existing {
+      gauges.push("{reach.name} existing {whole_area(land[at])}")
+    } else if printed.gauged[at] and reach.site is :possible(cost) {
+      gauges.push("{reach.name} new {whole_area(land[at])}")
+      built.push("{reach.name} {cost.units / 100}")
+      spent += cost.units / 100
+    }
+  }
+
+  expect printed.rows("Gauges").map(row => row[..3].join(" ")) == gauges
+  expect printed.rows("New gauges").map(row => row.join(" ")) == built
+  expect printed.text.lines()[1] == "Budget: {spent} of {dollars % 6} spent."
+}
+
+test "a printed isolation has the share, and its control is untreated and similar" (
+  seed: Int,
+  dollars: u8,
+) {
+  set_time_limit(120s)
+  printed = print_plan(seed, dollars)
+  forest = printed.forest
+  land = model.own_land(forest, printed.gauged)
+  for row in printed.rows("Isolated treatments") {
+    gauge = row[2].cut(' ').0
+    own = land[reach_called(forest, gauge)]
+    treatment = forest.treatments.find(row[0]) else panic("no treatment is {row[0]}")
+    part = whole_area(own.filter(patch => patch.treatment == treatment))
+    total = whole_area(forest.patches.filter(patch => patch.treatment == treatment))
+    area = whole_area(own)
+    expect row[1] == "{part} of {total}" and row[2] == "{gauge} (area {area})"
+    expect row[3] == "{part * 100 / area}.{part * 1000 / area % 10}%"
+    expect part * 100 >= area * printed.criteria.share
+    if row[4] == "(none)" { continue }
+
+    control = row[4].cut(' ').0
+    its_land = land[reach_called(forest, control)]
+    expect row[4] == "{control} (area {whole_area(its_land)})"
+    expect its_land.all(patch => patch.treatment is none)
+    expect area <= 2 * whole_area(its_land) and whole_area(its_land) <= 2 * area
+  }
+}
+
+test "a search that's cut short isn't called the best" {
+  forest = model.random_forest(1, 40, 8)
+  plan = planner.plan(forest, 6, Criteria { share: 80, area_ratio: 2 }, 100)
+  expect describe(forest, 6, plan)
+    .lines()[2]
+    .starts_with("This is the best plan found, and a better one may exist.")
 }

@@ -23,6 +23,12 @@ printf 'patch,reach,area,treatment\nridge,weir,9,burn\n' > patches.csv
 expect_exit 0 "$PROGRAM" reaches.csv patches.csv --budget 1
 expect_text out 'weir (area 9)  100.0%'
 
+# A report that can't be written mustn't look like a finished one.
+if [ -c /dev/full ]; then
+  expect_exit 3 sh -c '"$PROGRAM" reaches.csv patches.csv --budget 1 > /dev/full'
+  expect_text err 'the report is incomplete'
+fi
+
 expect_exit 2 "$PROGRAM" reaches.csv missing.csv --budget 1
 expect_text err 'no such file or folder'
 
