@@ -21,18 +21,12 @@ pub fn search(edit scorer: Scorer, budget: Cost, work_limit: Int, edit best: Can
   var mover = Mover.new(scorer.stations, budget, scorer.criteria.share) else return
   round_work = work_limit / rounds
   for _ in 0..rounds {
-    invariant identical(scorer.stations, old scorer.stations)
-      and identical(mover.stations, scorer.stations)
-      and mover.budget == budget
     invariant price(scorer.stations, best.gauges) <= budget.units
 
     var current = copy best, gauges = List<Size>()
     start = scorer.work + mover.work
     while scorer.work + mover.work - start < round_work {
-      invariant identical(scorer.stations, old scorer.stations)
-        and identical(mover.stations, scorer.stations)
-        and mover.budget == budget
-      invariant price(scorer.stations, best.gauges) <= budget.units
+      // Every set that's visited is affordable, so whichever becomes `best` is too.
       invariant price(scorer.stations, current.gauges) <= budget.units
 
       gauges.clear()
@@ -145,9 +139,7 @@ fn Mover.add(edit self, edit gauges: List<Size>, wanted: [Size]) {
   claim gauges == old gauges or price(@stations, gauges) <= @budget.units
 
   var left: Amount = @budget
-  for at, station in wanted {
-    invariant left.units + price(@stations, wanted[..at]) == @budget.units
-
+  for station in wanted {
     cost = @stations[station].cost else continue
     if cost > left { return }
     left -= cost

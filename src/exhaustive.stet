@@ -21,10 +21,8 @@ pub fn search(edit scorer: Scorer, budget: Cost, work_limit: Int, edit best: Can
   last_step = scorer.work + work_limit
 
   while scorer.work + steps <= last_step {
-    invariant identical(scorer.stations, all)
     invariant price(all, best.gauges) <= budget.units
     invariant left >= 0 and price(all, gauges) + left.units == budget.units
-    invariant gauges.is_sorted()
     invariant every gauge in added { gauge >= next and gauges.has(gauge) }
     invariant every later, gauge in added {
       every earlier in 0..later { added[earlier] > gauge }

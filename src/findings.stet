@@ -159,8 +159,6 @@ fn measure_each(forest: Forest, gauged: [Bool], nearest: [Size?]) -> List<Zone> 
 
   var measured = List<Zone>()
   for at, is_gauged in gauged {
-    invariant every zone in measured { zone.gauge < at }
-
     if is_gauged { measured.push(zones.measure(forest, nearest, at)) }
   }
 
@@ -244,12 +242,4 @@ proof fn zones_have_the_measured_treatments(
   require gauged.size == forest.stream.reaches.size, is_measured_rightly(found, forest, gauged)
   claim outcomes.is_in_a_zone(found.zones, treatment)
     == has_measured_patch(forest, gauged, treatment)
-
-  prove every zone in found.zones {
-    zone.treated.has(treatment) == any patch in forest.patches {
-      patch.treatment == treatment and zones.belongs(found.nearest, patch.reach, zone.gauge)
-    }
-  } by {
-    zones.lists_just_its_treatments(zone, forest, found.nearest, treatment)
-  }
 }

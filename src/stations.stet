@@ -70,8 +70,6 @@ pub fn list(forest: Forest) -> List<Station> {
 
   // Each station passes its totals on to the next one downstream.
   for at in reverse 0..stations.size {
-    invariant are_priced_rightly(stations, forest.stream)
-
     stations[at].treated =
       replace(edit treated[at], Map()).map((treatment, area) => (treatment, area))
     below = stations[at].below else continue

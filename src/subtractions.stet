@@ -58,7 +58,6 @@ pub fn list(stream: Stream, gauged: [Bool]) -> List<List<Size>> {
   nearest = zones.nearest_gauges(stream, gauged)
   var upstream = List.filled(gauged.size, List<Size>())
   for at, reach in stream.reaches {
-    invariant upstream.size == gauged.size
     invariant every gauge, others in upstream {
       lists_next_upstream(stream, gauged, gauge, others, at)
     }

@@ -89,6 +89,7 @@ pub fn measure(forest: Forest, nearest: [Size?], gauge: Size) -> Zone {
   zone
 }
 
+// So a treatment that no gauge measures can't be taken for one that's mixed.
 pub proof fn lists_just_its_treatments(
   zone: Zone,
   forest: Forest,
