@@ -84,24 +84,51 @@ gauge whose own area has no treated ground. The best plan has, in this order:
 3. the lowest cost, and then the fewest new gauges
 
 With up to about 40 possible sites, the search can usually rule out every other plan, and the report
-says so. Otherwise it gives the best plan that it found, and says that a better one may exist.
+says so. Many treatments, a large budget or sites that cost nothing can put that out of reach.
+Then it gives the best plan that it found, and says that a better one may exist.
 
 ## What's proved, and what's tested
-**Proved,** for every plan that's made from a stream and patches once they've been read:
+The proofs start once the files have been split into cells, and stop before the report is put into
+words. They cover the runs that finish, and don't rule out a crash.
+
+**Proved,** for files that are accepted:
+- Every reach keeps its name, its downstream reach, its kind of site and its cost, though the
+  reaches are reordered. None is lost, added or listed twice.
+- Every patch keeps its name, its reach, its area and its treatment. None is lost or added, and
+  patches that name the same treatment share it.
+
+**Proved,** for every plan:
 - Each patch belongs to the first gauge that its water meets, or to none if it meets none.
+- Each gauge is listed once, with the areas of just its own patches, and only the treatments that
+  are on them.
+- Each subtraction uses only the plan's gauges, and leaves exactly what comes from that gauge's own
+  area. This takes a reading to be the sum of what the patches uphill give off, so it doesn't allow
+  for water that's lost or delayed on the way.
 - A gauge isolates a treatment if that makes up the required share of its own area, and only then.
   Two treatments can't both have that share.
-- A control has no treated patch, and is within the area ratio. An isolated treatment goes without a
-  control only if none of the plan's gauges would do.
-- Existing gauges stay, and new ones are only at possible sites.
+- A control has no treated patch, and is within the area ratio. It's the closest such one in size,
+  and the first of a tie. An isolated treatment goes without a control only if none of the plan's
+  gauges would do.
+- Every treatment is classed once. One that no gauge isolates is mixed if the water from any of its
+  patches meets a gauge, and otherwise unmeasured.
+- Existing gauges stay, new ones are only at possible sites, and together they're within the budget.
+  The search never proposes more than that, so the budget check that each run makes can't stop it.
 
-**Checked on every run:** the new gauges stay within the budget. It's proved that no plan gets past
-that check. That the search never trips it, which would stop the program, is only tested.
+**Checked on every run:** no reach's water runs in a circle, and every patch drains into a reach
+that exists.
 
 **Only tested:**
-- That a plan which is called the best is the best. It's compared with trying every set of sites, on
-  thousands of small forests.
-- That every new gauge is needed, and that the control is the one that's closest in size.
-- Reading the files, and writing the report, including its subtractions and its lists of mixed and
-  unmeasured treatments.
+- That a plan which is called the best is the best. It's compared with:
+  - trying every set of sites, on thousands of forests of up to 10 reaches
+  - trying every set of up to three sites, on 12 forests of about 40 sites
+  - the known best plan, on forests of 40 sites that are joined from independent catchments: in 24
+    searches that run to the end, and 120 more that may be cut short
+
+  On 600 forests of up to about 90 sites, the tests also check that the search's shortcuts never
+  rule out a good set. Nothing compares it with the true best on a large forest that has both a
+  large budget and treatments that share controls.
+- That every new gauge is needed.
+- Splitting the files into cells, accepting every valid file, and reading the options.
+- Putting the plan into words: the names, totals and percentages, and which section a treatment is
+  in. The printed report, with its subtractions, is read back and compared with a slow model.
 - Networks of 100,000 reaches, which take a few seconds.
