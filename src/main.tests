@@ -112,6 +112,31 @@ test "a dash in a name can't be taken for a subtraction" with scenarios {
   })
 }
 
+test "a no-break space after the heading doesn't hide the costs" with scenarios {
+  with_tool(() => {
+    write_file("r.csv", "reach,flows_into,gauge,cost\u{a0}\nwest,,possible,500\n")
+    write_file("p.csv", "patch,reach,area,treatment\nslope,west,12,burn\n")
+    expect run_command("r.csv p.csv --budget 499").stdout.contains("New gauges: none\n")
+  })
+}
+
+test "untreated ground stays so, whatever can't be seen in its cell" with scenarios {
+  cell = each("\u{a0}", "control\u{a0}", "\u{200b}none")
+  with_tool(() => {
+    expected = run_command("r.csv p.csv --budget 0")
+    write_file("p.csv", patches.replace("spring,11,", "spring,11,{cell}"))
+    expect run_command("r.csv p.csv --budget 0") == expected
+  })
+}
+
+test "names that look the same are one treatment" with scenarios {
+  twin = each("e\u{301}claircie forte", "éclair\u{ad}cie forte", "éclaircie\u{a0}forte")
+  with_tool(() => {
+    write_file("p.csv", "patch,reach,area,treatment\na,east,1,éclaircie forte\nb,east,1,{twin}\n")
+    expect run_command("r.csv p.csv --budget 0").stdout.contains("éclaircie forte  2 of 2")
+  })
+}
+
 test "files with no rows make an empty plan" with scenarios {
   with_tool(() => {
     write_file("r.csv", "reach,flows_into,gauge\n")
