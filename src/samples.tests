@@ -3,14 +3,36 @@ import csv
 import random
 import ./network { Forest, Stream }
 
-// Shuffles the rows and the columns, and adds a column of notes, stray spaces and blank rows.
+const spaces: List<Text> = [" ", "\t", "\n", "\u{a0}", "\u{2009}", "\u{202f}", "\u{3000}"]
+const invisibles: List<Text> = ["\u{1}", "\u{ad}", "\u{200b}", "\u{200e}", "\u{202a}", "\u{feff}"]
+
+fn up_to_two(choices: [Text], edit rng: random.Rng) -> Text {
+  List.filled_by(rng.below(3), _ => choices[rng.below(choices.size)]).join("")
+}
+
+// Spells a cell in one of the many ways that a person would read the same.
+pub fn disguised(cell: Str, edit rng: random.Rng) -> Text {
+  var text = up_to_two(spaces + invisibles, edit rng)
+  for char in cell.chars {
+    match char {
+      ' ' => text.add(spaces[rng.below(spaces.size)] + up_to_two(spaces + invisibles, edit rng))
+      'é' if rng.chance(0.5) => text.add("e{up_to_two(invisibles, edit rng)}\u{301}")
+      else => text.add("{char}{up_to_two(invisibles, edit rng)}")
+    }
+  }
+
+  text + up_to_two(spaces + invisibles, edit rng)
+}
+
+// Shuffles the rows and the columns, disguises the cells, and adds a column of notes and blank
+// rows.
 fn untidy_csv(headings: [Text], take rows: List<List<Text>>, seed: Int) -> Text {
   var rng = random.new(seed), columns = List.filled_by(headings.size + 1, at => at), text = ""
   rng.shuffle(edit rows)
   rng.shuffle(edit columns)
   rows.insert(0, copy headings)
   for row in rows {
-    cells = columns.map(at => "{row.get(at) else "steep, \"wet\""}{" ".repeat(rng.below(2))}")
+    cells = columns.map(at => disguised(row.get(at) else `steep, "wet"`, edit rng))
     csv.add_exact_row(edit text, cells, ',')
     if rng.chance(0.1) { text.add("{",".repeat(headings.size)}\r\n") }
   }
