@@ -37,5 +37,8 @@
 - Shares are compared exactly, and printed rounded down.
 - Names are case-sensitive. Headings, the words in the gauge column and the words for untreated
   ground aren't. Spaces around a cell and blank rows are ignored.
+- A cell or a heading means what a person sees in it. Control and invisible characters are dropped,
+  even the joiners in Persian or in an emoji. Any run of spaces or line breaks is one space, and an
+  accent is the same however it was typed. Look-alike letters from different alphabets still differ.
 - If there's a cost column, every possible site needs a cost, which may be 0.
 - A number with too many decimal places is refused, not rounded. A cost or a ratio may have 2.

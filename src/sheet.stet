@@ -1,9 +1,10 @@
 // Reads a CSV file as a person would keep it, and says on which line a mistake is.
 import csv
+import unicode
 
 pub data Mistake { line: Int, message: Text }
 
-// Its cells are trimmed, and found by their column's name in lower case.
+// Its cells are as a person sees them, and are found by their column's name in lower case.
 pub type Row { pub readonly line: Int, cells: Map<Text, Text> }
 
 // Returns none if the file has no such column.
@@ -28,7 +29,7 @@ pub fn rows(text: Str, required: [Str]) -> List<Row> {
 
 fn parse(text: Str, required: [Str]) -> List<Row> {
   var reader = csv.named_reader(text, ',')
-  reader.rename_columns(name => name.trim().lower_ascii())
+  reader.rename_columns(name => as_seen(name).lower_ascii())
   for column in required {
     if not reader.names.any(name => name == column) {
       fail Mistake { line: 1, message: "there's no column called \"{column}\"" }
@@ -37,13 +38,28 @@ fn parse(text: Str, required: [Str]) -> List<Row> {
 
   var found = List<Row>()
   while reader.next() {
-    if reader.row.all(cell => cell.is_blank()) { continue }
+    if reader.row.all(cell => as_seen(cell).is_empty()) { continue }
     var cells = Map<Text, Text>()
-    for at, name in reader.names { cells[name] = reader.row[at].trim() }
+    for at, name in reader.names { cells[name] = as_seen(reader.row[at]) }
     found.push(Row { line: reader.line, cells })
   }
 
   found
+}
+
+// Text that's pasted into a spreadsheet brings odd spaces and invisible marks with it. A person
+// can't see those to mend them, so they mustn't change what a cell means.
+fn as_seen(cell: Str) -> Text {
+  var visible = ""
+  for char in cell.chars {
+    if not is_invisible(char) { visible.push_char(char) }
+  }
+
+  unicode.words(unicode.nfc(visible)).join(" ")
+}
+
+fn is_invisible(char: Char) -> Bool {
+  unicode.is_default_ignorable(char) or (unicode.category(char) is :control and not char.is_space())
 }
 
 pub spec fn is_index(positions: Map<Text, Size>, named: [Row], column: Str) -> Bool {
