@@ -21,3 +21,27 @@ test "whatever is in a cell, the report can show it as it was read" (cell: Text)
   name = read_back(cell)
   expect unicode.format_table([["<{name}>"]], []) == "<{name}>\n"
 }
+
+fn reaches_in(text: Str) -> List<Text> {
+  rows(text, ["reach"]).map(row => "{row.line} {row.cell("reach")}")
+}
+
+test "a blank row is skipped, however many cells it has" {
+  expect reaches_in("reach,a,b\n{each("  ", "\t", ",", ",,,,")}\nweir,,\n") == ["3 weir"]
+}
+
+test "the headings can come after blank rows" {
+  expect reaches_in(",,\nreach,a,b\nweir,,\n") == ["3 weir"]
+}
+
+test "a mistake in the headings is reported on their own line" {
+  expect rows("\n\na,b\n", ["reach"]) fails Mistake { line: 3, .. }
+}
+
+test "the columns that aren't used can share a heading" {
+  expect reaches_in("reach,{each("notes,notes", "Notes,notes", " , ")}\nweir,,\n") == ["2 weir"]
+}
+
+test "spaces around a quoted cell are ignored" {
+  expect reaches_in("id, reach\n1, \"east, upper\" \n") == ["2 east, upper"]
+}
