@@ -1,5 +1,4 @@
 // Writes a forest as the CSV files that a researcher might give, in no particular order.
-import csv
 import random
 import ./network { Forest, Stream }
 
@@ -24,17 +23,35 @@ pub fn disguised(cell: Str, edit rng: random.Rng) -> Text {
   text + up_to_two(spaces + invisibles, edit rng)
 }
 
-// Shuffles the rows and the columns, disguises the cells, and adds a column of notes and blank
-// rows.
+// Disguises the cells. Some are quoted though they needn't be, with spaces outside the quotes.
+fn untidy_row(cells: [Text], edit rng: random.Rng) -> Text {
+  written = cells.map(cell => {
+    text = disguised(cell, edit rng)
+    if text.has('"') or text.has(',') or text.has('\n') or rng.chance(0.2) {
+      quoted = "\"{text.replace(`"`, `""`)}\""
+      up_to_two([" ", "\t"], edit rng) + quoted + up_to_two([" ", "\t"], edit rng)
+    } else {
+      text
+    }
+  })
+
+  written.join(",") + if rng.chance(0.5) { "\r\n" } else { "\n" }
+}
+
+// Shuffles the rows and the columns, and adds what's meant to be ignored: columns of notes, which
+// share a heading, and blank rows of any width.
 fn untidy_csv(headings: [Text], take rows: List<List<Text>>, seed: Int) -> Text {
-  var rng = random.new(seed), columns = List.filled_by(headings.size + 1, at => at), text = ""
+  var rng = random.new(seed), text = ""
+  var columns = List.filled_by(headings.size + rng.between(1, 3), at => at)
   rng.shuffle(edit rows)
   rng.shuffle(edit columns)
   rows.insert(0, copy headings)
   for row in rows {
-    cells = columns.map(at => disguised(row.get(at) else `steep, "wet"`, edit rng))
-    csv.add_exact_row(edit text, cells, ',')
-    if rng.chance(0.1) { text.add("{",".repeat(headings.size)}\r\n") }
+    while rng.chance(0.1) {
+      text.add(untidy_row(List<Text>.filled(rng.below(9), ""), edit rng))
+    }
+
+    text.add(untidy_row(columns.map(at => row.get(at) else `steep, "wet"`), edit rng))
   }
 
   text
