@@ -40,5 +40,7 @@
 - A cell or a heading means what a person sees in it. Control and invisible characters are dropped,
   even the joiners in Persian or in an emoji. Any run of spaces or line breaks is one space, and an
   accent is the same however it was typed. Look-alike letters from different alphabets still differ.
+- The headings are the first row that isn't blank. Every later row needs a cell for each, and a
+  column that's used can't be there twice.
 - If there's a cost column, every possible site needs a cost, which may be 0.
 - A number with too many decimal places is refused, not rounded. A cost or a ratio may have 2.

@@ -23,7 +23,7 @@ spec fn is_read_from(reach: Reach, row: Row, all: [Reach]) -> Bool {
 }
 
 pub fn parse(text: Str) -> Stream {
-  from_rows(sheet.rows(text, ["reach", "flows_into", "gauge"]))
+  from_rows(sheet.rows(text, ["reach", "flows_into", "gauge"], optional: ["cost"]))
 }
 
 fn from_rows(rows: [Row]) -> Stream {

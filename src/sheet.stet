@@ -7,7 +7,7 @@ pub data Mistake { line: Int, message: Text }
 // Its cells are as a person sees them, and are found by their column's name in lower case.
 pub type Row { pub readonly line: Int, cells: Map<Text, Text> }
 
-// Returns none if the file has no such column.
+// For a column that `rows` was told is optional. Returns none if the file doesn't have it.
 pub fn Row.optional_cell(self, column: Str) -> Str? { try @cells.get(column) }
 
 // A cell's text, for claims. It's empty if the file has no such column.
@@ -20,31 +20,65 @@ pub fn Row.cell(self, column: Str) -> Str {
 
 pub fn Row.mistake(self, message: Str) -> Mistake { Mistake { line: @line, message } }
 
-// Skips the rows that are blank, which spreadsheets often leave at the end.
-pub fn rows(text: Str, required: [Str]) -> List<Row> {
-  parse(text, required) catch csv.ParseError(e) {
+// Returns the rows below the headings, with their cells in just these columns. Blank rows, which
+// spreadsheets often leave, are skipped wherever they are.
+pub fn rows(text: Str, required: [Str], optional: [Str] = []) -> List<Row> {
+  parse(text, required, optional) catch csv.ParseError(e) {
     fail Mistake { line: e.line, message: "{e.kind.message()}" }
   }
 }
 
-fn parse(text: Str, required: [Str]) -> List<Row> {
-  var reader = csv.named_reader(text, ',')
-  reader.rename_columns(name => as_seen(name).lower_ascii())
-  for column in required {
-    if not reader.names.any(name => name == column) {
-      fail Mistake { line: 1, message: "there's no column called \"{column}\"" }
-    }
+// `csv.named_reader` won't do, since it refuses narrow blank rows and any repeated heading.
+fn parse(text: Str, required: [Str], optional: [Str]) -> List<Row> {
+  strict = csv.repair(text, ',', csv.Leniency { trim_around_quotes: true })
+  var reader = csv.reader(strict, ','), headings = List<Text>()
+  if next_filled(edit reader) {
+    headings = reader.row.map(cell => as_seen(cell).lower_ascii())
   }
 
+  columns = find_columns(headings, reader.line, required, optional)
+
   var found = List<Row>()
-  while reader.next() {
-    if reader.row.all(cell => as_seen(cell).is_empty()) { continue }
+  while next_filled(edit reader) {
+    if reader.row.size != headings.size {
+      fail csv.ParseError { line: reader.line, kind: :wrong_cell_count }
+    }
+
     var cells = Map<Text, Text>()
-    for at, name in reader.names { cells[name] = as_seen(reader.row[at]) }
+    for name, at in columns { cells[name] = as_seen(reader.row[at]) }
     found.push(Row { line: reader.line, cells })
   }
 
   found
+}
+
+// Moves to the next row that isn't blank, or returns false if there's none.
+fn next_filled(edit reader: csv.Reader) -> Bool {
+  while reader.next() {
+    if reader.row.any(cell => not as_seen(cell).is_empty()) { return true }
+  }
+
+  false
+}
+
+fn find_columns(headings: [Text], line: Int, required: [Str], optional: [Str]) -> Map<Text, Size> {
+  var columns = Map<Text, Size>()
+  for at, name in headings {
+    if not required.has(name) and not optional.has(name) { continue }
+    if columns.has(name) {
+      fail Mistake { line, message: "two columns are called \"{name}\"" }
+    }
+
+    columns[name] = at
+  }
+
+  for name in required {
+    if not columns.has(name) {
+      fail Mistake { line, message: "there's no column called \"{name}\"" }
+    }
+  }
+
+  columns
 }
 
 // Text that's pasted into a spreadsheet brings odd spaces and invisible marks with it. A person

@@ -45,3 +45,19 @@ test "the columns that aren't used can share a heading" {
 test "spaces around a quoted cell are ignored" {
   expect reaches_in("id, reach\n1, \"east, upper\" \n") == ["2 east, upper"]
 }
+
+test "a column that's used can't be there twice" {
+  name = each("reach", "cost")
+  expect rows("reach,cost,{name.upper_ascii()}\n", ["reach"], ["cost"]) fails Mistake {
+    line: 1,
+    ..,
+  }
+}
+
+test "a row with a cell too many is refused, since a comma may have split one" {
+  expect rows("area,treatment\n1,200,{each("burn", "")}\n", ["area"]) fails Mistake { line: 2, .. }
+}
+
+test "a byte-order mark can come before a quoted heading" {
+  expect reaches_in("\u{feff}\"a, \"\"b\"\"\", \"reach\"\n1,weir\n") == ["2 weir"]
+}
