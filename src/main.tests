@@ -112,6 +112,14 @@ test "a dash in a name can't be taken for a subtraction" with scenarios {
   })
 }
 
+test "nor can the longer dash that a word processor puts in its place" with scenarios {
+  with_tool(() => {
+    write_file("r.csv", "reach,flows_into,gauge\nweir,,existing\neast – upper,weir,existing\n")
+    write_file("p.csv", "patch,reach,area,treatment\n")
+    expect run_command("r.csv p.csv --budget 0").stdout.contains("weir - \"east – upper\"\n")
+  })
+}
+
 test "a no-break space after the heading doesn't hide the costs" with scenarios {
   with_tool(() => {
     write_file("r.csv", "reach,flows_into,gauge,cost\u{a0}\nwest,,possible,500\n")
