@@ -1,7 +1,11 @@
 // These tests read the printed report back, and compare it with the model.
+import csv
+import random
 import ./criteria { Criteria }
 import ./model
 import ./network { Patch }
+import ./patches_file
+import ./reaches_file
 
 // A random forest, the reaches that its plan gauges, and the report on that plan.
 data Printed { forest: Forest, criteria: Criteria, gauged: List<Bool>, text: Text }
@@ -100,6 +104,39 @@ test "each printed subtraction leaves the water from that gauge's own area" (
     expect readings[0] - readings[1..].sum()
       == flow_from(forest, reach => model.gauge_for(forest, printed.gauged, reach) == gauge)
   }
+}
+
+const dashes: List<Text> = ["-", "‐", "‑", "‒", "–", "—", "−", "－"]
+
+// Reads a subtraction as a person would: outside quotes, any dash between spaces is a minus.
+fn names_in(printed: Str) -> List<Text> {
+  var cells = ""
+  for at, part in printed.split('"').list() {
+    var text: Text = part
+    if at % 2 == 0 {
+      for dash in dashes { text = text.replace(" {dash} ", ",") }
+    }
+
+    cells.add(if at == 0 { text } else { "\"{text}" })
+  }
+
+  csv.rows(cells, ',')[0]
+}
+
+test "a subtraction reads back as its own gauges, whatever they're called" (seed: Int) {
+  var rng = random.new(seed), reaches = "reach,flows_into,gauge\n", outlet = ""
+  for at in 0..4 {
+    dash = dashes[rng.below(dashes.size)]
+    pieces: List<Text> = ["east", "\u{a0}", "\"", dash, " {dash}", "{dash} ", " {dash} "]
+    var parts = List.filled_by(rng.below(4), _ => pieces[rng.below(pieces.size)])
+    parts.insert(rng.below(parts.size + 1), "{at}")
+    csv.add_exact_row(edit reaches, [parts.join(""), outlet, "existing"], ',')
+    if at == 0 { outlet = parts.join("") }
+  }
+
+  forest = patches_file.parse("patch,reach,area,treatment\n", reaches_file.parse(reaches))
+  found = findings.assess(forest, [true; 4], Criteria { share: 80, area_ratio: 2 })
+  expect names_in(subtraction(forest, found, 0)) == forest.stream.reaches.map(reach => reach.name)
 }
 
 // A random forest's areas and costs are whole numbers.
