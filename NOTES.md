@@ -32,8 +32,8 @@
 - Among plans that tie, the search leans to higher shares and closer controls, but doesn't promise
   the best of those.
 - The same files and options always give the same plan. Effort is counted in steps, not by a clock.
-- In a subtraction, a name that has a quotation mark, or both a dash and a space, is quoted as in
-  CSV, so that a reach called "east - upper" isn't read as two gauges.
+- In a subtraction, a name that has a quotation mark, or both a space and any kind of dash, is
+  quoted as in CSV, so that a reach called "east - upper" isn't read as two gauges.
 - Shares are compared exactly, and printed rounded down.
 - Names are case-sensitive. Headings, the words in the gauge column and the words for untreated
   ground aren't. Spaces around a cell and blank rows are ignored.

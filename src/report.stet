@@ -126,11 +126,16 @@ fn subtraction(forest: Forest, found: Findings, gauge: Size) -> Text {
 
 // Quotes a name as CSV does, if it could be taken for a subtraction or for a quoted name.
 fn term(name: Str) -> Text {
-  if (name.has('-') and name.has(' ')) or name.has('"') {
+  if (name.has(' ') and name.chars.any(char => is_dash(char))) or name.has('"') {
     "\"{name.replace(`"`, `""`)}\""
   } else {
     name
   }
+}
+
+// Unicode counts the minus sign as a symbol, and not as a dash.
+fn is_dash(char: Char) -> Bool {
+  unicode.category(char) is :dash_punctuation or char == '\u{2212}'
 }
 
 fn patches_section(forest: Forest, found: Findings) -> Text {
