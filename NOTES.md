@@ -10,7 +10,18 @@
    no control can't tell a treatment from the weather.
 4. **Is a treatment a hillside or a method?** It's whatever shares a name. One gauge that isolates
    it is enough, even if more of it lies elsewhere. Replicates need names of their own.
+   So a sliver counts: if two plots of 0.1 isolate burn and thinning, the report says that nothing
+   is still mixed, though 100 of each share one gauge. The alternative is a least area, or a least
+   part of the treatment, that has to be isolated.
 5. **Is the budget money or a number of gauges?** Either: each site costs 1 unless costs are given.
+   Only a column called `cost` gives them. One called `costs` or `Cost (USD)` is ignored, and the
+   plan can then cost more money than the budget. The alternative is to refuse such a heading, or to
+   have separate options for money and for a count.
+6. **How much may be subtracted?** Any amount. An own area of 1 below a gauge that reads 5,000
+   counts as isolated, or as a control, though a real gauge's error would swamp it. The alternative
+   is to require a least part of the gauge's whole catchment.
+7. **Does `NA`, `n/a` or `-` mean untreated?** We take each as a treatment's name, so that ground
+   can't be a control. It could as well mean unknown, and the alternative is to refuse it.
 
 ## Rules that must always hold
 1. Each patch belongs to exactly one gauge, the nearest one downstream, or is marked unmeasured.
@@ -32,6 +43,7 @@
 - Among plans that tie, the search leans to higher shares and closer controls, but doesn't promise
   the best of those.
 - The same files and options always give the same plan. Effort is counted in steps, not by a clock.
+  If the search is cut short, more effort usually gives a better plan, but can give a worse one.
 - In a subtraction, a name that has a quotation mark, or both a space and any kind of dash, is
   quoted as in CSV, so that a reach called "east - upper" isn't read as two gauges.
 - Shares are compared exactly, and printed rounded down.

@@ -46,7 +46,8 @@ Gauges
 The report ends with a list of every patch and the gauge that it belongs to.
 
 ## Input
-Both files are CSV, with a header row. Other columns are ignored.
+Both files are CSV in UTF-8, with a header row. Other columns are ignored, so check the spelling of
+`cost`: under any other heading, each site costs 1.
 
 | Reaches | |
 |-|-|
@@ -84,12 +85,13 @@ gauge whose own area has no treated ground. The best plan has, in this order:
 3. the lowest cost, and then the fewest new gauges
 
 With up to about 40 possible sites, the search can usually rule out every other plan, and the report
-says so. Many treatments, a large budget or sites that cost nothing can put that out of reach.
-Then it gives the best plan that it found, and says that a better one may exist.
+says so. Many treatments, a large budget or sites that cost nothing can put that out of reach, even
+with 25 sites. Then it gives the best plan that it found, and says that a better one may exist.
 
 ## What's proved, and what's tested
-The proofs start once the files have been split into cells, and stop before the report is put into
-words. They cover the runs that finish, and don't rule out a crash.
+The proofs start once the files have been split into cells, and the cells tidied and matched to
+their headings. They stop before the report is put into words. They cover the runs that finish, and
+don't rule out a crash.
 
 **Proved,** for files that are accepted:
 - Every reach keeps its name, its downstream reach, its kind of site and its cost, though the
@@ -128,7 +130,9 @@ that exists.
   rule out a good set. Nothing compares it with the true best on a large forest that has both a
   large budget and treatments that share controls.
 - That every new gauge is needed.
-- Splitting the files into cells, accepting every valid file, and reading the options.
+- Splitting the files into cells, finding the columns (the costs among them), ignoring characters
+  that can't be seen, accepting every valid file, and reading the options.
 - Putting the plan into words: the names, totals and percentages, and which section a treatment is
   in. The printed report, with its subtractions, is read back and compared with a slow model.
-- Networks of 100,000 reaches, which take a few seconds.
+- Networks of 100,000 reaches with a few gauges and 20 treatments, which take a few seconds. Tens of
+  thousands of gauges take longer, and thousands of treatments on one long channel take gigabytes.
