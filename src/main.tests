@@ -25,6 +25,12 @@ fn with_tool(scene: fn()) {
   scenarios.run(main, autostart: false, files: [("r.csv", reaches), ("p.csv", patches)], scene)
 }
 
+fn run_on(stream: Str, land: Str, budget: Int) -> CommandResult {
+  write_file("r.csv", stream)
+  write_file("p.csv", land)
+  run_command("r.csv p.csv --budget {budget}")
+}
+
 fn refusal(message: Str) -> CommandResult {
   CommandResult { exit_code: 2, stderr: "gauges: {message}\n" }
 }
@@ -142,6 +148,102 @@ test "names that look the same are one treatment" with scenarios {
   with_tool(() => {
     write_file("p.csv", "patch,reach,area,treatment\na,east,1,éclaircie forte\nb,east,1,{twin}\n")
     expect run_command("r.csv p.csv --budget 0").stdout.contains("éclaircie forte  2 of 2")
+  })
+}
+
+test "costs under another heading are refused" with scenarios {
+  with_tool(() => {
+    stream = example_reaches.utf8_lossy().replace("cost", "Cost (USD)")
+    expect run_on(stream, example_patches.utf8_lossy(), budget: 10000)
+      == refusal(`r.csv: line 1: the column "Cost (USD)" can't be used unless you call it "cost"`)
+  })
+}
+
+test "with no cost column, the report says that it counts gauges" with scenarios {
+  stream = """
+    reach,flows_into,gauge,price
+    weir,,existing,
+    alder,weir,possible,4000
+    """
+  land = """
+    patch,reach,area,treatment
+    hill,alder,10,burn
+    valley,weir,12,
+    """
+  expected = """
+    Treatments: 1 isolated with a control, 0 isolated without one, 0 mixed, 0 unmeasured.
+    Budget: 1 of 3000 new gauges. There is no "cost" column, so each site counts as 1.
+    No plan within the budget does better.
+
+    New gauges
+      site   cost
+      alder  1
+
+    Isolated treatments
+      treatment  treated area  gauge            share   control
+      burn       10 of 10      alder (area 10)  100.0%  weir (area 12)
+
+    Treatments still mixed: none
+
+    Treated ground that no gauge measures: none
+
+    Gauges
+      gauge  status    own area  reading for its own area
+      weir   existing  12        weir - alder
+      alder  new       10        alder
+
+    Patches
+      patch   area  treatment  gauge
+      hill    10    burn       alder
+      valley  12    untreated  weir
+
+    """
+  with_tool(() => {
+    expect run_on(stream, land, budget: 3000) == CommandResult { stdout: expected }
+  })
+}
+
+test "notes on costs are ignored beside a cost column, whose costs may all be 1" with scenarios {
+  stream = """
+    reach,flows_into,gauge,cost notes,Cost
+    weir,,existing,,
+    alder,weir,possible,in thousands,1
+    """
+  land = """
+    patch,reach,area,treatment
+    hill,alder,10,burn
+    valley,weir,12,
+    """
+  expected = """
+    Treatments: 1 isolated with a control, 0 isolated without one, 0 mixed, 0 unmeasured.
+    Budget: 1 of 3 spent.
+    No plan within the budget does better.
+
+    New gauges
+      site   cost
+      alder  1
+
+    Isolated treatments
+      treatment  treated area  gauge            share   control
+      burn       10 of 10      alder (area 10)  100.0%  weir (area 12)
+
+    Treatments still mixed: none
+
+    Treated ground that no gauge measures: none
+
+    Gauges
+      gauge  status    own area  reading for its own area
+      weir   existing  12        weir - alder
+      alder  new       10        alder
+
+    Patches
+      patch   area  treatment  gauge
+      hill    10    burn       alder
+      valley  12    untreated  weir
+
+    """
+  with_tool(() => {
+    expect run_on(stream, land, budget: 3) == CommandResult { stdout: expected }
   })
 }
 
