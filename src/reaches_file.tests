@@ -1,3 +1,4 @@
+import random
 import ./model
 import ./samples
 
@@ -24,6 +25,29 @@ test "only a possible site has a cost" {
 test "a cost that can't be used is refused" {
   expect refusal("a,,possible,{each("", "-1", "0.001", "free", "99999999999999999999")}")
     == "2: a possible site needs a cost of 0 or more, with at most 2 decimal places"
+}
+
+test "the first heading that mentions cost is refused, unless there's a cost column" (seed: Int) {
+  var rng = random.new(seed), headings: List<Text> = ["reach", "flows_into", "gauge"]
+  mentions = ["costs", "cost (usd)", "site_cost", "est. cost, 2027", "cost notes", "accosted"].map(
+    heading => samples.in_any_case(heading, edit rng)
+  )
+  exact = samples.in_any_case("cost", edit rng)
+  for heading in mentions + [exact, "price", "coast", "co st", "cos", ""] {
+    if rng.chance(0.3) { headings.push(heading) }
+  }
+
+  rng.shuffle(edit headings)
+  blank_rows = rng.below(3)
+  text = ",\n".repeat(blank_rows) + samples.untidy_row(headings, edit rng)
+  if not headings.has(exact) and headings.first_where(name => mentions.has(name)) is some(first) {
+    expect parse(text) fails sheet.Mistake {
+      line: blank_rows + 1,
+      message: "the column \"{first}\" can't be used unless you call it \"cost\"",
+    }
+  } else {
+    expect parse(text).reaches.is_empty()
+  }
 }
 
 test "what isn't a stream tree is refused" {

@@ -6,12 +6,16 @@ import ./model
 import ./network { Patch }
 import ./patches_file
 import ./reaches_file
+import ./samples
 
 // A random forest, the reaches that its plan gauges, and the report on that plan.
 data Printed { forest: Forest, criteria: Criteria, gauged: List<Bool>, text: Text }
 
 fn print_plan(seed: Int, dollars: u8) -> Printed {
-  forest = model.random_forest(seed, 20, 5)
+  print_plan_for(model.random_forest(seed, 20, 5), seed, dollars)
+}
+
+fn print_plan_for(take forest: Forest, seed: Int, dollars: u8) -> Printed {
   criteria = Criteria { share: [80, 51, 100][seed.floor_mod(3)], area_ratio: 2 }
   budget = Amount.units(100 * (Int(dollars) % 6))
   plan = planner.plan(forest, budget, criteria, 2000)
@@ -170,6 +174,34 @@ test "each patch is printed with its gauge, and each gauge with its area and cos
   expect printed.rows("Gauges").map(row => row[..3].join(" ")) == gauges
   expect printed.rows("New gauges").map(row => row.join(" ")) == built
   expect printed.text.lines()[1] == "Budget: {spent} of {dollars % 6} spent."
+}
+
+test "what's called spent is what the gauges really cost, and a count is called a count" (
+  seed: Int,
+  size: u8,
+  dollars: u8,
+) {
+  set_time_limit(120s)
+  var rng = random.new(seed)
+  heading = ["cost", "price", "COST", ""][rng.below(4)]
+  real = model.random_forest(seed, Int(size) % 12, 3)
+  stream = reaches_file.parse(samples.reaches_csv(real.stream, seed, heading))
+  forest = patches_file.parse(samples.patches_csv(real, seed), stream)
+  printed = print_plan_for(forest, seed, dollars)
+  prices = printed.rows("New gauges").map(row => {
+    :possible(cost) = real.stream.reaches[reach_called(real, row[0])].site
+      else panic("a new gauge is at a possible site")
+    cost.units / 100
+  })
+
+  expected = if heading is "cost" | "COST" {
+    "Budget: {prices.sum()} of {dollars % 6} spent."
+  } else {
+    "Budget: {prices.size} of {dollars % 6} new gauges. "
+      + `There is no "cost" column, so each site counts as 1.`
+  }
+
+  expect printed.text.lines()[1] == expected
 }
 
 test "a printed isolation has the share, and its control is untreated and similar" (

@@ -23,8 +23,17 @@ pub fn disguised(cell: Str, edit rng: random.Rng) -> Text {
   text + up_to_two(spaces + invisibles, edit rng)
 }
 
+pub fn in_any_case(word: Str, edit rng: random.Rng) -> Text {
+  var text = ""
+  for char in word.chars {
+    text.push_char(if rng.chance(0.5) { char.lower_ascii() } else { char.upper_ascii() })
+  }
+
+  text
+}
+
 // Disguises the cells. Some are quoted though they needn't be, with spaces outside the quotes.
-fn untidy_row(cells: [Text], edit rng: random.Rng) -> Text {
+pub fn untidy_row(cells: [Text], edit rng: random.Rng) -> Text {
   written = cells.map(cell => {
     text = disguised(cell, edit rng)
     if text.has('"') or text.has(',') or text.has('\n') or rng.chance(0.2) {
@@ -71,8 +80,8 @@ pub fn reach_rows(stream: Stream) -> List<List<Text>> {
   })
 }
 
-pub fn reaches_csv(stream: Stream, seed: Int) -> Text {
-  untidy_csv(["reach", "flows_into", "gauge", "cost"], reach_rows(stream), seed)
+pub fn reaches_csv(stream: Stream, seed: Int, cost_heading: Str = "cost") -> Text {
+  untidy_csv(["reach", "flows_into", "gauge", cost_heading], reach_rows(stream), seed)
 }
 
 // What each patch's row says: its name, its reach, its area and its treatment.
