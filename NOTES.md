@@ -13,10 +13,6 @@
    So a sliver counts: if two plots of 0.1 isolate burn and thinning, the report says that nothing
    is still mixed, though 100 of each share one gauge. The alternative is a least area, or a least
    part of the treatment, that has to be isolated.
-5. **Is the budget money or a number of gauges?** Either: each site costs 1 unless costs are given.
-   Only a column called `cost` gives them. One called `costs` or `Cost (USD)` is ignored, and the
-   plan can then cost more money than the budget. The alternative is to refuse such a heading, or to
-   have separate options for money and for a count.
 6. **How much may be subtracted?** Any amount. An own area of 1 below a gauge that reads 5,000
    counts as isolated, or as a control, though a real gauge's error would swamp it. The alternative
    is to require a least part of the gauge's whole catchment.
@@ -33,6 +29,7 @@
 6. Every treatment is accounted for: as isolated, still mixed or unmeasured.
 7. A plan is called the best possible only if no plan within the budget does better.
 8. The subtraction that's printed for a gauge leaves exactly its own area.
+9. A report never presents a count of gauges as money spent.
 
 ## Other rules
 - Several treatments can share a control. Each gets the closest in size, by ratio, and the one

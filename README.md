@@ -46,8 +46,7 @@ Gauges
 The report ends with a list of every patch and the gauge that it belongs to.
 
 ## Input
-Both files are CSV in UTF-8, with a header row. Other columns are ignored, so check the spelling of
-`cost`: under any other heading, each site costs 1.
+Both files are CSV in UTF-8, with a header row. Other columns are ignored.
 
 | Reaches | |
 |-|-|
@@ -55,6 +54,13 @@ Both files are CSV in UTF-8, with a header row. Other columns are ignored, so ch
 | `flows_into` | The next reach downstream, or blank for an outlet. There can be several outlets. |
 | `gauge` | `existing`, `possible` or blank. A gauge sits at the downstream end of its reach. |
 | `cost` | What a gauge at a possible site costs. Leave the column out, and each costs 1. |
+
+If no column is called `cost`, a heading that contains "cost" in any case, such as `Cost (USD)`, is
+refused. Beside a `cost` column, one such as `cost notes` is ignored. Other headings, such as
+`price`, aren't caught. So whenever there's no `cost` column, the report's second line says that the
+budget counts gauges:
+
+    Budget: 4 of 10000 new gauges. There is no "cost" column, so each site counts as 1.
 
 | Patches | |
 |-|-|

@@ -69,7 +69,7 @@ test "among about 40 sites, it finds what trying every set of up to three does" 
     if reach.site is :possible(_) { reach.site = :possible(1) }
   }
 
-  forest = Forest { ..drawn, stream: Stream { reaches } }
+  forest = Forest { ..drawn, stream: Stream { reaches, has_costs: true } }
   all = stations.list(forest)
   var scorer = Scorer.new(all, 10, criteria), best = existing_only(edit scorer)
   expect search(edit scorer, 3, 1_000_000_000, edit best)

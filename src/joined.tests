@@ -33,7 +33,7 @@ fn catchment(treatments_each: Size, edit rng: random.Rng) -> Forest {
     var reaches = forest.stream.reaches
     reaches[0].site = :existing
     if reaches.count(reach => reach.site is :possible(_)) == sites_each {
-      return Forest { ..forest, stream: Stream { reaches } }
+      return Forest { ..forest, stream: Stream { reaches, has_costs: true } }
     }
   }
 }
@@ -60,7 +60,7 @@ fn join(parts: [Forest], edit rng: random.Rng) -> Forest {
     for _ in part.treatments { treatments.push("t{treatments.size}") }
   }
 
-  Forest { stream: Stream { reaches }, patches, treatments }
+  Forest { stream: Stream { reaches, has_costs: true }, patches, treatments }
 }
 
 fn best_split(parts: [Forest], budget: Amount, criteria: Criteria) -> Rank {

@@ -38,7 +38,7 @@ fn refusal(message: Str) -> CommandResult {
 test "the report accounts for every treatment, gauge and patch" with scenarios {
   expected = """
     Treatments: 1 isolated with a control, 0 isolated without one, 2 mixed, 1 unmeasured.
-    Budget: 0 of 0 spent.
+    Budget: 0 of 0 new gauges. There is no "cost" column, so each site counts as 1.
     No plan within the budget does better.
 
     New gauges: none
@@ -80,7 +80,7 @@ test "the report accounts for every treatment, gauge and patch" with scenarios {
 test "a new gauge separates two treatments, and the rest of the budget is kept" with scenarios {
   expected = """
     Treatments: 3 isolated with a control, 0 isolated without one, 0 mixed, 1 unmeasured.
-    Budget: 1 of 5 spent.
+    Budget: 1 of 5 new gauges. There is no "cost" column, so each site counts as 1.
     No plan within the budget does better.
 
     New gauges

@@ -33,7 +33,7 @@ pub fn random_forest(seed: Int, size: Size, treatment_count: Size, spread: Size 
   }
 
   names = List.filled_by(treatment_count, at => "t{at}")
-  Forest { stream: Stream { reaches }, patches, treatments: names }
+  Forest { stream: Stream { reaches, has_costs: true }, patches, treatments: names }
 }
 
 pub fn gauge_for(forest: Forest, gauged: [Bool], reach: Size) -> Size? {

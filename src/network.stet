@@ -10,7 +10,8 @@ pub type Site = unsuitable | existing | possible(Cost)
 pub data Reach { name: Text, downstream: Size?, site: Site }
 
 // Every reach comes after the one that it flows into, so the water can't run in a circle.
-pub type Stream { pub reaches: List<Reach> }
+// `has_costs` is false if none were given. Then each site costs 1, and a budget counts gauges.
+pub type Stream { pub reaches: List<Reach>, pub has_costs: Bool }
   where every at, reach in reaches {
     if reach.downstream is some(below) { below < at }
   }

@@ -17,7 +17,7 @@ spec fn is_read_from(patch: Patch, row: Row, stream: Stream, treatments: [Text])
 }
 
 pub fn parse(text: Str, take stream: Stream) -> Forest {
-  from_rows(sheet.rows(text, ["patch", "reach", "area", "treatment"]), stream)
+  from_rows(sheet.read(text, ["patch", "reach", "area", "treatment"]).rows, stream)
 }
 
 fn from_rows(rows: [Row], take stream: Stream) -> Forest {

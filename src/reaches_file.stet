@@ -23,10 +23,11 @@ spec fn is_read_from(reach: Reach, row: Row, all: [Reach]) -> Bool {
 }
 
 pub fn parse(text: Str) -> Stream {
-  from_rows(sheet.rows(text, ["reach", "flows_into", "gauge"], optional: ["cost"]))
+  file = sheet.read(text, ["reach", "flows_into", "gauge"], optional: ["cost"])
+  from_rows(file.rows, has_costs: file.columns.has("cost"))
 }
 
-fn from_rows(rows: [Row]) -> Stream {
+fn from_rows(rows: [Row], has_costs: Bool) -> Stream {
   // The reaches are reordered, but none is lost, added or changed, and a name picks out just one.
   claim if succeeds {
     every row in rows {
@@ -75,7 +76,7 @@ fn from_rows(rows: [Row]) -> Stream {
     fail row.mistake("the water from reach \"{row.cell("reach")}\" runs in a circle")
   }
 
-  Stream { reaches }
+  Stream { reaches, has_costs }
 }
 
 fn read_downstream(row: Row, positions: Map<Text, Size>) -> Size? {

@@ -10,7 +10,7 @@ type Table = List<List<Text>>
 pub fn describe(forest: Forest, budget: Cost, plan: Plan) -> Text {
   found = plan.findings
   sections = [
-    summary(plan, budget),
+    summary(forest, plan, budget),
     sites_section(forest, found),
     isolated_section(forest, found),
     mixed_section(forest, found),
@@ -21,9 +21,15 @@ pub fn describe(forest: Forest, budget: Cost, plan: Plan) -> Text {
   sections.join("\n")
 }
 
-fn summary(plan: Plan, budget: Cost) -> Text {
+fn summary(forest: Forest, plan: Plan, budget: Cost) -> Text {
   outcomes = plan.findings.outcomes
   counts = Outcome.all.map(kind => "{outcomes.count(outcome => outcome == kind)} {kind.label}")
+  ending = if forest.stream.has_costs {
+    "spent."
+  } else {
+    `new gauges. There is no "cost" column, so each site counts as 1.`
+  }
+
   verdict = if plan.is_best {
     "No plan within the budget does better."
   } else {
@@ -32,7 +38,7 @@ fn summary(plan: Plan, budget: Cost) -> Text {
 
   """
     Treatments: {counts.join(", ")}.
-    Budget: {number<Amount>(plan.placement.cost)} of {number<Amount>(budget)} spent.
+    Budget: {number<Amount>(plan.placement.cost)} of {number<Amount>(budget)} {ending}
     {verdict}
 
     """

@@ -7,35 +7,35 @@ pub data Mistake { line: Int, message: Text }
 // Its cells are as a person sees them, and are found by their column's name in lower case.
 pub type Row { pub readonly line: Int, cells: Map<Text, Text> }
 
-// For a column that `rows` was told is optional. Returns none if the file doesn't have it.
+// For a column that `read` was told is optional. Returns none if the file doesn't have it.
 pub fn Row.optional_cell(self, column: Str) -> Str? { try @cells.get(column) }
 
 // A cell's text, for claims. It's empty if the file has no such column.
 pub spec fn Row.text(self, column: Str) -> Str { @optional_cell(column) else "" }
 
-// For a column that `rows` was told to require.
+// For a column that `read` was told to require.
 pub fn Row.cell(self, column: Str) -> Str {
-  @optional_cell(column) else panic("`rows` checks for the required columns")
+  @optional_cell(column) else panic("`read` checks for the required columns")
 }
 
 pub fn Row.mistake(self, message: Str) -> Mistake { Mistake { line: @line, message } }
 
-// Returns the rows below the headings, with their cells in just these columns. Blank rows, which
+// `columns` has those that were asked for and found.
+pub data Sheet { columns: List<Text>, rows: List<Row> }
+
+// Reads the rows below the headings, with their cells in just these columns. Blank rows, which
 // spreadsheets often leave, are skipped wherever they are.
-pub fn rows(text: Str, required: [Str], optional: [Str] = []) -> List<Row> {
+pub fn read(text: Str, required: [Str], optional: [Str] = []) -> Sheet {
   parse(text, required, optional) catch csv.ParseError(e) {
     fail Mistake { line: e.line, message: "{e.kind.message()}" }
   }
 }
 
 // `csv.named_reader` won't do, since it refuses narrow blank rows and any repeated heading.
-fn parse(text: Str, required: [Str], optional: [Str]) -> List<Row> {
+fn parse(text: Str, required: [Str], optional: [Str]) -> Sheet {
   strict = csv.repair(text, ',', csv.Leniency { trim_around_quotes: true })
   var reader = csv.reader(strict, ','), headings = List<Text>()
-  if next_filled(edit reader) {
-    headings = reader.row.map(cell => as_seen(cell).lower_ascii())
-  }
-
+  if next_filled(edit reader) { headings = reader.row.map(cell => as_seen(cell)) }
   columns = find_columns(headings, reader.line, required, optional)
 
   var found = List<Row>()
@@ -49,7 +49,7 @@ fn parse(text: Str, required: [Str], optional: [Str]) -> List<Row> {
     found.push(Row { line: reader.line, cells })
   }
 
-  found
+  Sheet { columns: columns.keys(), rows: found }
 }
 
 // Moves to the next row that isn't blank, or returns false if there's none.
@@ -63,7 +63,8 @@ fn next_filled(edit reader: csv.Reader) -> Bool {
 
 fn find_columns(headings: [Text], line: Int, required: [Str], optional: [Str]) -> Map<Text, Size> {
   var columns = Map<Text, Size>()
-  for at, name in headings {
+  for at, heading in headings {
+    name = heading.lower_ascii()
     if not required.has(name) and not optional.has(name) { continue }
     if columns.has(name) {
       fail Mistake { line, message: "two columns are called \"{name}\"" }
@@ -75,6 +76,16 @@ fn find_columns(headings: [Text], line: Int, required: [Str], optional: [Str]) -
   for name in required {
     if not columns.has(name) {
       fail Mistake { line, message: "there's no column called \"{name}\"" }
+    }
+  }
+
+  // An optional column under a longer heading, such as "Cost (USD)", would be silently left out.
+  for name in optional {
+    if columns.has(name) { continue }
+    near = headings.first_where(heading => heading.lower_ascii().contains(name)) else continue
+    fail Mistake {
+      line,
+      message: "the column \"{near}\" can't be used unless you call it \"{name}\"",
     }
   }
 
@@ -122,13 +133,13 @@ pub fn index_by_name(named: [Row], column: Str) -> Map<Text, Size> {
 }
 
 test "headings can be in any case and order, and blank rows are skipped" {
-  found = rows("\u{feff}Notes, Reach \r\n\"wet, steep\", a \r\n,\r\n,b\r\n", ["reach"])
+  found = read("\u{feff}Notes, Reach \r\n\"wet, steep\", a \r\n,\r\n,b\r\n", ["reach"]).rows
   expect found.map(row => "{row.line} {row.cell("reach")}") == ["2 a", "4 b"]
   expect found[0].optional_cell("cost") is none
 }
 
 test "a missing column and a short row are refused" {
-  expect rows("a\n", ["b"]) fails Mistake { line: 1, message: "there's no column called \"b\"" }
-  expect rows("", ["b"]) fails Mistake { line: 1, .. }
-  expect rows("a,b\n1,2\n3\n", ["b"]) fails Mistake { line: 3, .. }
+  expect read("a\n", ["b"]) fails Mistake { line: 1, message: "there's no column called \"b\"" }
+  expect read("", ["b"]) fails Mistake { line: 1, .. }
+  expect read("a,b\n1,2\n3\n", ["b"]) fails Mistake { line: 3, .. }
 }

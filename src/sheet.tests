@@ -6,7 +6,7 @@ import ./samples
 fn read_back(cell: Str) -> Text {
   var text = "id,name\n"
   csv.add_exact_row(edit text, ["1", cell], ',')
-  rows(text, ["name"])[0].cell("name")
+  read(text, ["name"]).rows[0].cell("name")
 }
 
 test "a cell is read as a person would read it, however it's spelled" (seed: Int) {
@@ -23,7 +23,7 @@ test "whatever is in a cell, the report can show it as it was read" (cell: Text)
 }
 
 fn reaches_in(text: Str) -> List<Text> {
-  rows(text, ["reach"]).map(row => "{row.line} {row.cell("reach")}")
+  read(text, ["reach"]).rows.map(row => "{row.line} {row.cell("reach")}")
 }
 
 test "a blank row is skipped, however many cells it has" {
@@ -35,7 +35,7 @@ test "the headings can come after blank rows" {
 }
 
 test "a mistake in the headings is reported on their own line" {
-  expect rows("\n\na,b\n", ["reach"]) fails Mistake { line: 3, .. }
+  expect read("\n\na,b\n", ["reach"]) fails Mistake { line: 3, .. }
 }
 
 test "the columns that aren't used can share a heading" {
@@ -48,14 +48,14 @@ test "spaces around a quoted cell are ignored" {
 
 test "a column that's used can't be there twice" {
   name = each("reach", "cost")
-  expect rows("reach,cost,{name.upper_ascii()}\n", ["reach"], ["cost"]) fails Mistake {
+  expect read("reach,cost,{name.upper_ascii()}\n", ["reach"], ["cost"]) fails Mistake {
     line: 1,
     ..,
   }
 }
 
 test "a row with a cell too many is refused, since a comma may have split one" {
-  expect rows("area,treatment\n1,200,{each("burn", "")}\n", ["area"]) fails Mistake { line: 2, .. }
+  expect read("area,treatment\n1,200,{each("burn", "")}\n", ["area"]) fails Mistake { line: 2, .. }
 }
 
 test "a byte-order mark can come before a quoted heading" {

@@ -16,7 +16,7 @@ plan() {
   "$PROGRAM" reaches.csv patches.csv --budget "$2" > out
   head -n 3 out
   grep -q "^Treatments: $3 isolated with a control" out
-  grep -q "^Budget: $2 of $2 spent" out
+  grep -q "^Budget: $2 of $2 new gauges" out
   [ "$(grep -c '^  p[0-9]' out)" = 100000 ]
 }
 
