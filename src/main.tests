@@ -247,6 +247,59 @@ test "notes on costs are ignored beside a cost column, whose costs may all be 1"
   })
 }
 
+test "a mark for a missing value is refused as a treatment" with scenarios {
+  (cell, mark) = each(("NA", "NA"), (`" <Null> "`, "<Null>"))
+  stream = "reach,flows_into,gauge\nweir,,existing\nalder,weir,possible\n"
+  land = "patch,reach,area,treatment\nhill,alder,10,burn\nvalley,weir,10,{cell}\n"
+  message = "p.csv: line 3: \"{mark}\" marks a missing value: "
+    + "leave the cell blank for untreated ground, or give the treatment another name"
+  with_tool(() => { expect run_on(stream, land, budget: 1) == refusal(message) })
+}
+
+test "NA-2 is a treatment, and a reach or a patch may be called NA" with scenarios {
+  stream = """
+    reach,flows_into,gauge
+    weir,,existing
+    NA,weir,possible
+    """
+  land = """
+    patch,reach,area,treatment
+    NA,NA,10,NA-2
+    valley,weir,10,
+    """
+  expected = """
+    Treatments: 1 isolated with a control, 0 isolated without one, 0 mixed, 0 unmeasured.
+    Budget: 1 of 1 new gauges. There is no "cost" column, so each site counts as 1.
+    No plan within the budget does better.
+
+    New gauges
+      site  cost
+      NA    1
+
+    Isolated treatments
+      treatment  treated area  gauge         share   control
+      NA-2       10 of 10      NA (area 10)  100.0%  weir (area 10)
+
+    Treatments still mixed: none
+
+    Treated ground that no gauge measures: none
+
+    Gauges
+      gauge  status    own area  reading for its own area
+      weir   existing  10        weir - NA
+      NA     new       10        NA
+
+    Patches
+      patch   area  treatment  gauge
+      NA      10    NA-2       NA
+      valley  10    untreated  weir
+
+    """
+  with_tool(() => {
+    expect run_on(stream, land, budget: 1) == CommandResult { stdout: expected }
+  })
+}
+
 test "files with no rows make an empty plan" with scenarios {
   with_tool(() => {
     write_file("r.csv", "reach,flows_into,gauge\n")
