@@ -31,6 +31,15 @@ fn from_rows(rows: [Row], take stream: Stream) -> Forest {
     }
   }
 
+  // A mark for a missing value is never read, either as a treatment or as untreated ground.
+  claim if succeeds {
+    every row in rows {
+      not ["na", "n/a", "#n/a", "nan", "null", "<null>", "-"].has(
+        row.text("treatment").lower_ascii()
+      )
+    }
+  }
+
   // No treatment is listed twice, or has no land.
   claim if succeeds { result.treatments.all_distinct(name => name) }
   claim if succeeds {

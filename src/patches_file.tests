@@ -1,3 +1,4 @@
+import random
 import ./model
 import ./reaches_file
 import ./samples
@@ -52,4 +53,17 @@ test "each patch keeps its reach, area and treatment, whatever the rows' order" 
 test "a treatment's name is matched exactly" {
   expect read_rows("a,low,1,burn\nb,low,1,Burn\nc,low,1,control_burn\n").treatments
     == ["burn", "Burn", "control_burn"]
+}
+
+test "a mark for a missing value is refused just when it's the whole treatment cell" (seed: Int) {
+  var rng = random.new(seed)
+  for usual in ["NA", "N/A", "#N/A", "NaN", "null", "<null>", "-"] {
+    mark = samples.in_any_case(usual, edit rng)
+    expect refusal("a,low,1,burn\n" + samples.untidy_row(["b", "low", "1", mark], edit rng))
+      .starts_with("3: \"{mark}\" marks a missing value: ")
+
+    for name in ["{mark}-2", "x{mark}", "{mark} {mark}", "{mark}{mark}"] {
+      expect read_rows(samples.untidy_row([mark, "low", "1", name], edit rng)).treatments == [name]
+    }
+  }
 }
