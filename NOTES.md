@@ -16,8 +16,6 @@
 6. **How much may be subtracted?** Any amount. An own area of 1 below a gauge that reads 5,000
    counts as isolated, or as a control, though a real gauge's error would swamp it. The alternative
    is to require a least part of the gauge's whole catchment.
-7. **Does `NA`, `n/a` or `-` mean untreated?** We take each as a treatment's name, so that ground
-   can't be a control. It could as well mean unknown, and the alternative is to refuse it.
 
 ## Rules that must always hold
 1. Each patch belongs to exactly one gauge, the nearest one downstream, or is marked unmeasured.
@@ -30,6 +28,8 @@
 7. A plan is called the best possible only if no plan within the budget does better.
 8. The subtraction that's printed for a gauge leaves exactly its own area.
 9. A report never presents a count of gauges as money spent.
+10. None of the marks for a missing value that README.md lists is ever taken for a treatment, or for
+    untreated ground.
 
 ## Other rules
 - Several treatments can share a control. Each gets the closest in size, by ratio, and the one

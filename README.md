@@ -72,6 +72,11 @@ budget counts gauges:
 Patches that name the same treatment count as one treatment. To tell replicates apart, give each its
 own name, such as `burn_1` and `burn_2`.
 
+A mark for a missing value could mean untreated or unknown, so it's refused as the whole of a
+treatment cell. The marks are `NA`, `N/A`, `#N/A`, `NaN`, `null`, `<null>` and `-`, in any case.
+Leave the cell blank for untreated ground, or give the treatment another name, such as `NA-2`. Other
+marks, such as `?` or a long dash, aren't caught, and are taken for treatments.
+
 | Option | Default | |
 |-|-|-|
 | `--budget N` | required | The most that new gauges may cost. With 0, it assesses what you have. |

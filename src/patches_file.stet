@@ -77,6 +77,11 @@ fn from_rows(rows: [Row], take stream: Stream) -> Forest {
     total = total.checked_add(area) else fail row.mistake("the total area is too large to add up")
 
     name = row.cell("treatment")
+    if marks_missing_value(name) {
+      advice = "leave the cell blank for untreated ground, or give the treatment another name"
+      fail row.mistake("\"{name}\" marks a missing value: {advice}")
+    }
+
     var treatment: Size? = none
     if not means_untreated(name) {
       next = treatments.size
@@ -99,4 +104,9 @@ fn read_area(row: Row) -> PatchArea {
 
 fn means_untreated(treatment: Str) -> Bool {
   treatment.lower_ascii() is "" | "none" | "untreated" | "control"
+}
+
+// Such a mark could mean untreated or unknown, and only the researcher can say which.
+fn marks_missing_value(treatment: Str) -> Bool {
+  treatment.lower_ascii() is "na" | "n/a" | "#n/a" | "nan" | "null" | "<null>" | "-"
 }
