@@ -232,6 +232,45 @@ test "a printed isolation has the share, and its control is untreated and simila
   }
 }
 
+// The percentage of a gauge's own land that has this treatment, or is untreated.
+fn share_of(own: [Patch], treatment: Size?) -> Text {
+  part = whole_area(own.filter(patch => patch.treatment == treatment))
+  "{part * 100 / whole_area(own)}.{part * 1000 / whole_area(own) % 10}%"
+}
+
+test "a gauge is listed if it has several treatments and isolates none, or one that none isolates" (
+  seed: Int,
+  dollars: u8,
+) {
+  set_time_limit(120s)
+
+  // With few treatments, those that share a gauge are often all isolated elsewhere.
+  printed = print_plan_for(model.random_forest(seed, 20, 2 + seed.floor_mod(2)), seed, dollars)
+  forest = printed.forest
+  isolated = model.treatments(forest, printed.gauged, printed.criteria).isolated
+  var expected = Table()
+  for gauge, own in model.own_land(forest, printed.gauged) {
+    areas = List.filled_by(forest.treatments.size, at => {
+      whole_area(own.filter(patch => patch.treatment == at))
+    })
+
+    present = Set.of(own.filter_map(patch => patch.treatment)).keys()
+    isolates_none = areas.all(area => area * 100 < whole_area(own) * printed.criteria.share)
+    is_listed = (present.size >= 2 and isolates_none) or present.any(at => not isolated.has(at))
+    if not is_listed { continue }
+
+    var parts = present.sorted_by(at => -areas[at]).map(at => {
+      note = if isolated.has(at) { " (isolated)" } else { "" }
+      "{forest.treatments[at]} {share_of(own, at)}{note}"
+    })
+
+    if areas.sum() < whole_area(own) { parts.push("untreated {share_of(own, none)}") }
+    expected.push([forest.stream.reaches[gauge].name, parts.join(", ")])
+  }
+
+  expect printed.rows("Treatments still mixed") == expected
+}
+
 test "a search that's cut short isn't called the best" {
   forest = model.random_forest(1, 40, 8)
   plan = planner.plan(forest, 6, Criteria { share: 80, area_ratio: 2 }, 100)
