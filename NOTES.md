@@ -10,9 +10,6 @@
    no control can't tell a treatment from the weather.
 4. **Is a treatment a hillside or a method?** It's whatever shares a name. One gauge that isolates
    it is enough, even if more of it lies elsewhere. Replicates need names of their own.
-   So a sliver counts: if two plots of 0.1 isolate burn and thinning, the report says that nothing
-   is still mixed, though 100 of each share one gauge. The alternative is a least area, or a least
-   part of the treatment, that has to be isolated.
 6. **How much may be subtracted?** Any amount. An own area of 1 below a gauge that reads 5,000
    counts as isolated, or as a control, though a real gauge's error would swamp it. The alternative
    is to require a least part of the gauge's whole catchment.
@@ -30,6 +27,8 @@
 9. A report never presents a count of gauges as money spent.
 10. None of the marks for a missing value that README.md lists is ever taken for a treatment, or for
     untreated ground.
+11. A gauge whose own area has two or more treatments, and isolates none, is always listed as still
+    mixed.
 
 ## Other rules
 - Several treatments can share a control. Each gets the closest in size, by ratio, and the one

@@ -43,6 +43,10 @@ Gauges
   fern        new       16        fern
 ```
 
+A gauge is listed under "Treatments still mixed" if its own area has a treatment that no gauge
+isolates. So is one that has two or more treatments and isolates none, even if all of them are
+isolated elsewhere. The first line still counts those treatments as isolated.
+
 The report ends with a list of every patch and the gauge that it belongs to.
 
 ## Input

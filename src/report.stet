@@ -81,12 +81,14 @@ fn isolated_section(forest: Forest, found: Findings) -> Text {
   section("Isolated treatments", ["treatment", "treated area", "gauge", "share", "control"], rows)
 }
 
-// Lists each gauge that measures a treatment which no gauge isolates.
+// Lists each gauge that measures a treatment which no gauge isolates, or that measures several and
+// isolates none of them itself.
 fn mixed_section(forest: Forest, found: Findings) -> Text {
   is_isolated = found.outcomes.map(outcome => outcome is :paired | :unpaired)
   var rows = Table()
-  for zone in found.zones {
-    if zone.treated.all((treatment, _) => is_isolated[treatment]) { continue }
+  for at, zone in found.zones {
+    is_blend = zone.treated.size >= 2 and found.isolations[at] is none
+    if not is_blend and zone.treated.all((treatment, _) => is_isolated[treatment]) { continue }
     var parts = List<Text>()
     for entry in zone.treated.entry_list().sorted_by(entry => -entry.value) {
       note = if is_isolated[entry.key] { " (isolated)" } else { "" }
