@@ -1,18 +1,7 @@
 # Notes
 
 ## Open questions about the spec
-1. **What makes an untreated area "similar"?** The spec gives only each patch's area and treatment,
-   so similar means similar in size: by default, within a factor of two. Soil, slope and aspect
-   aren't considered.
-2. **How untreated must a control be?** Wholly. A little treated ground would hide part of the
-   effect that the control is there to show.
-3. **Is one paired treatment worth more than two unpaired ones?** We say yes, since a reading with
-   no control can't tell a treatment from the weather.
-4. **Is a treatment a hillside or a method?** It's whatever shares a name. One gauge that isolates
-   it is enough, even if more of it lies elsewhere. Replicates need names of their own.
-6. **How much may be subtracted?** Any amount. An own area of 1 below a gauge that reads 5,000
-   counts as isolated, or as a control, though a real gauge's error would swamp it. The alternative
-   is to require a least part of the gauge's whole catchment.
+None.
 
 ## Rules that must always hold
 1. Each patch belongs to exactly one gauge, the nearest one downstream, or is marked unmeasured.
@@ -31,6 +20,12 @@
     mixed.
 
 ## Other rules
+- A "similar" area is one that's similar in size. Soil, slope and aspect aren't considered.
+- One treatment that's isolated with a control is worth more than any number without one.
+- A treatment is whatever shares a name. One gauge that isolates it is enough, however small the
+  plot, and however much of the treatment lies elsewhere.
+- Any amount may be subtracted. An own area of 1 below a gauge that reads 5,000 can isolate a
+  treatment, or be a control.
 - Several treatments can share a control. Each gets the closest in size, by ratio, and the one
   that's listed first if two are as close.
 - A gauge whose own area is empty neither isolates a treatment nor serves as a control.

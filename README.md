@@ -113,6 +113,8 @@ don't rule out a crash.
   reaches are reordered. None is lost, added or listed twice.
 - Every patch keeps its name, its reach, its area and its treatment. None is lost or added, and
   patches that name the same treatment share it.
+- No treatment cell is one of the seven marks for a missing value, so none of them is taken for a
+  treatment or for untreated ground.
 
 **Proved,** for every plan:
 - Each patch belongs to the first gauge that its water meets, or to none if it meets none.
@@ -145,9 +147,11 @@ that exists.
   rule out a good set. Nothing compares it with the true best on a large forest that has both a
   large budget and treatments that share controls.
 - That every new gauge is needed.
-- Splitting the files into cells, finding the columns (the costs among them), ignoring characters
-  that can't be seen, accepting every valid file, and reading the options.
-- Putting the plan into words: the names, totals and percentages, and which section a treatment is
-  in. The printed report, with its subtractions, is read back and compared with a slow model.
+- Splitting the files into cells, finding the columns (the costs among them), refusing a heading
+  such as `Cost (USD)`, ignoring characters that can't be seen, accepting every valid file, and
+  reading the options.
+- Putting the plan into words: the names, totals and percentages, whether the budget is called spent
+  or a count of gauges, which section a treatment is in, and which gauges are listed as still mixed.
+  The printed report, with its subtractions, is read back and compared with a slow model.
 - Networks of 100,000 reaches with a few gauges and 20 treatments, which take a few seconds. Tens of
   thousands of gauges take longer, and thousands of treatments on one long channel take gigabytes.
