@@ -10,7 +10,7 @@ None.
 3. Existing gauges stay put.
 4. New gauges go only at possible sites, and together they stay within the budget.
 5. A control has no treated ground, and is similar in size to the area that it's paired with.
-6. Every treatment is accounted for: as isolated, still mixed or unmeasured.
+6. Every treatment is counted once: as isolated, too uncertain, still mixed or unmeasured.
 7. A plan is called the best possible only if no plan within the budget does better.
 8. The subtraction that's printed for a gauge leaves exactly its own area.
 9. A report never presents a count of gauges as money spent.
@@ -18,21 +18,28 @@ None.
     untreated ground.
 11. A gauge whose own area has two or more treatments, and isolates none, is always listed as still
     mixed.
+12. No isolated treatment or control rests on a subtraction whose error is over the limit.
+13. A printed error is never less than the worst case.
 
 ## Other rules
 - A "similar" area is one that's similar in size. Soil, slope and aspect aren't considered.
 - One treatment that's isolated with a control is worth more than any number without one.
 - A treatment is whatever shares a name. One gauge that isolates it is enough, however small the
   plot, and however much of the treatment lies elsewhere.
-- Any amount may be subtracted. An own area of 1 below a gauge that reads 5,000 can isolate a
-  treatment, or be a control.
-- Several treatments can share a control. Each gets the closest in size, by ratio, and the one
-  that's listed first if two are as close.
-- A gauge whose own area is empty neither isolates a treatment nor serves as a control.
-- A treatment that isn't isolated is "mixed" if any of it is measured, even if it's only diluted by
-  untreated ground, and "unmeasured" if none is.
+- Without `--gauge-error`, any amount may be subtracted. An own area of 1 below a gauge that reads
+  5,000 can then isolate a treatment, or be a control.
+- Without `--gauge-error`, an `error` column is ignored like any other, whatever is in it, and so is
+  a heading that contains the word.
+- Several treatments can share a control. Each gets the closest in size, by ratio, of those within
+  the limit on error, and the one that's listed first if two are as close.
+- A gauge whose own area is empty neither isolates a treatment nor serves as a control. It has no
+  error, so it's never too uncertain, but its figure counts in the subtraction downstream.
+- An untreated own area that's over the limit is listed as too uncertain, even if it isn't similar
+  in size to any treated one.
+- A treatment that's neither isolated nor too uncertain is "mixed" if any of it is measured, even if
+  it's only diluted by untreated ground, and "unmeasured" if none is.
 - Among plans that tie, the search leans to higher shares and closer controls, but doesn't promise
-  the best of those.
+  the best of those. It doesn't lean to lower errors, once they're within the limit.
 - The same files and options always give the same plan. Effort is counted in steps, not by a clock.
   If the search is cut short, more effort usually gives a better plan, but can give a worse one.
 - In a subtraction, a name that has a quotation mark, or both a space and any kind of dash, is
@@ -46,4 +53,5 @@ None.
 - The headings are the first row that isn't blank. Every later row needs a cell for each, and a
   column that's used can't be there twice.
 - If there's a cost column, every possible site needs a cost, which may be 0.
-- A number with too many decimal places is refused, not rounded. A cost or a ratio may have 2.
+- A number with too many decimal places is refused, not rounded. A cost or a ratio may have 2,
+  and an error 1. Zeros at the end don't count.
