@@ -1,7 +1,7 @@
 // Random forests, and a slow model of the rules that calls none of the program's functions.
 import random
 import ./criteria { Criteria }
-import ./network { Amount, Area, Forest, Patch, Reach, Site, Stream }
+import ./network { Amount, Area, Forest, GaugeError, Patch, Reach, Site, Stream }
 
 // Its numbers are small and whole, so that ties and exact thresholds are common. It may have
 // several outlets, reaches with no land, free sites, and treatments that are scattered. Each reach
@@ -30,6 +30,12 @@ pub fn random_forest(seed: Int, size: Size, treatment_count: Size, spread: Size 
       area = Area.units(1_000_000 * rng.between(1, 8))
       patches.push(Patch { name: "p{patches.size}", reach: at, area, treatment })
     }
+  }
+
+  // Some gauges have their own figure, which may be perfect, ordinary or poor.
+  figures: List<GaugeError> = [0, 0.5, 2, 5, 12.5, 30, 100]
+  for edit reach in reaches {
+    if reach.site is not :unsuitable and rng.chance(0.4) { reach.error = rng.choice(figures) }
   }
 
   names = List.filled_by(treatment_count, at => "t{at}")

@@ -6,8 +6,14 @@ pub type Cost = Amount where it >= 0
 // What the downstream end of a reach offers.
 pub type Site = unsuitable | existing | possible(Cost)
 
+pub type Percent = Decimal(1)
+
+// How far a gauge's reading may be off.
+pub type GaugeError = Percent where 0 <= it <= 100, "has to be a percentage from 0 to 100"
+
 // A stretch of stream. `downstream` is the reach that it flows into, and an outlet has none.
-pub data Reach { name: Text, downstream: Size?, site: Site }
+// `error` is that of a gauge here, if it has a figure of its own.
+pub data Reach { name: Text, downstream: Size?, site: Site, error: GaugeError? = none }
 
 // Every reach comes after the one that it flows into, so the water can't run in a circle.
 // `has_costs` is false if none were given. Then each site costs 1, and a budget counts gauges.

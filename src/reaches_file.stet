@@ -1,5 +1,5 @@
 // Reads the stream tree from a CSV file that has a row for each reach.
-import ./network { Amount, Cost, Reach, Site, Stream }
+import ./network { Amount, Cost, GaugeError, Percent, Reach, Site, Stream }
 import ./sheet { Row }
 
 spec fn is_site_of(site: Site, row: Row) -> Bool {
@@ -14,16 +14,29 @@ spec fn is_site_of(site: Site, row: Row) -> Bool {
   }
 }
 
-// `reach` has the row's name and site, and flows into the reach that the row names.
-spec fn is_read_from(reach: Reach, row: Row, all: [Reach]) -> Bool {
-  reach.name == row.text("reach") and is_site_of(reach.site, row) and match reach.downstream {
-    some(below) => below < all.size and all[below].name == row.text("flows_into")
-    none => row.text("flows_into") == ""
+spec fn is_error_of(error: GaugeError?, row: Row) -> Bool {
+  is_given = row.text("gauge").lower_ascii() != "" and row.text("error") != ""
+  match error {
+    some(figure) => is_given and Percent.read(row.text("error")) == figure
+    none => not is_given
   }
 }
 
-pub fn parse(text: Str) -> Stream {
-  file = sheet.read(text, ["reach", "flows_into", "gauge"], optional: ["cost"])
+// `reach` has the row's name, site and error, and flows into the reach that the row names.
+spec fn is_read_from(reach: Reach, row: Row, all: [Reach]) -> Bool {
+  reach.name == row.text("reach")
+    and is_site_of(reach.site, row)
+    and is_error_of(reach.error, row)
+    and match reach.downstream {
+      some(below) => below < all.size and all[below].name == row.text("flows_into")
+      none => row.text("flows_into") == ""
+    }
+}
+
+// Unless `reads_errors` is set, an error column is ignored like any other.
+pub fn parse(text: Str, reads_errors: Bool = false) -> Stream {
+  optional: List<Str> = if reads_errors { ["cost", "error"] } else { ["cost"] }
+  file = sheet.read(text, ["reach", "flows_into", "gauge"], optional)
   from_rows(file.rows, has_costs: file.columns.has("cost"))
 }
 
@@ -68,6 +81,7 @@ fn from_rows(rows: [Row], has_costs: Bool) -> Stream {
       name: rows[at].cell("reach"),
       downstream: if downstream[at] is some(below) { moved_to[below] } else { none },
       site: read_site(rows[at]),
+      error: read_error(rows[at]),
     })
   }
 
@@ -103,4 +117,16 @@ fn read_cost(row: Row) -> Cost {
   cell = row.optional_cell("cost") else return 1
   if Amount.read(cell) is some(amount) and Cost.of(amount) is some(cost) { return cost }
   fail row.mistake("a possible site needs a cost of 0 or more, with at most 2 decimal places")
+}
+
+// Returns none if the cell is blank, or if the reach can't have a gauge.
+fn read_error(row: Row) -> GaugeError? {
+  claim if succeeds { is_error_of(result, row) }
+
+  cell = try row.optional_cell("error")
+  if cell.is_empty() or read_site(row) is :unsuitable { return none }
+  if Percent.read(cell) is some(number) and GaugeError.of(number) is some(error) { return error }
+  fail row.mistake(
+    "the error has to be blank or a number from 0 to 100, with at most 1 decimal place and no % sign"
+  )
 }

@@ -84,3 +84,47 @@ test "names are matched exactly" {
   stream = parse("reach,flows_into,gauge\nb,A,\nc,a,\na,,\nA,,\n")
   expect samples.reach_rows(stream).map(row => row[..2].join(">")) == ["a>", "c>a", "A>", "b>A"]
 }
+
+fn errors_in(rows: Str) -> List<GaugeError?> {
+  parse("reach,flows_into,gauge,error\n{rows}", reads_errors: true).reaches
+    .map(reach => reach.error)
+}
+
+test "a gauge or a site may have its own error, and any other reach's cell is ignored" {
+  expect errors_in(
+    "a,,existing,0\nb,,possible,100\nc,,possible,2.5\nd,,existing,\ne,,,7\nf,,,bog\n"
+  ) == [0, 100, 2.5, none, none, none]
+}
+
+test "an error that can't be used is refused" {
+  cell = each("-0.1", "100.1", "2.55", "5%", "NA", "99999999999999999999")
+  expect errors_in(
+    "a,,existing,1\nb,a,{each("existing", "possible")},{cell}\n"
+  ) fails sheet.Mistake {
+    line: 3,
+    message: "the error has to be blank or a number from 0 to 100, with at most 1 decimal place and no % sign",
+  }
+}
+
+test "a heading that mentions error is refused, unless there's an error column" {
+  expect parse("reach,flows_into,gauge,Error (%)\n", reads_errors: true) fails sheet.Mistake {
+    line: 1,
+    message: `the column "Error (%)" can't be used unless you call it "error"`,
+  }
+
+  text = "reach,flows_into,gauge,error notes,ERROR\na,,existing,leaks,4\n"
+  expect parse(text, reads_errors: true).reaches[0].error == 4
+}
+
+test "errors are ignored unless they're asked for, whatever their headings and cells" {
+  headings = each("error,notes", "error,error", "Error (%),notes")
+  expect parse("reach,flows_into,gauge,{headings}\na,,existing,{each("5", "leaks")},\n").reaches
+    == [Reach { name: "a", downstream: none, site: :existing }]
+}
+
+test "each reach keeps its error, whatever the rows' order" (seed: Int, size: u8) {
+  stream = model.random_forest(seed, Int(size) % 60, 1).stream
+  parsed = parse(samples.reaches_csv_with_errors(stream, seed), reads_errors: true)
+  expect samples.reach_rows_with_errors(parsed).sorted()
+    == samples.reach_rows_with_errors(stream).sorted()
+}

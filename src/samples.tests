@@ -84,6 +84,24 @@ pub fn reaches_csv(stream: Stream, seed: Int, cost_heading: Str = "cost") -> Tex
   untidy_csv(["reach", "flows_into", "gauge", cost_heading], reach_rows(stream), seed)
 }
 
+// The same, and then its own error.
+pub fn reach_rows_with_errors(stream: Stream) -> List<List<Text>> {
+  var rows = reach_rows(stream)
+  for at, reach in stream.reaches {
+    rows[at].push(if reach.error is some(error) { "{error}" } else { "" })
+  }
+
+  rows
+}
+
+pub fn reaches_csv_with_errors(stream: Stream, seed: Int) -> Text {
+  untidy_csv(
+    ["reach", "flows_into", "gauge", "cost", "error"],
+    reach_rows_with_errors(stream),
+    seed,
+  )
+}
+
 // What each patch's row says: its name, its reach, its area and its treatment.
 pub fn patch_rows(forest: Forest) -> List<List<Text>> {
   forest.patches.map(patch => {
