@@ -1,11 +1,21 @@
 // What the researchers require of an isolated treatment, and of its control.
-import ./network { Area }
+import ./network { Area, GaugeError, Percent }
 
 // A percentage. Since it's over half, two treatments can't both have it.
 pub type Share = Int where 50 < it <= 100, "has to be a percentage from 51 to 100"
 pub type Ratio = Decimal(2) where it >= 1, "has to be 1 or more"
+pub type ErrorLimit = Percent where it >= 0, "has to be 0 or more"
 
-pub data Criteria { share: Share, area_ratio: Ratio }
+// `gauge_error` is for the gauges with no figure of their own, and `max_error` for own areas.
+pub data Tolerance { gauge_error: GaugeError, max_error: ErrorLimit }
+
+// With no `tolerance`, every gauge is taken to read exactly.
+pub data Criteria { share: Share, area_ratio: Ratio, tolerance: Tolerance? = none }
+
+// How far a reading of the area `uphill` may be off, in tenths of a percent of an Area's unit.
+pub fn Tolerance.margin(self, own_error: GaugeError?, uphill: Area) -> i128 {
+  i128(uphill.units) * (own_error else @gauge_error).units
+}
 
 pub fn Criteria.is_required_share(self, part: Area, whole: Area) -> Bool {
   claim result == (whole > 0 and part.units * 100 >= whole.units * @share)

@@ -4,6 +4,7 @@ import ./criteria { Criteria, is_closer, is_control }
 import ./network { Forest }
 import ./outcomes { Outcome }
 import ./subtractions
+import ./uncertainty
 import ./zones { Zone }
 
 // `control` is a position in the list of zones.
@@ -57,6 +58,15 @@ spec fn is_measured_rightly(found: Findings, forest: Forest, gauged: [Bool]) -> 
     and every at, gauge in found.nearest { gauge == zones.first_gauge(forest.stream, gauged, at) }
     and every zone in found.zones { zones.is_accurate(zone, forest, found.nearest) }
     and is_one_for_each_gauge(found.zones, gauged)
+}
+
+spec fn has_right_errors(found: Findings, forest: Forest, criteria: Criteria) -> Bool {
+  every zone in found.zones {
+    match criteria.tolerance {
+      some(tolerance) => uncertainty.has_right_error(zone, forest, found.subtracted, tolerance)
+      none => zone.error is none
+    }
+  }
 }
 
 // A gauge isolates a treatment if one has the required share, and only then.
@@ -119,6 +129,7 @@ spec fn is_accounted_for(found: Findings, forest: Forest, gauged: [Bool]) -> Boo
 pub spec fn are_right(found: Findings, forest: Forest, gauged: [Bool], criteria: Criteria) -> Bool {
   is_measured_rightly(found, forest, gauged)
     and subtractions.are_exact(forest.stream, gauged, found.subtracted)
+    and has_right_errors(found, forest, criteria)
     and is_isolated_rightly(found, forest, criteria.share)
     and is_accounted_for(found, forest, gauged)
     and every at, zone in found.zones {
@@ -133,11 +144,16 @@ pub fn assess(forest: Forest, gauged: [Bool], criteria: Criteria) -> Findings {
   claim are_right(result, forest, gauged, criteria)
 
   nearest = zones.nearest_gauges(forest.stream, gauged)
-  measured = measure_each(forest, gauged, nearest)
+  subtracted = subtractions.list(forest.stream, gauged)
+  var measured = measure_each(forest, gauged, nearest)
+  if criteria.tolerance is some(tolerance) {
+    uncertainty.set_errors(edit measured, forest, subtracted, tolerance)
+  }
+
   isolations = measured.map(zone => isolation(zone, measured, criteria))
   found = Findings {
     nearest,
-    subtracted: subtractions.list(forest.stream, gauged),
+    subtracted,
     zones: measured,
     isolations,
     outcomes: outcomes.list(forest.treatments.size, measured, isolations),

@@ -1,6 +1,6 @@
 // Random forests, and a slow model of the rules that calls none of the program's functions.
 import random
-import ./criteria { Criteria }
+import ./criteria { Criteria, ErrorLimit, Tolerance }
 import ./network { Amount, Area, Forest, GaugeError, Patch, Reach, Site, Stream }
 
 // Its numbers are small and whole, so that ties and exact thresholds are common. It may have
@@ -42,6 +42,14 @@ pub fn random_forest(seed: Int, size: Size, treatment_count: Size, spread: Size 
   Forest { stream: Stream { reaches, has_costs: true }, patches, treatments: names }
 }
 
+// In a random forest, these leave some own areas within the limit, some on it and some over it.
+pub fn random_tolerance(seed: Int) -> Tolerance {
+  var rng = random.new(seed)
+  errors: List<GaugeError> = [0, 2, 5, 7.5]
+  limits: List<ErrorLimit> = [5, 12.5, 25, 50]
+  Tolerance { gauge_error: errors[rng.below(4)], max_error: limits[rng.below(4)] }
+}
+
 pub fn gauge_for(forest: Forest, gauged: [Bool], reach: Size) -> Size? {
   if gauged[reach] { return reach }
   gauge_for(forest, gauged, try forest.stream.reaches[reach].downstream)
@@ -61,6 +69,24 @@ pub fn own_land(forest: Forest, gauged: [Bool]) -> List<List<Patch>> {
   }
 
   land
+}
+
+// For each gauge in this one's subtraction, the first included, its figure in tenths of a percent
+// times all the area uphill of it.
+pub fn worst_case(forest: Forest, gauged: [Bool], gauge: Size, tolerance: Tolerance) -> Int {
+  var total = 0
+  for at, reach in forest.stream.reaches {
+    if not gauged[at] { continue }
+    is_subtracted = reach.downstream is some(below) and gauge_for(forest, gauged, below) == gauge
+    if at != gauge and not is_subtracted { continue }
+    for patch in forest.patches {
+      if passes(forest, patch.reach, at) {
+        total += (reach.error else tolerance.gauge_error).units * patch.area.units
+      }
+    }
+  }
+
+  total
 }
 
 // Sets of treatments, each of which is a part of the next.

@@ -36,7 +36,15 @@ pub fn nearest_gauges(stream: Stream, gauged: [Bool]) -> List<Size?> {
 }
 
 // `gauge` is the reach that the gauge is on. `treated` has the area under each treatment present.
-pub data Zone { gauge: Size, area: Area, untreated: Area, treated: Map<Size, Area> }
+// `error` is in tenths of a percent, rounded up. It's none if the zone is empty, or if the gauges
+// are taken to read exactly.
+pub data Zone {
+  gauge: Size,
+  area: Area,
+  untreated: Area,
+  treated: Map<Size, Area>,
+  error: i128? = none,
+}
 
 // These two count in millionths.
 pub spec fn own_area(forest: Forest, nearest: [Size?], gauge: Size) -> Int {
