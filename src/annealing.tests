@@ -28,9 +28,11 @@ test "every change keeps the existing gauges and the budget" (seed: Int, cents: 
 
 test "on its own, it finds the best set among 30 reaches" {
   set_time_limit(120s)
+  has_error = each(false, true)
   for seed in 0..20 {
     all = stations.list(model.random_forest(seed, 30, 8))
-    var scorer = Scorer.new(all, 8, usual), best = annealed(edit scorer, 5, 1_000_000)
+    criteria = Criteria { ..usual, tolerance: model.tolerance_if(has_error, seed) }
+    var scorer = Scorer.new(all, 8, criteria), best = annealed(edit scorer, 5, 1_000_000)
     found = best.score.rank()
     expect exhaustive.search(edit scorer, 5, 100_000_000, edit best)
     expect (seed, found) == (seed, best.score.rank())

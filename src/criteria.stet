@@ -17,6 +17,11 @@ pub fn Tolerance.margin(self, own_error: GaugeError?, uphill: Area) -> i128 {
   i128(uphill.units) * (own_error else @gauge_error).units
 }
 
+// `error` is a zone's. The limit is in whole tenths too, so rounding up never takes one over it.
+pub fn Criteria.is_too_uncertain(self, error: i128?) -> Bool {
+  @tolerance is some(tolerance) and error is some(tenths) and tenths > tolerance.max_error.units
+}
+
 pub fn Criteria.is_required_share(self, part: Area, whole: Area) -> Bool {
   claim result == (whole > 0 and part.units * 100 >= whole.units * @share)
 

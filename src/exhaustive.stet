@@ -1,7 +1,8 @@
 // Tries every affordable set of new gauges, apart from those that a bound rules out.
 //
-// Gauges are added from the last station to the first. A gauge's zone only depends on the stations
-// after it, so what the later gauges isolate is settled, and that's what makes the bound tight.
+// Gauges are added from the last station to the first. A gauge's zone and its error only depend on
+// the stations after it, so what the later gauges isolate is settled, and that's what makes the
+// bound tight.
 import ./network { Amount, Cost }
 import ./scoring { Candidate, Score, Scorer }
 import ./separable
@@ -108,7 +109,7 @@ fn Bound.could_outrank(
     more = at + 1
 
     // Each gauge isolates at most one treatment, and a control isolates none. A new gauge changes
-    // only its own zone and the next one downstream.
+    // only its own zone and the next one downstream, and only their errors.
     by_gauges = settled + unsettled + more
     isolated = min(min(by_gauges, score.isolated + 2 * more), attainable)
     paired = min(isolated, if has_control { by_gauges } else { by_gauges - 1 })

@@ -23,8 +23,10 @@ fn expect_the_best(seed: Int, budget: Cost, criteria: Criteria) {
 
 test "the bound never hides the best set" {
   set_time_limit(120s)
+  has_error = each(false, true)
   for seed in 0..1500 {
-    criteria = Criteria { share: [51, 80, 100][seed % 3], area_ratio: 2 }
+    tolerance = model.tolerance_if(has_error, seed)
+    criteria = Criteria { share: [51, 80, 100][seed % 3], area_ratio: 2, tolerance }
     expect_the_best(seed, Amount.units(100 * (seed % 7)), criteria)
   }
 }
@@ -46,7 +48,8 @@ test "among 40 sites, it finds the set that's known to be best" {
   set_time_limit(120s)
   (treatments_each, dollars) = each((4, 2), (4, 3), (2, 4), (1, 5))
   seed = each(0..6)
-  criteria = Criteria { share: [51, 80, 100][seed % 3], area_ratio: 2 }
+  tolerance = model.tolerance_if(each(false, true), seed)
+  criteria = Criteria { share: [51, 80, 100][seed % 3], area_ratio: 2, tolerance }
   budget = Amount.units(100 * dollars)
   known = joined.solved(seed, treatments_each, budget, criteria)
   all = stations.list(known.forest)
@@ -62,7 +65,8 @@ test "among 40 sites, it finds the set that's known to be best" {
 test "among about 40 sites, it finds what trying every set of up to three does" {
   set_time_limit(120s)
   seed = each(0..12)
-  criteria = Criteria { share: [51, 80, 100][seed % 3], area_ratio: 2 }
+  tolerance = model.tolerance_if(each(false, true), seed)
+  criteria = Criteria { share: [51, 80, 100][seed % 3], area_ratio: 2, tolerance }
   drawn = model.random_forest(seed, 54, 10, [2, 6, 54, 54][seed % 4])
   var reaches = drawn.stream.reaches
   for edit reach in reaches {
@@ -95,8 +99,10 @@ fn expect_a_way_to(target: Candidate, edit scorer: Scorer) {
 test "among up to 90 sites, the bound never cuts off the way to a good set" {
   set_time_limit(120s)
   ratios: List<Ratio> = [1.2, 2, 5, 50]
+  has_error = each(false, true)
   for seed in 0..600 {
-    criteria = Criteria { share: [51, 80, 100][seed % 3], area_ratio: ratios[seed % 4] }
+    tolerance = model.tolerance_if(has_error, seed)
+    criteria = Criteria { share: [51, 80, 100][seed % 3], area_ratio: ratios[seed % 4], tolerance }
     treatments = 1 + seed % 29
     forest = model.random_forest(seed, 20 + seed % 101, treatments, [1, 2, 4, 12, 120][seed % 5])
     all = stations.list(forest)

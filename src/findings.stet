@@ -32,8 +32,15 @@ spec fn has_share(
   whole > 0 and part * 100 >= whole * share
 }
 
+spec fn is_within_limit(zone: Zone, criteria: Criteria) -> Bool {
+  if criteria.tolerance is some(tolerance) and zone.error is some(tenths) {
+    tenths <= tolerance.max_error.units
+  }
+}
+
 spec fn can_be_paired(zone: Zone, control: Zone, criteria: Criteria) -> Bool {
   control.area > 0
+    and is_within_limit(control, criteria)
     and control.untreated == control.area
     and control.area.units * 100 <= zone.area.units * criteria.area_ratio.units
     and zone.area.units * 100 <= control.area.units * criteria.area_ratio.units
@@ -69,13 +76,15 @@ spec fn has_right_errors(found: Findings, forest: Forest, criteria: Criteria) ->
   }
 }
 
-// A gauge isolates a treatment if one has the required share, and only then.
-spec fn is_isolated_rightly(found: Findings, forest: Forest, share: Int) -> Bool {
+// A gauge isolates a treatment if one has the required share and the error is within the limit, and
+// only then.
+spec fn is_isolated_rightly(found: Findings, forest: Forest, criteria: Criteria) -> Bool {
   found.isolations.size == found.zones.size and every at, zone in found.zones {
     match found.isolations[at] {
-      some(isolated) => has_share(forest, found.nearest, zone.gauge, isolated.treatment, share)
-      none => every treatment: Size {
-        not has_share(forest, found.nearest, zone.gauge, treatment, share)
+      some(isolated) => is_within_limit(zone, criteria)
+        and has_share(forest, found.nearest, zone.gauge, isolated.treatment, criteria.share)
+      none => not is_within_limit(zone, criteria) or every treatment: Size {
+        not has_share(forest, found.nearest, zone.gauge, treatment, criteria.share)
       }
     }
   }
@@ -88,8 +97,8 @@ spec fn is_better_match(zone: Zone, a: Zone, b: Zone) -> Bool {
     < max(b.area.units, size) * min(a.area.units, size)
 }
 
-// A zone has a control if any is untreated and similar. Its control is the closest of those in
-// size, and the first if several are as close.
+// A zone has a control if any is untreated, similar and within the limit on error. Its control is
+// the closest of those in size, and the first if several are as close.
 spec fn is_paired_rightly(zone: Zone, control: Size?, all: [Zone], criteria: Criteria) -> Bool {
   match control {
     some(at) => at < all.size
@@ -130,7 +139,7 @@ pub spec fn are_right(found: Findings, forest: Forest, gauged: [Bool], criteria:
   is_measured_rightly(found, forest, gauged)
     and subtractions.are_exact(forest.stream, gauged, found.subtracted)
     and has_right_errors(found, forest, criteria)
-    and is_isolated_rightly(found, forest, criteria.share)
+    and is_isolated_rightly(found, forest, criteria)
     and is_accounted_for(found, forest, gauged)
     and every at, zone in found.zones {
       if found.isolations[at] is some(isolated) {
@@ -182,6 +191,7 @@ fn measure_each(forest: Forest, gauged: [Bool], nearest: [Size?]) -> List<Zone> 
 }
 
 fn isolation(zone: Zone, all: [Zone], criteria: Criteria) -> Isolation? {
+  if criteria.is_too_uncertain(zone.error) { return none }
   for treatment, area in zone.treated {
     if criteria.is_required_share(area, zone.area) {
       return Isolation { treatment, control: closest_control(zone, all, criteria) }
@@ -199,6 +209,7 @@ fn closest_control(zone: Zone, all: [Zone], criteria: Criteria) -> Size? {
     invariant is_paired_rightly(zone, closest, all[..at], criteria)
 
     if not is_control(other.untreated, other.area) { continue }
+    if criteria.is_too_uncertain(other.error) { continue }
     if not criteria.are_similar(zone.area, other.area) { continue }
     if closest is some(best) and not is_closer(zone.area, other.area, all[best].area) { continue }
 

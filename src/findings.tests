@@ -1,11 +1,12 @@
+import ./criteria { Tolerance }
 import ./patches_file
 import ./reaches_file
 
 // Three tributaries, a, b and c, join at the mouth, and all four have a gauge.
-fn isolations(patches: Str) -> List<Isolation?> {
+fn isolations(patches: Str, tolerance: Tolerance? = none) -> List<Isolation?> {
   stream = reaches_file.parse("reach,flows_into,gauge\nmouth,,\na,mouth,\nb,mouth,\nc,mouth,\n")
   forest = patches_file.parse("patch,reach,area,treatment\n{patches}", stream)
-  assess(forest, [true; 4], Criteria { share: 80, area_ratio: 2 }).isolations
+  assess(forest, [true; 4], Criteria { share: 80, area_ratio: 2, tolerance }).isolations
 }
 
 test "a treatment is isolated at the required share, and not just under it" {
@@ -30,4 +31,18 @@ test "an area that's too large, slightly treated or empty is no control" {
 test "two treatments can share a control" {
   expect isolations("1,a,10,burn\n2,b,12,thin\n3,c,11,").map(found => found?.control)
     == [none, 3, 3, none]
+}
+
+const five_percent = Tolerance { gauge_error: 5, max_error: 25 }
+
+test "a treatment is isolated at the limit on error, and not just over it" {
+  expect isolations("1,mouth,10,burn\n2,a,20,", five_percent)[0]
+    == Isolation { treatment: 0, control: 1 }
+  expect isolations("1,mouth,10,burn\n2,a,20.000001,", five_percent)[0] is none
+}
+
+test "the control is the closest in size of those within the limit" {
+  patches = "1,mouth,10,\n2,a,10,burn\n3,b,19,"
+  expect isolations(patches)[1]?.control == 0
+  expect isolations(patches, five_percent)[1]?.control == 2
 }

@@ -4,6 +4,8 @@
 // from the one that it flows into, each has its own treatments, and each has patches 1,000 times as
 // large as the last one's, so no control is shared. So the model can try every set of sites in each
 // catchment, and then every way to split the budget between them.
+//
+// An error grows with all the land uphill, so where gauges err, each catchment has its own outlet.
 import random
 import ./criteria { Criteria }
 import ./model { Rank }
@@ -22,7 +24,7 @@ pub fn solved(seed: Int, treatments_each: Size, budget: Amount, criteria: Criter
 
   var rng = random.new(seed)
   parts = List.filled_by(catchments, _ => catchment(treatments_each, edit rng))
-  Solved { forest: join(parts, edit rng), best: best_split(parts, budget, criteria) }
+  Solved { forest: join(parts, criteria, edit rng), best: best_split(parts, budget, criteria) }
 }
 
 // A random forest that has `sites_each` possible sites, and an existing gauge on its first reach.
@@ -38,14 +40,17 @@ fn catchment(treatments_each: Size, edit rng: random.Rng) -> Forest {
   }
 }
 
-fn join(parts: [Forest], edit rng: random.Rng) -> Forest {
+fn join(parts: [Forest], criteria: Criteria, edit rng: random.Rng) -> Forest {
   var reaches = List<Reach>(), patches = List<Patch>(), treatments = List<Text>()
   for number, part in parts {
     first = reaches.size
     for reach in part.stream.reaches {
       var downstream: Size? = reach.downstream.map(below => first + below)
-      if reaches.size == first and first > 0 { downstream = rng.below(first) }
-      reaches.push(Reach { name: "r{reaches.size}", downstream, site: reach.site })
+      if reaches.size == first and first > 0 and criteria.tolerance is none {
+        downstream = rng.below(first)
+      }
+
+      reaches.push(Reach { ..reach, name: "r{reaches.size}", downstream })
     }
 
     for patch in part.patches {
@@ -80,10 +85,11 @@ fn best_at_each_cost(ranks: [Rank]) -> List<Rank> {
 
 test "the best split is what trying every set of the joined forest finds" (seed: Int, dollars: u8) {
   set_time_limit(120s)
-  criteria = Criteria { share: 80, area_ratio: 5 }
+  tolerance = model.tolerance_if(each(false, true), seed)
+  criteria = Criteria { share: 80, area_ratio: 5, tolerance }
   budget = Amount.units(100 * (Int(dollars) % 3))
   var rng = random.new(seed)
   parts = [catchment(4, edit rng), catchment(4, edit rng)]
   expect best_split(parts, budget, criteria)
-    == model.best_rank(join(parts, edit rng), budget, criteria)
+    == model.best_rank(join(parts, criteria, edit rng), budget, criteria)
 }

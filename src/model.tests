@@ -50,6 +50,10 @@ pub fn random_tolerance(seed: Int) -> Tolerance {
   Tolerance { gauge_error: errors[rng.below(4)], max_error: limits[rng.below(4)] }
 }
 
+pub fn tolerance_if(has_error: Bool, seed: Int) -> Tolerance? {
+  if has_error { random_tolerance(seed) } else { none }
+}
+
 pub fn gauge_for(forest: Forest, gauged: [Bool], reach: Size) -> Size? {
   if gauged[reach] { return reach }
   gauge_for(forest, gauged, try forest.stream.reaches[reach].downstream)
@@ -89,20 +93,35 @@ pub fn worst_case(forest: Forest, gauged: [Bool], gauge: Size, tolerance: Tolera
   total
 }
 
+pub fn is_over_limit(forest: Forest, gauged: [Bool], gauge: Size, criteria: Criteria) -> Bool {
+  tolerance = criteria.tolerance else return false
+  area = size_of(forest.patches.filter(patch => gauge_for(forest, gauged, patch.reach) == gauge))
+  area > 0 and worst_case(forest, gauged, gauge, tolerance) > i128(area) * tolerance.max_error.units
+}
+
 // Sets of treatments, each of which is a part of the next.
 pub data Treatments { paired: Set<Int>, isolated: Set<Int>, measured: Set<Int> }
 
 pub fn treatments(forest: Forest, gauged: [Bool], criteria: Criteria) -> Treatments {
-  var land = own_land(forest, gauged)
-  land.retain(own => not own.is_empty())
-  controls = land.filter(own => own.all(patch => patch.treatment is none)).map(own => size_of(own))
   var found = Treatments { paired: Set(), isolated: Set(), measured: Set() }
-  for own in land {
+  var usable = List<List<Patch>>()
+  for gauge, own in own_land(forest, gauged) {
+    for patch in own {
+      if patch.treatment is some(treatment) { found.measured.add(treatment) }
+    }
+
+    if not own.is_empty() and not is_over_limit(forest, gauged, gauge, criteria) {
+      usable.push(own)
+    }
+  }
+
+  controls =
+    usable.filter(own => own.all(patch => patch.treatment is none)).map(own => size_of(own))
+  for own in usable {
     whole = size_of(own)
     ratio = i128(criteria.area_ratio.units)
     for treatment in 0..forest.treatments.size {
       part = size_of(own.filter(patch => patch.treatment == treatment))
-      if part > 0 { found.measured.add(treatment) }
       if part * 100 < whole * criteria.share { continue }
       found.isolated.add(treatment)
       if controls.any(area => area * 100 <= whole * ratio and whole * 100 <= area * ratio) {

@@ -20,9 +20,11 @@ test "a plan is as good as the best that the model can find" (
 
 test "among 40 sites, a plan is only called the best if it is, wherever the search is stopped" {
   set_time_limit(120s)
+  has_error = each(false, true)
   var finished = 0, fell_short = 0
   for seed in 0..120 {
-    criteria = Criteria { share: [51, 80, 100][seed % 3], area_ratio: 2 }
+    tolerance = model.tolerance_if(has_error, seed)
+    criteria = Criteria { share: [51, 80, 100][seed % 3], area_ratio: 2, tolerance }
     budget = Amount.units(100 * (seed % 11))
     known = joined.solved(seed, 1 + seed % 4, budget, criteria)
     chosen = plan(known.forest, budget, criteria, 10.pow(2 + seed % 5))
@@ -56,7 +58,8 @@ test "a treatment on the main stem gets all of the gauges that it needs, among 3
 test "every new gauge is needed, even if the search is cut short" (seed: Int, work: u16) {
   set_time_limit(120s)
   forest = model.random_forest(seed, 40, 8)
-  criteria = Criteria { share: 80, area_ratio: 2 }
+  tolerance = model.tolerance_if(each(false, true), seed)
+  criteria = Criteria { share: 80, area_ratio: 2, tolerance }
   gauged = plan(forest, 30, criteria, Int(work) % 5000).placement.gauged
   with_all = model.rank(forest, gauged, criteria)
   for at, reach in forest.stream.reaches {

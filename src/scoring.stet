@@ -89,6 +89,7 @@ fn Scorer.classify(edit self, gauge: Size, first: Size) {
     untreated -= @stations[other].untreated
   }
 
+  if @is_too_uncertain(gauge, first, area) { return }
   if is_control(untreated, area) { @controls.push(Control { station: gauge, area }) }
   if not @criteria.is_required_share(area - untreated, area) { return }
 
@@ -104,6 +105,17 @@ fn Scorer.classify(edit self, gauge: Size, first: Size) {
       @isolating.push(Isolating { station: gauge, treatment, part, area })
     }
   }
+}
+
+// Whether subtracting `uphill[first..]` from a gauge leaves its own `area` with too large an error.
+fn Scorer.is_too_uncertain(self, gauge: Size, first: Size, area: Area) -> Bool {
+  tolerance = @criteria.tolerance else return false
+  var margin = tolerance.margin(@stations[gauge].error, @stations[gauge].area)
+  for other in @uphill[first..] {
+    margin += tolerance.margin(@stations[other].error, @stations[other].area)
+  }
+
+  margin > i128(area.units) * tolerance.max_error.units
 }
 
 // A treatment counts once, by its best gauge, however many isolate it.

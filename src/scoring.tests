@@ -39,6 +39,7 @@ test "the scorer agrees with the model on 80 reaches, with few gauges or many" (
   criteria = Criteria {
     share: rng.between(51, 100),
     area_ratio: Ratio.units(rng.between(100, 200)),
+    tolerance: model.tolerance_if(each(false, true), seed),
   }
 
   all = stations.list(forest)

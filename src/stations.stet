@@ -1,5 +1,5 @@
 // The stream as the search sees it: just the places that have a gauge or could have one.
-import ./network { Area, Cost, Forest, Stream }
+import ./network { Area, Cost, Forest, GaugeError, Stream }
 import ./placement
 import ./zones
 
@@ -7,6 +7,7 @@ import ./zones
 pub data Station {
   reach: Size,
   cost: Cost?,             // An existing gauge has none.
+  error: GaugeError?,      // This is the gauge's own figure, if it has one.
   below: Size?,            // This is the next station downstream.
   end: Size,               // The stations upstream are those after this one, and before `end`.
   above: List<Size> = [],  // These are the next stations upstream.
@@ -49,7 +50,8 @@ pub fn list(forest: Forest) -> List<Station> {
     station_on[reach] = stations.size
     below = if next_below[reach] is some(next) { station_on[next] } else { none }
     if below is some(next) { stations[next].above.push(stations.size) }
-    stations.push(Station { reach, cost, below, end: stations.size + 1 })
+    error = reaches[reach].error
+    stations.push(Station { reach, cost, error, below, end: stations.size + 1 })
   }
 
   var treated = List.filled(stations.size, Map<Size, Area>())
