@@ -10,12 +10,14 @@ import ./zones { Zone }
 // `control` is a position in the list of zones.
 pub data Isolation { treatment: Size, control: Size? }
 
-// `nearest` and `subtracted` have an item for each reach, `zones` and `isolations` one for each
-// gauge, and `outcomes` one for each treatment.
+// `nearest` and `subtracted` have an item for each reach, `zones`, `dominant` and `isolations` one
+// for each gauge, and `outcomes` one for each treatment. A zone's dominant treatment is the one
+// with the required share, whatever the error.
 pub data Findings {
   nearest: List<Size?>,
   subtracted: List<List<Size>>,
   zones: List<Zone>,
+  dominant: List<Size?>,
   isolations: List<Isolation?>,
   outcomes: List<Outcome>,
 }
@@ -76,6 +78,17 @@ spec fn has_right_errors(found: Findings, forest: Forest, criteria: Criteria) ->
   }
 }
 
+spec fn is_dominated_rightly(found: Findings, forest: Forest, share: Int) -> Bool {
+  found.dominant.size == found.zones.size and every at, zone in found.zones {
+    match found.dominant[at] {
+      some(treatment) => has_share(forest, found.nearest, zone.gauge, treatment, share)
+      none => every treatment: Size {
+        not has_share(forest, found.nearest, zone.gauge, treatment, share)
+      }
+    }
+  }
+}
+
 // A gauge isolates a treatment if one has the required share and the error is within the limit, and
 // only then.
 spec fn is_isolated_rightly(found: Findings, forest: Forest, criteria: Criteria) -> Bool {
@@ -123,13 +136,15 @@ spec fn has_measured_patch(forest: Forest, gauged: [Bool], treatment: Size) -> B
   }
 }
 
-// Every treatment has an outcome. One that isn't isolated is mixed if the water from any of its
-// patches meets a gauge, and otherwise unmeasured.
+// Every treatment has an outcome. One that isn't isolated is too uncertain if it has the required
+// share somewhere, or else mixed if the water from any of its patches meets a gauge, and otherwise
+// unmeasured.
 spec fn is_accounted_for(found: Findings, forest: Forest, gauged: [Bool]) -> Bool {
   found.outcomes.size == forest.treatments.size and every treatment, outcome in found.outcomes {
     outcome == outcomes.expected(
       treatment,
       has_measured_patch(forest, gauged, treatment),
+      found.dominant,
       found.isolations,
     )
   }
@@ -139,6 +154,7 @@ pub spec fn are_right(found: Findings, forest: Forest, gauged: [Bool], criteria:
   is_measured_rightly(found, forest, gauged)
     and subtractions.are_exact(forest.stream, gauged, found.subtracted)
     and has_right_errors(found, forest, criteria)
+    and is_dominated_rightly(found, forest, criteria.share)
     and is_isolated_rightly(found, forest, criteria)
     and is_accounted_for(found, forest, gauged)
     and every at, zone in found.zones {
@@ -159,13 +175,15 @@ pub fn assess(forest: Forest, gauged: [Bool], criteria: Criteria) -> Findings {
     uncertainty.set_errors(edit measured, forest, subtracted, tolerance)
   }
 
+  dominant = measured.map(zone => dominant_treatment(zone, criteria))
   isolations = measured.map(zone => isolation(zone, measured, criteria))
   found = Findings {
     nearest,
     subtracted,
     zones: measured,
+    dominant,
     isolations,
-    outcomes: outcomes.list(forest.treatments.size, measured, isolations),
+    outcomes: outcomes.list(forest.treatments.size, measured, dominant, isolations),
   }
 
   prove every treatment in 0..forest.treatments.size {
@@ -190,15 +208,18 @@ fn measure_each(forest: Forest, gauged: [Bool], nearest: [Size?]) -> List<Zone> 
   measured
 }
 
-fn isolation(zone: Zone, all: [Zone], criteria: Criteria) -> Isolation? {
-  if criteria.is_too_uncertain(zone.error) { return none }
+fn dominant_treatment(zone: Zone, criteria: Criteria) -> Size? {
   for treatment, area in zone.treated {
-    if criteria.is_required_share(area, zone.area) {
-      return Isolation { treatment, control: closest_control(zone, all, criteria) }
-    }
+    if criteria.is_required_share(area, zone.area) { return treatment }
   }
 
   none
+}
+
+fn isolation(zone: Zone, all: [Zone], criteria: Criteria) -> Isolation? {
+  if criteria.is_too_uncertain(zone.error) { return none }
+  treatment = try dominant_treatment(zone, criteria)
+  Isolation { treatment, control: closest_control(zone, all, criteria) }
 }
 
 fn closest_control(zone: Zone, all: [Zone], criteria: Criteria) -> Size? {

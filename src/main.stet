@@ -53,7 +53,7 @@ fn main() -> u8 {
 
   criteria = Criteria { share: options.share, area_ratio: options.area_ratio }
   plan = planner.plan(forest, options.budget, criteria, Int(options.effort) * work_per_effort)
-  text = report.describe(forest, options.budget, plan)
+  text = report.describe(forest, options.budget, criteria, plan)
   io.with_stdout(print => print(text)) catch e {
     return io.report(3, "gauges: the report is incomplete: {e}")
   }

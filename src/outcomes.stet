@@ -6,6 +6,7 @@ import ./zones { Zone }
 pub table Outcome | label: Str {
   paired          | "isolated with a control"
   unpaired        | "isolated without one"
+  too_uncertain   | "too uncertain"
   mixed           | "mixed"
   unmeasured      | "unmeasured"
 }
@@ -26,17 +27,32 @@ pub spec fn is_in_a_zone(all: [Zone], treatment: Size) -> Bool {
   any zone in all { zone.treated.has(treatment) }
 }
 
-pub spec fn expected(treatment: Size, is_measured: Bool, isolations: [Isolation?]) -> Outcome {
+spec fn is_dominant(dominant: [Size?], treatment: Int) -> Bool {
+  any found in dominant { found == treatment }
+}
+
+pub spec fn expected(
+  treatment: Size,
+  is_measured: Bool,
+  dominant: [Size?],
+  isolations: [Isolation?],
+) -> Outcome {
   if is_paired(isolations, treatment) { return :paired }
   if is_isolated(isolations, treatment) { return :unpaired }
+  if is_dominant(dominant, treatment) { return :too_uncertain }
   if is_measured { :mixed } else { :unmeasured }
 }
 
 // Returns an outcome for each of `count` treatments.
-pub fn list(count: Size, all: [Zone], isolations: [Isolation?]) -> List<Outcome> {
+pub fn list(
+  count: Size,
+  all: [Zone],
+  dominant: [Size?],
+  isolations: [Isolation?],
+) -> List<Outcome> {
   claim result.size == count
   claim every treatment, outcome in result {
-    outcome == expected(treatment, is_in_a_zone(all, treatment), isolations)
+    outcome == expected(treatment, is_in_a_zone(all, treatment), dominant, isolations)
   }
 
   var outcomes = List.filled(count, Outcome.unmeasured)
@@ -49,9 +65,18 @@ pub fn list(count: Size, all: [Zone], isolations: [Isolation?]) -> List<Outcome>
     for treatment, _ in zone.treated { outcomes[treatment] = :mixed }
   }
 
+  // A treatment with the required share stays too uncertain, unless it's isolated below.
+  for at, found in dominant {
+    invariant every treatment, outcome in outcomes {
+      outcome == expected(treatment, is_in_a_zone(all, treatment), dominant[..at], [])
+    }
+
+    if found is some(treatment) { outcomes[treatment] = :too_uncertain }
+  }
+
   for at, isolation in isolations {
     invariant every treatment, outcome in outcomes {
-      outcome == expected(treatment, is_in_a_zone(all, treatment), isolations[..at])
+      outcome == expected(treatment, is_in_a_zone(all, treatment), dominant, isolations[..at])
     }
 
     isolated = isolation else continue

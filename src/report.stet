@@ -1,29 +1,33 @@
 // Writes the findings for a person to read.
 import unicode
+import ./criteria { Criteria, is_control }
 import ./findings { Findings }
-import ./network { Amount, Area, Cost, Forest }
+import ./network { Amount, Area, Cost, Forest, Percent }
 import ./outcomes { Outcome }
 import ./planner { Plan }
+import ./zones { Zone }
 
 type Table = List<List<Text>>
 
-pub fn describe(forest: Forest, budget: Cost, plan: Plan) -> Text {
+pub fn describe(forest: Forest, budget: Cost, criteria: Criteria, plan: Plan) -> Text {
   found = plan.findings
-  sections = [
-    summary(forest, plan, budget),
+  sections: List<Text?> = [
+    summary(forest, plan, budget, criteria),
     sites_section(forest, found),
     isolated_section(forest, found),
+    uncertain_section(forest, found, criteria),
     mixed_section(forest, found),
     unmeasured_section(forest, found),
-    gauges_section(forest, found),
+    gauges_section(forest, found, criteria),
     patches_section(forest, found),
   ]
-  sections.join("\n")
+  sections.filter_map(text => text).join("\n")
 }
 
-fn summary(forest: Forest, plan: Plan, budget: Cost) -> Text {
+fn summary(forest: Forest, plan: Plan, budget: Cost, criteria: Criteria) -> Text {
   outcomes = plan.findings.outcomes
-  counts = Outcome.all.map(kind => "{outcomes.count(outcome => outcome == kind)} {kind.label}")
+  kinds = Outcome.all.filter(kind => kind is not :too_uncertain or criteria.tolerance is not none)
+  counts = kinds.map(kind => "{outcomes.count(outcome => outcome == kind)} {kind.label}")
   ending = if forest.stream.has_costs {
     "spent."
   } else {
@@ -62,17 +66,14 @@ fn isolated_section(forest: Forest, found: Findings) -> Text {
     treatment = isolation.treatment
     area = zone.treated.get(treatment) else panic("an isolated treatment is in its zone")
     control: Text = match isolation.control {
-      some(other) => {
-        paired = found.zones[other]
-        "{reach_name(forest, paired.gauge)} (area {number(paired.area)})"
-      }
+      some(other) => zone_label(forest, found.zones[other])
       none => "(none)"
     }
 
     rows.push([
       forest.treatments[treatment],
       "{number(area)} of {number(totals[treatment])}",
-      "{reach_name(forest, zone.gauge)} (area {number(zone.area)})",
+      zone_label(forest, zone),
       percentage(area, zone.area),
       control,
     ])
@@ -81,12 +82,38 @@ fn isolated_section(forest: Forest, found: Findings) -> Text {
   section("Isolated treatments", ["treatment", "treated area", "gauge", "share", "control"], rows)
 }
 
+fn zone_label(forest: Forest, zone: Zone) -> Text {
+  error: Text = if zone.error is none { "" } else { ", error {error_text(zone)}" }
+  "{reach_name(forest, zone.gauge)} (area {number(zone.area)}{error})"
+}
+
+// Lists each gauge that would isolate a treatment or qualify as a control, but for its error. There
+// is no such section if the gauges are taken to read exactly.
+fn uncertain_section(forest: Forest, found: Findings, criteria: Criteria) -> Text? {
+  tolerance = try criteria.tolerance
+  var rows = Table()
+  for at, zone in found.zones {
+    if not criteria.is_too_uncertain(zone.error) { continue }
+    measured: Str = match found.dominant[at] {
+      some(treatment) => forest.treatments[treatment]
+      none if is_control(zone.untreated, zone.area) => "untreated"
+      none => continue
+    }
+
+    rows.push([reach_name(forest, zone.gauge), measured, error_text(zone)])
+  }
+
+  title = "Too uncertain to use (error over {number<Percent>(tolerance.max_error)}%)"
+  section(title, ["gauge", "would measure", "error"], rows)
+}
+
 // Lists each gauge that measures a treatment which no gauge isolates, or that measures several and
-// isolates none of them itself.
+// isolates none of them itself. One whose only treatment has the required share isn't mixed.
 fn mixed_section(forest: Forest, found: Findings) -> Text {
   is_isolated = found.outcomes.map(outcome => outcome is :paired | :unpaired)
   var rows = Table()
   for at, zone in found.zones {
+    if zone.treated.size == 1 and found.dominant[at] is not none { continue }
     is_blend = zone.treated.size >= 2 and found.isolations[at] is none
     if not is_blend and zone.treated.all((treatment, _) => is_isolated[treatment]) { continue }
     var parts = List<Text>()
@@ -117,15 +144,22 @@ fn unmeasured_section(forest: Forest, found: Findings) -> Text {
   section("Treated ground that no gauge measures", ["treatment", "area"], rows)
 }
 
-fn gauges_section(forest: Forest, found: Findings) -> Text {
+fn gauges_section(forest: Forest, found: Findings, criteria: Criteria) -> Text {
+  has_errors = criteria.tolerance is not none
   var rows = Table()
   for zone in found.zones {
     reach = forest.stream.reaches[zone.gauge]
     status = if reach.site is :existing { "existing" } else { "new" }
-    rows.push([reach.name, status, number(zone.area), subtraction(forest, found, zone.gauge)])
+    var row: List<Text> = [reach.name, status, number(zone.area)]
+    if has_errors { row.push(error_text(zone)) }
+    row.push(subtraction(forest, found, zone.gauge))
+    rows.push(row)
   }
 
-  section("Gauges", ["gauge", "status", "own area", "reading for its own area"], rows)
+  var headings: List<Text> = ["gauge", "status", "own area"]
+  if has_errors { headings.push("error") }
+  headings.push("reading for its own area")
+  section("Gauges", headings, rows)
 }
 
 fn subtraction(forest: Forest, found: Findings, gauge: Size) -> Text {
@@ -186,6 +220,11 @@ fn number<D: Decimal>(value: D) -> Text { value.text().without_trailing_zeros() 
 fn percentage(part: Area, whole: Area) -> Text {
   tenths = i128(part.units) * 1000 / whole.units
   if tenths == 0 { "<0.1%" } else { "{tenths / 10}.{tenths % 10}%" }
+}
+
+fn error_text(zone: Zone) -> Text {
+  tenths = zone.error else return "(none)"
+  "{tenths / 10}.{tenths % 10}%"
 }
 
 expect percentage(79.999, 100) == "79.9%" and percentage(3, 3) == "100.0%"

@@ -1,9 +1,9 @@
 // These tests read the printed report back, and compare it with the model.
 import csv
 import random
-import ./criteria { Criteria }
+import ./criteria { Tolerance }
 import ./model
-import ./network { Patch }
+import ./network { Patch, Stream }
 import ./patches_file
 import ./reaches_file
 import ./samples
@@ -15,11 +15,16 @@ fn print_plan(seed: Int, dollars: u8) -> Printed {
   print_plan_for(model.random_forest(seed, 20, 5), seed, dollars)
 }
 
-fn print_plan_for(take forest: Forest, seed: Int, dollars: u8) -> Printed {
-  criteria = Criteria { share: [80, 51, 100][seed.floor_mod(3)], area_ratio: 2 }
+fn print_plan_for(
+  take forest: Forest,
+  seed: Int,
+  dollars: u8,
+  tolerance: Tolerance? = none,
+) -> Printed {
+  criteria = Criteria { share: [80, 51, 100][seed.floor_mod(3)], area_ratio: 2, tolerance }
   budget = Amount.units(100 * (Int(dollars) % 6))
   plan = planner.plan(forest, budget, criteria, 2000)
-  text = describe(forest, budget, plan)
+  text = describe(forest, budget, criteria, plan)
   Printed { forest, criteria, gauged: plan.placement.gauged, text }
 }
 
@@ -35,6 +40,10 @@ fn Printed.rows(self, title: Str) -> Table {
 
 fn Printed.names(self, treatments: Set<Int>) -> Set<Text> {
   Set.of(treatments.map(at => @forest.treatments[at]))
+}
+
+fn Printed.is_over_limit(self, gauge: Size) -> Bool {
+  model.is_over_limit(@forest, @gauged, gauge, @criteria)
 }
 
 fn first_cells(rows: Table) -> Set<Text> { Set.of(rows.map(row => row[0])) }
@@ -245,8 +254,8 @@ test "a gauge is listed if it has several treatments and isolates none, or one t
   set_time_limit(120s)
 
   // With few treatments, those that share a gauge are often all isolated elsewhere.
-  printed = print_plan_for(model.random_forest(seed, 20, 2 + seed.floor_mod(2)), seed, dollars)
-  forest = printed.forest
+  forest = model.random_forest(seed, 20, 2 + seed.floor_mod(2))
+  printed = print_plan_for(forest, seed, dollars, model.tolerance_if(each(false, true), seed))
   isolated = model.treatments(forest, printed.gauged, printed.criteria).isolated
   var expected = Table()
   for gauge, own in model.own_land(forest, printed.gauged) {
@@ -255,9 +264,10 @@ test "a gauge is listed if it has several treatments and isolates none, or one t
     })
 
     present = Set.of(own.filter_map(patch => patch.treatment)).keys()
-    isolates_none = areas.all(area => area * 100 < whole_area(own) * printed.criteria.share)
+    has_share = areas.any(area => area * 100 >= whole_area(own) * printed.criteria.share)
+    isolates_none = not has_share or printed.is_over_limit(gauge)
     is_listed = (present.size >= 2 and isolates_none) or present.any(at => not isolated.has(at))
-    if not is_listed { continue }
+    if not is_listed or (present.size == 1 and has_share) { continue }
 
     var parts = present.sorted_by(at => -areas[at]).map(at => {
       note = if isolated.has(at) { " (isolated)" } else { "" }
@@ -273,8 +283,92 @@ test "a gauge is listed if it has several treatments and isolates none, or one t
 
 test "a search that's cut short isn't called the best" {
   forest = model.random_forest(1, 40, 8)
-  plan = planner.plan(forest, 6, Criteria { share: 80, area_ratio: 2 }, 100)
-  expect describe(forest, 6, plan)
+  criteria = Criteria { share: 80, area_ratio: 2 }
+  plan = planner.plan(forest, 6, criteria, 100)
+  expect describe(forest, 6, criteria, plan)
     .lines()[2]
     .starts_with("This is the best plan found, and a better one may exist.")
+}
+
+// The forest has extra existing gauges, since the search seldom builds one that's over the limit.
+fn print_plan_with_errors(seed: Int, dollars: u8) -> Printed {
+  var rng = random.new(seed)
+  drawn = model.random_forest(seed, 20, 5, rng.between(1, 20))
+  var reaches = drawn.stream.reaches
+  for edit reach in reaches {
+    if rng.chance(0.3) { reach.site = :existing }
+  }
+
+  forest = Forest { ..drawn, stream: Stream { reaches, has_costs: true } }
+  print_plan_for(forest, seed, dollars, model.random_tolerance(seed))
+}
+
+// What the model says should be printed as a gauge's error.
+fn Printed.error(self, gauge: Size) -> Text {
+  tolerance = @criteria.tolerance else panic("these gauges err")
+  area = model.size_of(model.own_land(@forest, @gauged)[gauge])
+  if area == 0 { return "(none)" }
+  "{Percent.units(model.worst_case(@forest, @gauged, gauge, tolerance).ceil_div(area))}%"
+}
+
+test "each gauge is printed with its error, and none that's used is over the limit" (
+  seed: Int,
+  dollars: u8,
+) {
+  set_time_limit(120s)
+  printed = print_plan_with_errors(seed, dollars)
+  forest = printed.forest
+  for row in printed.rows("Gauges") { expect row[3] == printed.error(reach_called(forest, row[0])) }
+
+  land = model.own_land(forest, printed.gauged)
+  for row in printed.rows("Isolated treatments") {
+    for cell in [row[2], row[4]].filter(used => used != "(none)") {
+      name = cell.cut(' ').0
+      gauge = reach_called(forest, name)
+      expect cell == "{name} (area {whole_area(land[gauge])}, error {printed.error(gauge)})"
+      expect not printed.is_over_limit(gauge)
+    }
+  }
+}
+
+test "what's too uncertain is listed, and each treatment is still counted once" (
+  seed: Int,
+  dollars: u8,
+) {
+  set_time_limit(120s)
+  printed = print_plan_with_errors(seed, dollars)
+  forest = printed.forest
+  var rows = Table(), doubtful = Set<Int>()
+  for gauge, own in model.own_land(forest, printed.gauged) {
+    if not printed.gauged[gauge] or not printed.is_over_limit(gauge) { continue }
+    name = forest.stream.reaches[gauge].name
+    if own.all(patch => patch.treatment is none) {
+      rows.push([name, "untreated", printed.error(gauge)])
+    }
+
+    for at, treatment in forest.treatments {
+      part = whole_area(own.filter(patch => patch.treatment == at))
+      if part * 100 < whole_area(own) * printed.criteria.share { continue }
+      rows.push([name, treatment, printed.error(gauge)])
+      doubtful.add(at)
+    }
+  }
+
+  limit = model.random_tolerance(seed).max_error.text().trim_suffix(".0")
+  expect printed.rows("Too uncertain to use (error over {limit}%)") == rows
+
+  expected = model.treatments(forest, printed.gauged, printed.criteria)
+  uncertain = doubtful.difference(expected.isolated)
+  counts = [
+    "{expected.paired.size} isolated with a control",
+    "{expected.isolated.size - expected.paired.size} isolated without one",
+    "{uncertain.size} too uncertain",
+    "{expected.measured.difference(expected.isolated).difference(uncertain).size} mixed",
+    "{forest.treatments.size - expected.measured.size} unmeasured",
+  ]
+  expect printed.text.lines()[0] == "Treatments: {counts.join(", ")}."
+
+  isolated = printed.rows("Isolated treatments")
+  expect first_cells(isolated) == printed.names(expected.isolated)
+  expect first_cells(isolated.filter(row => row[4] != "(none)")) == printed.names(expected.paired)
 }
