@@ -2,8 +2,8 @@
 import cli
 import io
 import system
-import ./criteria { Criteria, Ratio, Share }
-import ./network { Cost, Forest }
+import ./criteria { Criteria, ErrorLimit, Ratio, Share, Tolerance }
+import ./network { Cost, Forest, GaugeError }
 import ./patches_file
 import ./planner
 import ./reaches_file
@@ -12,23 +12,29 @@ import ./sheet
 
 // About a second of searching.
 const work_per_effort = 50_000_000
+const usual_max_error: ErrorLimit = 25
 
 type Effort = u16 where it >= 1, "has to be 1 or more"
 
 // Places gauges on a stream, so that their readings tell one treatment from another.
 data Options {
-  reaches: cli.File,  // a CSV file with the columns reach, flows_into, gauge and, if you like, cost
+  // a CSV file with the columns reach, flows_into, gauge and, if you like, cost and error
+  reaches: cli.File,
   patches: cli.File,  // a CSV file with the columns patch, reach, area and treatment
   budget: Cost,  // how many new gauges there may be, or their total cost if the sites have costs
   share: Share = 80,  // how much of a gauge's own area a treatment needs, to count as isolated
   area_ratio: Ratio = 2,  // how many times larger or smaller a control may be
   effort: Effort = 3,  // about how many seconds the search may take
-}
+  gauge_error: GaugeError?,  // how far a gauge's reading may be off
+  max_error: ErrorLimit?,  // how far a subtraction may be off, with --gauge-error (25 by default)
+} where max_error is none or gauge_error is not none, "--max-error needs --gauge-error"
 
 Options is cli.Cli {
   reaches as "REACHES"
   patches as "PATCHES"
   share as "--share PERCENT"
+  gauge_error as "--gauge-error PERCENT"
+  max_error as "--max-error PERCENT"
 }
 
 data BadInput { message: Text }
@@ -41,8 +47,13 @@ fn read_file<T: Owned>(file: cli.File, parse: fn(Str) -> T fails sheet.Mistake) 
 }
 
 fn read_forest(options: Options) -> Forest {
-  stream = read_file(options.reaches, text => reaches_file.parse(text))
+  reads_errors = options.gauge_error is not none
+  stream = read_file(options.reaches, text => reaches_file.parse(text, reads_errors))
   read_file(options.patches, text => patches_file.parse(text, stream))
+}
+
+fn Options.tolerance(self) -> Tolerance? {
+  Tolerance { gauge_error: try @gauge_error, max_error: @max_error else usual_max_error }
 }
 
 fn main() -> u8 {
@@ -51,7 +62,8 @@ fn main() -> u8 {
     return io.report(2, "gauges: {system.unquoted_line(e.message)}")
   }
 
-  criteria = Criteria { share: options.share, area_ratio: options.area_ratio }
+  tolerance = options.tolerance()
+  criteria = Criteria { share: options.share, area_ratio: options.area_ratio, tolerance }
   plan = planner.plan(forest, options.budget, criteria, Int(options.effort) * work_per_effort)
   text = report.describe(forest, options.budget, criteria, plan)
   io.with_stdout(print => print(text)) catch e {
