@@ -17,6 +17,11 @@ pub fn Tolerance.margin(self, own_error: GaugeError?, uphill: Area) -> i128 {
   i128(uphill.units) * (own_error else @gauge_error).units
 }
 
+// Whether an own area is over the limit, if its subtraction's margins add up to `margin`.
+pub fn Tolerance.is_exceeded(self, margin: i128, own: Area) -> Bool {
+  margin > i128(own.units) * @max_error.units
+}
+
 // `error` is a zone's. The limit is in whole tenths too, so rounding up never takes one over it.
 pub fn Criteria.is_too_uncertain(self, error: i128?) -> Bool {
   @tolerance is some(tolerance) and error is some(tenths) and tenths > tolerance.max_error.units

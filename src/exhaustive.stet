@@ -75,7 +75,7 @@ data Bound {
 
 fn Bound.new(scorer: Scorer, budget: Cost) -> Bound {
   all = scorer.stations
-  first_stations = separable.first_stations(all, scorer.treatment_count(), scorer.criteria.share)
+  first_stations = separable.first_stations(all, scorer.treatment_count(), scorer.criteria)
   prices = all.filter_map(station => station.cost).sorted()
   Bound { budget, prices, first_stations, sorted_first_stations: first_stations.sorted() }
 }

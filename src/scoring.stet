@@ -115,7 +115,7 @@ fn Scorer.is_too_uncertain(self, gauge: Size, first: Size, area: Area) -> Bool {
     margin += tolerance.margin(@stations[other].error, @stations[other].area)
   }
 
-  margin > i128(area.units) * tolerance.max_error.units
+  tolerance.is_exceeded(margin, area)
 }
 
 // A treatment counts once, by its best gauge, however many isolate it.

@@ -1,11 +1,14 @@
 // Finds where each treatment could be isolated if the budget had no limit. Some can't be anywhere,
 // and the exhaustive search finishes much sooner when it knows that.
-import ./criteria { Share }
+import ./criteria { Criteria }
+import ./network { Area, GaugeError }
 import ./stations { Station }
 
 // Returns, for each treatment, a station before which none can isolate it, or the number of
 // stations if none can at all.
-pub fn first_stations(all: [Station], treatments: Size, share: Share) -> List<Size> {
+pub fn first_stations(all: [Station], treatments: Size, criteria: Criteria) -> List<Size> {
+  share = criteria.share
+  least_error = least_errors_upstream(all, criteria)
   var first = List<Size>.filled(treatments, all.size)
 
   // A zone's surplus is 100 times the treatment's area, less `share` times the whole. It's largest
@@ -19,7 +22,9 @@ pub fn first_stations(all: [Station], treatments: Size, share: Share) -> List<Si
     for (treatment, part) in station.treated {
       treated = i128(part.units) * 100
       surplus = treated + (correction.get(treatment) else 0) - i128(local_area[at].units) * share
-      if surplus >= 0 { first[treatment] = at }
+      if surplus >= 0 and not is_always_too_uncertain(station, part, least_error[at], criteria) {
+        first[treatment] = at
+      }
 
       below = station.below else continue
       added = if station.cost is none { 0 } else { max(surplus, 0) }
@@ -28,4 +33,31 @@ pub fn first_stations(all: [Station], treatments: Size, share: Share) -> List<Si
   }
 
   first
+}
+
+// Returns, for each station, a figure that no gauge upstream of it can better.
+fn least_errors_upstream(all: [Station], criteria: Criteria) -> List<GaugeError> {
+  var least = List<GaugeError>.filled(all.size, 100)
+  tolerance = criteria.tolerance else return least
+  for at, station in reverse all {
+    below = station.below else continue
+    least[below] = min(least[below], min(least[at], station.error else tolerance.gauge_error))
+  }
+
+  least
+}
+
+// Whether every zone of this station in which `part` has the required share is over the limit. The
+// error is least if the zone is as large as the share allows, and the best gauges cut the rest off.
+fn is_always_too_uncertain(
+  station: Station,
+  part: Area,
+  least_error: GaugeError,
+  criteria: Criteria,
+) -> Bool {
+  tolerance = criteria.tolerance else return false
+  largest = Area.units(Int(min(i128(part.units) * 100 / criteria.share, station.area.units)))
+  margin = tolerance.margin(station.error, station.area)
+    + tolerance.margin(least_error, station.area - largest)
+  tolerance.is_exceeded(margin, largest)
 }

@@ -1,13 +1,15 @@
 import random
+import ./criteria { Tolerance }
 import ./model
 import ./patches_file
 import ./reaches_file
 
 // The stations are numbered low 0 and high 1.
-fn first_for(high: Str, patches: Str) -> List<Size> {
+fn first_for(high: Str, patches: Str, tolerance: Tolerance? = none) -> List<Size> {
   stream = reaches_file.parse("reach,flows_into,gauge\nlow,,possible\nhigh,low,{high}\n")
   forest = patches_file.parse("patch,reach,area,treatment\n{patches}", stream)
-  first_stations(stations.list(forest), forest.treatments.size, 80)
+  criteria = Criteria { share: 80, area_ratio: 2, tolerance }
+  first_stations(stations.list(forest), forest.treatments.size, criteria)
 }
 
 test "two treatments on one reach can't be separated" {
@@ -20,14 +22,22 @@ test "a site upstream can be used or not, but an existing gauge always cuts its 
   expect first_for("possible", "1,high,80,\n2,low,2,burn") == [0]
 }
 
+test "a treatment can't be separated if even its largest zone would be over the limit" {
+  tolerance = Tolerance { gauge_error: 5, max_error: 25 }
+  expect first_for("possible", "1,low,8,burn\n2,low,2,\n3,high,20,", tolerance) == [0]
+  expect first_for("possible", "1,low,8,burn\n2,low,2,\n3,high,20.000001,", tolerance) == [2]
+}
+
 // If it ruled out too much, the search would call a plan the best too soon.
 test "among 80 reaches, no gauge isolates a treatment before its first station" (seed: Int) {
   set_time_limit(120s)
   var rng = random.new(seed)
   forest = model.random_forest(seed, 80, 25, rng.between(1, 20))
   share = rng.between(51, 100)
+  tolerance = model.tolerance_if(each(false, true), seed)
+  criteria = Criteria { share, area_ratio: 2, tolerance }
   all = stations.list(forest)
-  first = first_stations(all, 25, share)
+  first = first_stations(all, 25, criteria)
   for _ in 0..10 {
     var gauged = List.filled(80, false)
     for station in all {
@@ -39,7 +49,9 @@ test "among 80 reaches, no gauge isolates a treatment before its first station" 
       own = land[station.reach]
       for treatment in own.filter_map(patch => patch.treatment) {
         part = model.size_of(own.filter(patch => patch.treatment == treatment))
-        if part * 100 >= model.size_of(own) * share { expect first[treatment] <= at }
+        if part * 100 < model.size_of(own) * share { continue }
+        expect first[treatment] <= at
+          or model.is_over_limit(forest, gauged, station.reach, criteria)
       }
     }
   }
