@@ -2,6 +2,7 @@
 // set at random, keeps the changes that help, and early in a round also some that don't.
 import random
 import ./carving { Goal }
+import ./criteria { Criteria }
 import ./network { Amount, Cost }
 import ./scoring { Candidate, Score, Scorer }
 import ./stations { Station, price }
@@ -18,7 +19,7 @@ pub fn search(edit scorer: Scorer, budget: Cost, work_limit: Int, edit best: Can
   claim identical(scorer.stations, old scorer.stations)
   claim price(scorer.stations, best.gauges) <= budget.units
 
-  var mover = Mover.new(scorer.stations, budget, scorer.criteria.share) else return
+  var mover = Mover.new(scorer.stations, budget, scorer.criteria) else return
   round_work = work_limit / rounds
   for _ in 0..rounds {
     invariant price(scorer.stations, best.gauges) <= budget.units
@@ -51,7 +52,7 @@ pub fn search(edit scorer: Scorer, budget: Cost, work_limit: Int, edit best: Can
 type Mover {
   stations: [Station],
   budget: Cost,
-  share: Int,
+  criteria: Criteria,
   sites: List<Size>,
   with_treatment: List<Size>,
   mean_cost: F64,
@@ -60,7 +61,7 @@ type Mover {
 }
 
 // Returns none if no site is affordable.
-fn Mover.new(all: [Station], budget: Cost, share: Int) -> Mover? {
+fn Mover.new(all: [Station], budget: Cost, criteria: Criteria) -> Mover? {
   var sites = List<Size>(), with_treatment = List<Size>(), total = 0.0
   for at, station in all {
     if not station.local_treatments.is_empty() { with_treatment.push(at) }
@@ -72,7 +73,7 @@ fn Mover.new(all: [Station], budget: Cost, share: Int) -> Mover? {
 
   if sites.is_empty() { return none }
   mean_cost = total / F64(sites.size)
-  Mover { stations: all, budget, share, sites, with_treatment, mean_cost, rng: random.new(1) }
+  Mover { stations: all, budget, criteria, sites, with_treatment, mean_cost, rng: random.new(1) }
 }
 
 // A smooth stand-in for a score's rank. It only steers the search, and never picks the winner.
@@ -92,7 +93,7 @@ fn Mover.change(edit self, edit gauges: List<Size>) {
     0 | 1 => _ = @remove_any(edit gauges)
     2 => @add(edit gauges, [@any_site()])
     3 => @carve_treatment(edit gauges)
-    4 => @carve(edit gauges, @rng.below(@stations.size), Goal { treatment: none, share: 100 })
+    4 => @carve(edit gauges, @rng.below(@stations.size), treatment: none, share: 100)
     5 => {
       _ = @remove_any(edit gauges)
       @add(edit gauges, [@any_site()])
@@ -106,12 +107,13 @@ fn Mover.carve_treatment(edit self, edit gauges: List<Size>) {
   var station = @rng.choice(@with_treatment) else return
   treatment = @rng.choice(@stations[station].local_treatments) else panic("it has treated ground")
   while @stations[station].below is some(below) and @rng.chance(0.5) { station = below }
-  @carve(edit gauges, station, Goal { treatment, share: @share })
+  @carve(edit gauges, station, treatment, @criteria.share)
 }
 
-fn Mover.carve(edit self, edit gauges: List<Size>, station: Size, goal: Goal) {
+fn Mover.carve(edit self, edit gauges: List<Size>, station: Size, treatment: Size?, share: Int) {
   // Carving takes time in proportion to the branch, so a large one is tried less often.
   if @rng.below(@stations[station].end - station) >= usual_branch_size { return }
+  goal = Goal { treatment, share, tolerance: @criteria.tolerance }
   wanted = carving.carve(@stations, gauges, station, goal, @budget, edit @work) else return
   @add(edit gauges, wanted)
 }

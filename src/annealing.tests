@@ -1,4 +1,3 @@
-import ./criteria { Criteria }
 import ./exhaustive
 import ./model
 import ./stations
@@ -16,7 +15,8 @@ test "every change keeps the existing gauges and the budget" (seed: Int, cents: 
   all = stations.list(model.random_forest(seed, 20, 4))
   budget = Amount.units(Int(cents))
   existing = Scorer.new(all, 4, usual).existing_gauges()
-  var mover = Mover.new(all, budget, 80) else return
+  criteria = Criteria { ..usual, tolerance: model.tolerance_if(each(false, true), seed) }
+  var mover = Mover.new(all, budget, criteria) else return
   var gauges = copy existing
   for _ in 0..100 {
     mover.change(edit gauges)

@@ -1,3 +1,4 @@
+import ./criteria { Tolerance }
 import ./joined
 import ./model
 import ./network { Amount }
@@ -55,6 +56,27 @@ test "a treatment on the main stem gets all of the gauges that it needs, among 3
   expect model.rank(forest, chosen.placement.gauged, criteria) == (1, 1, -10, -10)
 }
 
+// On each of the ten large tributaries, an accurate site is next to a poor site or a poor gauge.
+test "and if gauges err, it gets all ten of the accurate ones" {
+  set_time_limit(120s)
+  (low, high) = each(("possible,30", "possible,1"), ("possible,1", "existing,30"))
+  var reaches = "reach,flows_into,gauge,error\nmain,,existing,1\nspring,,existing,\n"
+  var patches = "patch,reach,area,treatment\nhill,main,100,burn\ngrove,spring,100,\n"
+  for at in 0..300 {
+    reaches.add("r{at},main,{if at % 30 == 0 { low } else { "possible," }}\n")
+    patches.add("p{at},r{at},0.01,\n")
+    if at % 30 != 0 { continue }
+    reaches.add("top{at},r{at},{high}\n")
+    patches.add("head{at},top{at},60,\n")
+  }
+
+  forest = patches_file.parse(patches, reaches_file.parse(reaches, reads_errors: true))
+  tolerance = Tolerance { gauge_error: 5, max_error: 25 }
+  criteria = Criteria { share: 80, area_ratio: 2, tolerance }
+  chosen = plan(forest, 10, criteria, 2_000_000)
+  expect model.rank(forest, chosen.placement.gauged, criteria) == (1, 1, -10, -10)
+}
+
 test "every new gauge is needed, even if the search is cut short" (seed: Int, work: u16) {
   set_time_limit(120s)
   forest = model.random_forest(seed, 40, 8)
@@ -68,4 +90,16 @@ test "every new gauge is needed, even if the search is cut short" (seed: Int, wo
     without[at] = false
     expect model.rank(forest, without, criteria) < with_all
   }
+}
+
+test "the search can weigh the largest areas against the largest limit" {
+  reaches =
+    "reach,flows_into,gauge,error\nlow,,possible,100\nmid,low,possible,0\ntop,mid,existing,100\n"
+  patches = "patch,reach,area,treatment\na,low,0.000001,burn\nb,mid,1,\nc,top,9223372036853,\n"
+  forest = patches_file.parse(patches, reaches_file.parse(reaches, reads_errors: true))
+  tolerance = Tolerance { gauge_error: 100, max_error: 922_337_203_685_477_580.7 }
+  chosen = plan(forest, 2, Criteria { share: 80, area_ratio: 2, tolerance }, 100_000)
+
+  // Even this limit is less than the burn's error, which is about 10 to the 21st percent.
+  expect chosen.is_best and chosen.placement.gauged == [false, false, true]
 }
