@@ -1,6 +1,6 @@
 // What a placement lets the researchers tell apart. All that's reported comes from here, and none
 // of it from the search's own arithmetic.
-import ./criteria { Criteria, is_closer, is_control }
+import ./criteria { Criteria, Tolerance, is_closer, is_control }
 import ./network { Forest }
 import ./outcomes { Outcome }
 import ./subtractions
@@ -172,6 +172,7 @@ pub fn assess(forest: Forest, gauged: [Bool], criteria: Criteria) -> Findings {
   subtracted = subtractions.list(forest.stream, gauged)
   var measured = measure_each(forest, gauged, nearest)
   if criteria.tolerance is some(tolerance) {
+    proof zones_add_up(measured, forest, gauged, nearest, subtracted)
     uncertainty.set_errors(edit measured, forest, subtracted, tolerance)
   }
 
@@ -198,7 +199,9 @@ pub fn assess(forest: Forest, gauged: [Bool], criteria: Criteria) -> Findings {
 fn measure_each(forest: Forest, gauged: [Bool], nearest: [Size?]) -> List<Zone> {
   require nearest.size == forest.stream.reaches.size
   claim is_one_for_each_gauge(result, gauged)
-  claim every zone in result { zones.is_accurate(zone, forest, nearest) }
+  claim every zone in result {
+    zones.is_accurate(zone, forest, nearest) and zone.error is none
+  }
 
   var measured = List<Zone>()
   for at, is_gauged in gauged {
@@ -266,6 +269,54 @@ pub proof fn a_control_has_no_treated_patch(
   require zones.is_accurate(control, forest, nearest) and can_be_paired(zone, control, criteria)
   claim every patch in forest.patches {
     if zones.belongs(nearest, patch.reach, control.gauge) { patch.treatment is none }
+  }
+}
+
+pub proof fn nothing_rests_on_an_error_over_the_limit(
+  found: Findings,
+  forest: Forest,
+  gauged: [Bool],
+  criteria: Criteria,
+  tolerance: Tolerance,
+  at: Size,
+) {
+  require are_right(found, forest, gauged, criteria), criteria.tolerance == tolerance
+  require at < found.zones.size
+  require found.isolations[at] is not none
+    or any isolation in found.isolations { isolation?.control == at }
+
+  spec gauge = found.zones[at].gauge
+  claim uncertainty.worst_case(forest, gauge, found.subtracted[gauge], tolerance)
+    <= tolerance.max_error.units * zones.own_area(forest, found.nearest, gauge)
+}
+
+proof fn zones_add_up(
+  all: [Zone],
+  forest: Forest,
+  gauged: [Bool],
+  nearest: [Size?],
+  subtracted: [List<Size>],
+) {
+  require gauged.size == forest.stream.reaches.size, nearest.size == gauged.size
+  require every at, gauge in nearest { gauge == zones.first_gauge(forest.stream, gauged, at) }
+  require is_one_for_each_gauge(all, gauged)
+  require every zone in all { zones.is_accurate(zone, forest, nearest) }
+  require subtractions.are_exact(forest.stream, gauged, subtracted)
+  require subtractions.are_upstream(subtracted)
+  claim uncertainty.add_up(all, forest, subtracted)
+
+  prove every zone in all {
+    uncertainty.area_uphill(forest, zone.gauge)
+      == zone.area.units
+        + subtracted[zone.gauge].sum(other => uncertainty.area_uphill(forest, other))
+  } by {
+    subtractions.leaves_the_own_area(
+      forest,
+      gauged,
+      zone.gauge,
+      subtracted[zone.gauge],
+      patch => patch.area.units,
+    )
   }
 }
 

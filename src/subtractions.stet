@@ -24,6 +24,12 @@ pub spec fn are_exact(stream: Stream, gauged: [Bool], all: [List<Size>]) -> Bool
   }
 }
 
+pub spec fn are_upstream(all: [List<Size>]) -> Bool {
+  every gauge, subtracted in all {
+    every other in subtracted { gauge < other }
+  }
+}
+
 spec fn times_counted(stream: Stream, reach: Int, gauge: Size, subtracted: [Size]) -> Int {
   added = if passes(stream, reach, gauge) { 1 } else { 0 }
   added - subtracted.count(other => passes(stream, reach, other))
@@ -54,15 +60,18 @@ spec fn lists_next_upstream(
 pub fn list(stream: Stream, gauged: [Bool]) -> List<List<Size>> {
   require gauged.size == stream.reaches.size
   claim are_exact(stream, gauged, result)
+  claim are_upstream(result)
 
   nearest = zones.nearest_gauges(stream, gauged)
   var upstream = List.filled(gauged.size, List<Size>())
   for at, reach in stream.reaches {
+    invariant are_upstream(upstream)
     invariant every gauge, others in upstream {
       lists_next_upstream(stream, gauged, gauge, others, at)
     }
 
     if gauged[at] and reach.downstream is some(below) and nearest[below] is some(next) {
+      proof only_passes_downstream(stream, below)
       upstream[next].push(at)
     }
   }

@@ -6,12 +6,12 @@ import ./subtractions
 import ./zones { Zone }
 
 // In millionths.
-spec fn area_uphill(forest: Forest, gauge: Size) -> Int {
+pub spec fn area_uphill(forest: Forest, gauge: Size) -> Int {
   subtractions.reading(forest, patch => patch.area.units, gauge)
 }
 
 // How far a gauge's reading may be off, in tenths of a percent.
-spec fn figure(forest: Forest, gauge: Size, tolerance: Tolerance) -> Int {
+pub spec fn figure(forest: Forest, gauge: Size, tolerance: Tolerance) -> Int {
   (forest.stream.reaches.get(gauge)?.error else tolerance.gauge_error).units
 }
 
@@ -42,6 +42,20 @@ pub spec fn has_right_error(
   }
 }
 
+// The zones are in the order of the reaches. The area uphill of each is its own, and that of the
+// gauges that are subtracted from it, which have later zones.
+pub spec fn add_up(all: [Zone], forest: Forest, subtracted: [List<Size>]) -> Bool {
+  subtracted.size == forest.stream.reaches.size and every at, zone in all {
+    zone.gauge < subtracted.size
+      and every earlier in 0..at { all[earlier].gauge < zone.gauge }
+      and every other in subtracted[zone.gauge] {
+        any later in at + 1..all.size { all[later].gauge == other }
+      }
+      and area_uphill(forest, zone.gauge)
+        == zone.area.units + subtracted[zone.gauge].sum(other => area_uphill(forest, other))
+  }
+}
+
 // `all` has each gauge's zone in the order of the reaches, and `subtracted` an item for each reach.
 pub fn set_errors(
   edit all: List<Zone>,
@@ -49,8 +63,14 @@ pub fn set_errors(
   subtracted: [List<Size>],
   tolerance: Tolerance,
 ) {
+  proved require add_up(all, forest, subtracted)
+  proved require every zone in all { zone.error is none }
+  claim all.size == (old all).size
+  claim every at, zone in all { identical(zone, Zone { ..(old all)[at], error: zone.error }) }
+  claim every zone in all { has_right_error(zone, forest, subtracted, tolerance) }
+
   reaches = forest.stream.reaches
-  uphill = areas_uphill(all, subtracted)
+  uphill = areas_uphill(all, forest, subtracted)
   for edit zone in all {
     if zone.area <= 0 { continue }
     terms = [zone.gauge] + subtracted[zone.gauge]
@@ -61,11 +81,41 @@ pub fn set_errors(
 
 // Returns, for each reach that has a gauge, all the area uphill of it. That's its own area, and
 // what's subtracted from it.
-fn areas_uphill(all: [Zone], subtracted: [List<Size>]) -> List<Area> {
-  var uphill = List<Area>.filled(subtracted.size, 0)
-  for zone in reverse all {
+fn areas_uphill(all: [Zone], forest: Forest, subtracted: [List<Size>]) -> List<Area> {
+  proved require add_up(all, forest, subtracted)
+  claim result.size == subtracted.size
+  claim every zone in all { result[zone.gauge].units == area_uphill(forest, zone.gauge) }
+
+  var uphill = List<Area>.filled(forest.stream.reaches.size, 0)
+  for at, zone in reverse all {
+    invariant uphill.size == subtracted.size
+    invariant every done in at..all.size {
+      uphill[all[done].gauge].units == area_uphill(forest, all[done].gauge)
+    }
+
     uphill[zone.gauge] = zone.area + subtracted[zone.gauge].sum(other => uphill[other])
   }
 
   uphill
+}
+
+// The harm: a subtraction that's further off than its error says. If each reading is off by no more
+// than its gauge's figure, in either direction, what's left is off by no more than the error.
+// `misread` gives how far off a gauge is, as the flow from so many billionths of area.
+pub proof fn no_misreading_exceeds_the_error(
+  zone: Zone,
+  forest: Forest,
+  subtracted: [List<Size>],
+  tolerance: Tolerance,
+  misread: fn(Size) -> Int,
+) {
+  require has_right_error(zone, forest, subtracted, tolerance)
+  require every gauge: Size {
+    misread(gauge).abs() <= figure(forest, gauge, tolerance) * area_uphill(forest, gauge)
+  }
+
+  claim if zone.error is some(tenths) {
+    (misread(zone.gauge) - subtracted[zone.gauge].sum(other => misread(other))).abs()
+      <= tenths * zone.area.units
+  }
 }
