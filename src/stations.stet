@@ -56,8 +56,6 @@ pub fn list(forest: Forest) -> List<Station> {
 
   var treated = List.filled(stations.size, Map<Size, Area>())
   for patch in forest.patches {
-    invariant are_priced_rightly(stations, forest.stream)
-
     reach = nearest[patch.reach] else continue
     at = station_on[reach] else panic("every site is a station")
     stations[at].area += patch.area

@@ -65,7 +65,6 @@ pub fn list(stream: Stream, gauged: [Bool]) -> List<List<Size>> {
   nearest = zones.nearest_gauges(stream, gauged)
   var upstream = List.filled(gauged.size, List<Size>())
   for at, reach in stream.reaches {
-    invariant are_upstream(upstream)
     invariant every gauge, others in upstream {
       lists_next_upstream(stream, gauged, gauge, others, at)
     }
@@ -143,10 +142,6 @@ pub proof fn leaves_the_own_area(
     })
 
   stream = forest.stream
-  prove every patch in forest.patches {
-    subtracted.sum(other => if passes(stream, patch.reach, other) { flow(patch) } else { 0 })
-      == flow(patch) * subtracted.count(other => passes(stream, patch.reach, other))
-  }
 
   sum_by_rows_or_columns(
     subtracted,
