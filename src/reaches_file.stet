@@ -126,7 +126,6 @@ fn read_error(row: Row) -> GaugeError? {
   cell = try row.optional_cell("error")
   if cell.is_empty() or read_site(row) is :unsuitable { return none }
   if Percent.read(cell) is some(number) and GaugeError.of(number) is some(error) { return error }
-  fail row.mistake(
-    "the error has to be blank or a number from 0 to 100, with at most 1 decimal place and no % sign"
-  )
+  form = "with at most 1 decimal place and no % sign"
+  fail row.mistake("the error has to be blank or a number from 0 to 100, {form}")
 }
