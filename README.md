@@ -49,6 +49,73 @@ isolated elsewhere. The first line still counts those treatments as isolated.
 
 The report ends with a list of every patch and the gauge that it belongs to.
 
+## Gauge error
+No gauge reads exactly, and a subtraction carries the error of every reading in it. Without
+`--gauge-error`, any amount may be subtracted, even 200 from 210. With it, the plan only relies on
+subtractions that are within a limit:
+
+    tmp/main example/reaches.csv example/patches.csv --budget 21000 --gauge-error 5
+
+```text
+Treatments: 3 isolated with a control, 0 isolated without one, 0 too uncertain, 2 mixed, 1 unmeasured.
+Budget: 21000 of 21000 spent.
+No plan within the budget does better.
+
+New gauges
+  site        cost
+  north_fork  9000
+  alder       4000
+  cedar       4500
+  fern        3500
+
+Isolated treatments
+  treatment  treated area  gauge                              share   control
+  thinning   22 of 22      north_fork (area 25, error 22.6%)  88.0%   cedar (area 24, error 5.0%)
+  clearcut   18 of 18      alder (area 20, error 5.0%)        90.0%   cedar (area 24, error 5.0%)
+  burn       16 of 16      fern (area 16, error 5.0%)         100.0%  cedar (area 24, error 5.0%)
+
+Too uncertain to use (error over 25%): none
+
+Treatments still mixed
+  gauge      its own area
+  main_weir  fertilizer 22.9%, gaps 19.6%, untreated 57.3%
+
+Treated ground that no gauge measures
+  treatment  area
+  salvage    6 of 6
+
+Gauges
+  gauge       status    own area  error  reading for its own area
+  main_weir   existing  61        19.0%  main_weir - north_fork - fern
+  north_fork  new       25        22.6%  north_fork - alder - cedar
+  alder       new       20        5.0%   alder
+  cedar       new       24        5.0%   cedar
+  fern        new       16        5.0%   fern
+```
+
+The *error* of a gauge's own area is the worst case. For each gauge in its subtraction, the first
+included, multiply that gauge's figure by all the area uphill of it. Add these, and divide by the
+own area. For `north_fork`, that's (5 × 69 + 5 × 20 + 5 × 24) / 25 = 22.6%. With `--gauge-error 7.5`
+it would be 33.9%, so `north_fork` isn't built, and thinning stays mixed. An error is compared with
+the limit exactly, equal is within it, and it's printed rounded up. An empty own area has none.
+
+The error assumes that:
+- Flow is proportional to area. If an own area gives off less water for its size than the land
+  above it, the real error can be larger than the printed one.
+- Each gauge is off by at most its figure, as a percentage of the true flow, and all of them may be
+  off in the worst direction at once.
+- No water is lost or delayed between gauges, and the areas are exact.
+
+A gauge that's over the limit neither isolates a treatment nor serves as a control, even if it's an
+existing one. Its reading is still subtracted downstream, so an accurate gauge can be worth building
+just to keep a poor one out of a subtraction.
+
+"Too uncertain to use" lists every gauge that would isolate a treatment, or has only untreated
+ground, but is over the limit, whether it's needed or not. A treatment that has the required share
+only at such gauges is counted as *too uncertain*, and not as mixed. That adds nothing to a plan's
+rank, so no gauge is built for it. "Treatments still mixed" leaves out a gauge whose only treatment
+has the required share.
+
 ## Input
 Both files are CSV in UTF-8, with a header row. Other columns are ignored.
 
@@ -58,6 +125,7 @@ Both files are CSV in UTF-8, with a header row. Other columns are ignored.
 | `flows_into` | The next reach downstream, or blank for an outlet. There can be several outlets. |
 | `gauge` | `existing`, `possible` or blank. A gauge sits at the downstream end of its reach. |
 | `cost` | What a gauge at a possible site costs. Leave the column out, and each costs 1. |
+| `error` | Optional. The figure for an existing gauge or a possible site, in place of `--gauge-error`'s. Leave a cell blank to use the option's. Other reaches' cells are ignored. |
 
 If no column is called `cost`, a heading that contains "cost" in any case, such as `Cost (USD)`, is
 refused. Beside a `cost` column, one such as `cost notes` is ignored. Other headings, such as
@@ -65,6 +133,10 @@ refused. Beside a `cost` column, one such as `cost notes` is ignored. Other head
 budget counts gauges:
 
     Budget: 4 of 10000 new gauges. There is no "cost" column, so each site counts as 1.
+
+The `error` column is only read with `--gauge-error`. Then, if no column is called `error`, a heading
+that contains the word is refused too. The column and both options for error take at most one
+decimal place, and no % sign.
 
 | Patches | |
 |-|-|
@@ -87,6 +159,8 @@ marks, such as `?` or a long dash, aren't caught, and are taken for treatments.
 | `--share PERCENT` | 80 | How much of a gauge's own area a treatment needs, from 51 to 100. |
 | `--area-ratio N` | 2 | How many times larger or smaller than that area a control may be. |
 | `--effort N` | 3 | Roughly how many seconds the search may take. |
+| `--gauge-error PERCENT` | off | How far a gauge's reading may be off, from 0 to 100. |
+| `--max-error PERCENT` | 25 | The limit on an own area's error, 0 or more. It needs `--gauge-error`. |
 
 It exits with 0 when it has printed a plan, with 2 for a mistake in a file or an option, and with 3
 if the report couldn't be written.
@@ -109,8 +183,8 @@ their headings. They stop before the report is put into words. They cover the ru
 don't rule out a crash.
 
 **Proved,** for files that are accepted:
-- Every reach keeps its name, its downstream reach, its kind of site and its cost, though the
-  reaches are reordered. None is lost, added or listed twice.
+- Every reach keeps its name, its downstream reach, its kind of site, its cost and its own error if
+  that's read, though the reaches are reordered. None is lost, added or listed twice.
 - Every patch keeps its name, its reach, its area and its treatment. None is lost or added, and
   patches that name the same treatment share it.
 - No treatment cell is one of the seven marks for a missing value, so none of them is taken for a
@@ -123,13 +197,17 @@ don't rule out a crash.
 - Each subtraction uses only the plan's gauges, and leaves exactly what comes from that gauge's own
   area. This takes a reading to be the sum of what the patches uphill give off, so it doesn't allow
   for water that's lost or delayed on the way.
-- A gauge isolates a treatment if that makes up the required share of its own area, and only then.
-  Two treatments can't both have that share.
-- A control has no treated patch, and is within the area ratio. It's the closest such one in size,
-  and the first of a tie. An isolated treatment goes without a control only if none of the plan's
-  gauges would do.
-- Every treatment is classed once. One that no gauge isolates is mixed if the water from any of its
-  patches meets a gauge, and otherwise unmeasured.
+- With `--gauge-error`, each own area that isn't empty has the error that's described above, rounded
+  up to a tenth. If flow is proportional to area, no misreadings within the gauges' figures can put
+  the subtraction further off than that.
+- A gauge isolates a treatment if that makes up the required share of its own area, and the error is
+  within any limit, and only then. Two treatments can't both have that share.
+- A control has no treated patch, and is within the area ratio and any limit on error. It's the
+  closest such one in size, and the first of a tie. An isolated treatment goes without a control
+  only if none of the plan's gauges would do.
+- Every treatment is classed once. One that no gauge isolates is too uncertain if it has the
+  required share at some gauge. If not, it's mixed if the water from any of its patches meets a
+  gauge, and otherwise unmeasured.
 - Existing gauges stay, new ones are only at possible sites, and together they're within the budget.
   The search never proposes more than that, so the budget check that each run makes can't stop it.
 
@@ -137,7 +215,8 @@ don't rule out a crash.
 that exists.
 
 **Only tested:**
-- That a plan which is called the best is the best. It's compared with:
+- That a plan which is called the best is the best. Both with and without gauge error, it's compared
+  with:
   - trying every set of sites, on thousands of forests of up to 10 reaches
   - trying every set of up to three sites, on 12 forests of about 40 sites
   - the known best plan, on forests of 40 sites that are joined from independent catchments: in 24
@@ -147,11 +226,12 @@ that exists.
   rule out a good set. Nothing compares it with the true best on a large forest that has both a
   large budget and treatments that share controls.
 - That every new gauge is needed.
-- Splitting the files into cells, finding the columns (the costs among them), refusing a heading
-  such as `Cost (USD)`, ignoring characters that can't be seen, accepting every valid file, and
-  reading the options.
-- Putting the plan into words: the names, totals and percentages, whether the budget is called spent
-  or a count of gauges, which section a treatment is in, and which gauges are listed as still mixed.
-  The printed report, with its subtractions, is read back and compared with a slow model.
+- Splitting the files into cells, finding the columns (the costs and errors among them), refusing a
+  heading such as `Cost (USD)`, ignoring characters that can't be seen, accepting every valid file,
+  and reading the options.
+- Putting the plan into words: the names, totals, percentages and errors, whether the budget is
+  called spent or a count of gauges, which section a treatment is in, and which gauges are listed as
+  too uncertain or still mixed. The printed report, with its subtractions, is read back and compared
+  with a slow model.
 - Networks of 100,000 reaches with a few gauges and 20 treatments, which take a few seconds. Tens of
   thousands of gauges take longer, and thousands of treatments on one long channel take gigabytes.

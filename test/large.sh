@@ -3,7 +3,8 @@
 set -eu
 
 # Every reach is a possible site and has one patch, and 20 of the patches are treated. Reach i flows
-# into the one that the awk expression $1 gives.
+# into the one that the awk expression $1 gives. $2 is the budget, $3 the number of treatments that
+# get a control, and $4 has any other options.
 plan() {
   awk 'BEGIN {
     print "reach,flows_into,gauge" > "reaches.csv"
@@ -13,7 +14,7 @@ plan() {
       print "p" i ",r" i ",10," (i % 5000 == 4999 ? "t" i : "") > "patches.csv"
     }
   }'
-  "$PROGRAM" reaches.csv patches.csv --budget "$2" > out
+  "$PROGRAM" reaches.csv patches.csv --budget "$2" ${4-} > out
   head -n 3 out
   grep -q "^Treatments: $3 isolated with a control" out
   grep -q "^Budget: $2 of $2 new gauges" out
@@ -28,3 +29,11 @@ plan 'int((i - 1) / 2)' 6 5
 
 # In one long channel, only the top treatment can do with one gauge. The control is just below it.
 plan 'i - 1' 2 1
+
+# With gauge error, the treatments on headwaters are as good as before.
+plan '0' 6 5 '--gauge-error 5'
+plan 'int((i - 1) / 2)' 6 5 '--gauge-error 5'
+
+# In the channel, the control is now a reading of 20 less one of 10.
+plan 'i - 1' 2 1 '--gauge-error 5'
+grep -q '(area 10, error 15.0%)$' out
