@@ -1,7 +1,9 @@
 # Notes
 
 ## Open questions about the spec
-None.
+- Should a treatment take a reference that has treated ground, is outside `--area-ratio` or is over
+  `--max-error`? The ticket for `--reference` makes no exception, but rules 5 and 12 forbid such a
+  control. They're kept, so that reference is passed over, and the report doesn't say why.
 
 ## Rules that must always hold
 1. Each patch belongs to exactly one gauge, the nearest one downstream, or is marked unmeasured.
@@ -20,6 +22,8 @@ None.
     mixed.
 12. No isolated treatment or control rests on a subtraction whose error is over the limit.
 13. A printed error is never less than the worst case.
+14. Naming a reference never changes which new gauges are chosen.
+15. Only a gauge that was named is shown as a reference.
 
 ## Other rules
 - A "similar" area is one that's similar in size. Soil, slope and aspect aren't considered.
@@ -30,8 +34,12 @@ None.
   5,000 can then isolate a treatment, or be a control.
 - Without `--gauge-error`, an `error` column is ignored like any other, whatever is in it, and so is
   a heading that contains the word.
-- Several treatments can share a control. Each gets the closest in size, by ratio, of those within
-  the limit on error, and the one that's listed first if two are as close.
+- Several treatments can share a control. Of the gauges that qualify, each gets a reference if
+  there's one, then the closest in size, by ratio, and the one that's listed first if two are as
+  close.
+- A reference qualifies as any control does, by its own area in the plan. So a new gauge may be
+  built uphill of it, which makes that area smaller.
+- A reference is only marked in the `control` column, even if it isolates a treatment itself.
 - A gauge whose own area is empty neither isolates a treatment nor serves as a control. It has no
   error, so it's never too uncertain, but its figure counts in the subtraction downstream.
 - An untreated own area that's over the limit is listed as too uncertain, even if it isn't similar
