@@ -110,8 +110,14 @@ spec fn is_better_match(zone: Zone, a: Zone, b: Zone) -> Bool {
     < max(b.area.units, size) * min(a.area.units, size)
 }
 
+// A reference outranks any other gauge. Between two of a kind, the closer in size does.
+spec fn outranks(zone: Zone, a: Zone, b: Zone) -> Bool {
+  (a.is_reference and not b.is_reference)
+    or (a.is_reference == b.is_reference and is_better_match(zone, a, b))
+}
+
 // A zone has a control if any is untreated, similar and within the limit on error. Its control is
-// the closest of those in size, and the first if several are as close.
+// the one of those that ranks highest, and the first if several rank as high.
 spec fn is_paired_rightly(zone: Zone, control: Size?, all: [Zone], criteria: Criteria) -> Bool {
   match control {
     some(at) => at < all.size
@@ -119,9 +125,9 @@ spec fn is_paired_rightly(zone: Zone, control: Size?, all: [Zone], criteria: Cri
       and every rival, other in all {
         if can_be_paired(zone, other, criteria) {
           if rival < at {
-            is_better_match(zone, all[at], other)
+            outranks(zone, all[at], other)
           } else {
-            not is_better_match(zone, other, all[at])
+            not outranks(zone, other, all[at])
           }
         }
       }
@@ -164,13 +170,24 @@ pub spec fn are_right(found: Findings, forest: Forest, gauged: [Bool], criteria:
     }
 }
 
-pub fn assess(forest: Forest, gauged: [Bool], criteria: Criteria) -> Findings {
+pub spec fn has_just_these_references(all: [Zone], references: Set<Size>) -> Bool {
+  every zone in all { zone.is_reference == references.has(zone.gauge) }
+}
+
+// `references` has the reaches whose gauges are preferred as controls.
+pub fn assess(
+  forest: Forest,
+  gauged: [Bool],
+  criteria: Criteria,
+  references: Set<Size> = Set(),
+) -> Findings {
   require gauged.size == forest.stream.reaches.size
   claim are_right(result, forest, gauged, criteria)
+  claim has_just_these_references(result.zones, references)
 
   nearest = zones.nearest_gauges(forest.stream, gauged)
   subtracted = subtractions.list(forest.stream, gauged)
-  var measured = measure_each(forest, gauged, nearest)
+  var measured = measure_each(forest, gauged, nearest, references)
   if criteria.tolerance is some(tolerance) {
     proof zones_add_up(measured, forest, gauged, nearest, subtracted)
     uncertainty.set_errors(edit measured, forest, subtracted, tolerance)
@@ -196,16 +213,22 @@ pub fn assess(forest: Forest, gauged: [Bool], criteria: Criteria) -> Findings {
   found
 }
 
-fn measure_each(forest: Forest, gauged: [Bool], nearest: [Size?]) -> List<Zone> {
+fn measure_each(
+  forest: Forest,
+  gauged: [Bool],
+  nearest: [Size?],
+  references: Set<Size>,
+) -> List<Zone> {
   require nearest.size == forest.stream.reaches.size
-  claim is_one_for_each_gauge(result, gauged)
+  claim is_one_for_each_gauge(result, gauged) and has_just_these_references(result, references)
   claim every zone in result {
     zones.is_accurate(zone, forest, nearest) and zone.error is none
   }
 
   var measured = List<Zone>()
   for at, is_gauged in gauged {
-    if is_gauged { measured.push(zones.measure(forest, nearest, at)) }
+    if not is_gauged { continue }
+    measured.push(Zone { ..zones.measure(forest, nearest, at), is_reference: references.has(at) })
   }
 
   measured
@@ -222,25 +245,31 @@ fn dominant_treatment(zone: Zone, criteria: Criteria) -> Size? {
 fn isolation(zone: Zone, all: [Zone], criteria: Criteria) -> Isolation? {
   if criteria.is_too_uncertain(zone.error) { return none }
   treatment = try dominant_treatment(zone, criteria)
-  Isolation { treatment, control: closest_control(zone, all, criteria) }
+  Isolation { treatment, control: best_control(zone, all, criteria) }
 }
 
-fn closest_control(zone: Zone, all: [Zone], criteria: Criteria) -> Size? {
+fn best_control(zone: Zone, all: [Zone], criteria: Criteria) -> Size? {
   claim is_paired_rightly(zone, result, all, criteria)
 
-  var closest: Size? = none
+  var best: Size? = none
   for at, other in all {
-    invariant is_paired_rightly(zone, closest, all[..at], criteria)
+    invariant is_paired_rightly(zone, best, all[..at], criteria)
 
     if not is_control(other.untreated, other.area) { continue }
     if criteria.is_too_uncertain(other.error) { continue }
     if not criteria.are_similar(zone.area, other.area) { continue }
-    if closest is some(best) and not is_closer(zone.area, other.area, all[best].area) { continue }
+    if best is some(held) and not is_preferred(zone, other, all[held]) { continue }
 
-    closest = at
+    best = at
   }
 
-  closest
+  best
+}
+
+// Whether `a` makes a better control for the zone than `b` does, if both qualify.
+fn is_preferred(zone: Zone, a: Zone, b: Zone) -> Bool {
+  if a.is_reference != b.is_reference { return a.is_reference }
+  is_closer(zone.area, a.area, b.area)
 }
 
 // The harms that the rules above are there to prevent.

@@ -3,10 +3,15 @@ import ./patches_file
 import ./reaches_file
 
 // Three tributaries, a, b and c, join at the mouth, and all four have a gauge.
-fn isolations(patches: Str, tolerance: Tolerance? = none) -> List<Isolation?> {
+fn isolations(
+  patches: Str,
+  tolerance: Tolerance? = none,
+  references: [Size] = [],
+) -> List<Isolation?> {
   stream = reaches_file.parse("reach,flows_into,gauge\nmouth,,\na,mouth,\nb,mouth,\nc,mouth,\n")
   forest = patches_file.parse("patch,reach,area,treatment\n{patches}", stream)
-  assess(forest, [true; 4], Criteria { share: 80, area_ratio: 2, tolerance }).isolations
+  criteria = Criteria { share: 80, area_ratio: 2, tolerance }
+  assess(forest, [true; 4], criteria, Set.of(references)).isolations
 }
 
 test "a treatment is isolated at the required share, and not just under it" {
@@ -45,4 +50,33 @@ test "the control is the closest in size of those within the limit" {
   patches = "1,mouth,10,\n2,a,10,burn\n3,b,19,"
   expect isolations(patches)[1]?.control == 0
   expect isolations(patches, five_percent)[1]?.control == 2
+}
+
+test "a reference is preferred to a closer gauge, whichever is listed first" {
+  patches = "1,mouth,10,burn\n2,a,20,\n3,b,10,\n4,c,5,"
+  reference: Size = each(1, 3)
+  expect isolations(patches, references: [reference])[0]?.control == reference
+}
+
+test "of several references, the control is the closest, and the first of two that are as close" {
+  expect isolations("1,mouth,10,burn\n2,a,6,\n3,b,10,\n4,c,15,", references: [1, 3])[0]?.control
+    == 3
+  expect isolations("1,mouth,10,burn\n2,a,10,\n3,b,20,\n4,c,5,", references: [3, 2])[0]?.control
+    == 2
+}
+
+test "a reference that's too large, too small, slightly treated or empty is passed over" {
+  reference = each("2,a,20.000001,", "2,a,4.999999,", "2,a,10,\n5,a,0.01,thin", "")
+  patches = "1,mouth,10,burn\n3,b,11,\n4,c,19,\n{reference}"
+  expect isolations(patches, references: [1])[0]?.control == 2
+  expect isolations(patches, references: [1, 3])[0]?.control == 3
+  expect isolations("1,mouth,10,burn\n{reference}", references: [1])[0]
+    == Isolation { treatment: 0, control: none }
+}
+
+test "so is a reference that's over the limit on error" {
+  patches = "1,mouth,12,\n2,a,10,burn\n3,b,11,\n4,c,19,"
+  expect isolations(patches, references: [0])[1]?.control == 0
+  expect isolations(patches, five_percent, references: [0])[1]?.control == 2
+  expect isolations(patches, five_percent, references: [0, 3])[1]?.control == 3
 }

@@ -37,13 +37,14 @@ pub fn nearest_gauges(stream: Stream, gauged: [Bool]) -> List<Size?> {
 
 // `gauge` is the reach that the gauge is on. `treated` has the area under each treatment present.
 // `error` is in tenths of a percent, rounded up. It's none if the zone is empty, or if the gauges
-// are taken to read exactly.
+// are taken to read exactly. `is_reference` says whether the researchers named the gauge as one.
 pub data Zone {
   gauge: Size,
   area: Area,
   untreated: Area,
   treated: Map<Size, Area>,
   error: i128? = none,
+  is_reference: Bool = false,
 }
 
 // These two count in millionths.
