@@ -99,6 +99,32 @@ pub fn is_over_limit(forest: Forest, gauged: [Bool], gauge: Size, criteria: Crit
   area > 0 and worst_case(forest, gauged, gauge, tolerance) > i128(area) * tolerance.max_error.units
 }
 
+// The control for a gauge that isolates a treatment. Of those that qualify, it's the closest
+// reference in size, or the closest gauge if none is a reference, and the first of a tie.
+pub fn control_for(
+  forest: Forest,
+  gauged: [Bool],
+  gauge: Size,
+  criteria: Criteria,
+  references: Set<Size>,
+) -> Size? {
+  land = own_land(forest, gauged)
+  whole = size_of(land[gauge])
+  var qualified = List<(Size, F64)>()
+  for at, own in land {
+    if own.is_empty() or own.any(patch => patch.treatment is not none) { continue }
+    larger = max(whole, size_of(own))
+    smaller = min(whole, size_of(own))
+    if larger * 100 > i128(smaller) * criteria.area_ratio.units { continue }
+    if is_over_limit(forest, gauged, at, criteria) { continue }
+    qualified.push((at, F64(larger) / F64(smaller)))
+  }
+
+  named = qualified.filter(((at, _)) => references.has(at))
+  choices = if named.is_empty() { qualified } else { named }
+  (try choices.sorted_by(((at, ratio)) => (ratio, at)).first()).0
+}
+
 // Sets of treatments, each of which is a part of the next.
 pub data Treatments { paired: Set<Int>, isolated: Set<Int>, measured: Set<Int> }
 

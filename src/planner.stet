@@ -11,16 +11,25 @@ import ./stations { price }
 // `is_best` is false if the search stopped before it had ruled out every other plan.
 pub data Plan { placement: Placement, findings: Findings, is_best: Bool }
 
-// `work_limit` is in the scorer's steps.
-pub fn plan(forest: Forest, budget: Cost, criteria: Criteria, work_limit: Int) -> Plan {
+// `work_limit` is in the scorer's steps. `references` has the reaches whose gauges are preferred as
+// controls. The search never sees them, so they can't change where the new gauges go.
+pub fn plan(
+  forest: Forest,
+  budget: Cost,
+  criteria: Criteria,
+  work_limit: Int,
+  references: Set<Size> = Set(),
+) -> Plan {
   claim placement.is_allowed(forest.stream, budget, result.placement)
   claim findings.are_right(result.findings, forest, result.placement.gauged, criteria)
+  claim findings.has_just_these_references(result.findings.zones, references)
 
   (sites, is_best) = propose(forest, budget, criteria, work_limit)
   built = placement.build(forest.stream, sites, budget)
   prove built is not none  // This is what rules out the panic below.
   placed = built else panic("the search keeps within the budget")
-  Plan { placement: placed, findings: findings.assess(forest, placed.gauged, criteria), is_best }
+  found = findings.assess(forest, placed.gauged, criteria, references)
+  Plan { placement: placed, findings: found, is_best }
 }
 
 // Returns the reaches to gauge, and whether they're known to be the best.

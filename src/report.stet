@@ -66,7 +66,7 @@ fn isolated_section(forest: Forest, found: Findings) -> Text {
     treatment = isolation.treatment
     area = zone.treated.get(treatment) else panic("an isolated treatment is in its zone")
     control: Text = match isolation.control {
-      some(other) => zone_label(forest, found.zones[other])
+      some(other) => control_label(forest, found.zones[other])
       none => "(none)"
     }
 
@@ -82,9 +82,13 @@ fn isolated_section(forest: Forest, found: Findings) -> Text {
   section("Isolated treatments", ["treatment", "treated area", "gauge", "share", "control"], rows)
 }
 
-fn zone_label(forest: Forest, zone: Zone) -> Text {
+fn control_label(forest: Forest, zone: Zone) -> Text {
+  zone_label(forest, zone, note: if zone.is_reference { "reference, " } else { "" })
+}
+
+fn zone_label(forest: Forest, zone: Zone, note: Str = "") -> Text {
   error: Text = if zone.error is none { "" } else { ", error {error_text(zone)}" }
-  "{reach_name(forest, zone.gauge)} (area {number(zone.area)}{error})"
+  "{reach_name(forest, zone.gauge)} ({note}area {number(zone.area)}{error})"
 }
 
 // Lists each gauge that would isolate a treatment or qualify as a control, but for its error. There

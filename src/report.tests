@@ -20,10 +20,11 @@ fn print_plan_for(
   seed: Int,
   dollars: u8,
   tolerance: Tolerance? = none,
+  references: Set<Size> = Set(),
 ) -> Printed {
   criteria = Criteria { share: [80, 51, 100][seed.floor_mod(3)], area_ratio: 2, tolerance }
   budget = Amount.units(100 * (Int(dollars) % 6))
-  plan = planner.plan(forest, budget, criteria, 2000)
+  plan = planner.plan(forest, budget, criteria, 2000, references)
   text = describe(forest, budget, criteria, plan)
   Printed { forest, criteria, gauged: plan.placement.gauged, text }
 }
@@ -290,8 +291,7 @@ test "a search that's cut short isn't called the best" {
     .starts_with("This is the best plan found, and a better one may exist.")
 }
 
-// The forest has extra existing gauges, since the search seldom builds one that's over the limit.
-fn print_plan_with_errors(seed: Int, dollars: u8) -> Printed {
+fn forest_with_extra_gauges(seed: Int) -> Forest {
   var rng = random.new(seed)
   drawn = model.random_forest(seed, 20, 5, rng.between(1, 20))
   var reaches = drawn.stream.reaches
@@ -299,8 +299,12 @@ fn print_plan_with_errors(seed: Int, dollars: u8) -> Printed {
     if rng.chance(0.3) { reach.site = :existing }
   }
 
-  forest = Forest { ..drawn, stream: Stream { reaches, has_costs: true } }
-  print_plan_for(forest, seed, dollars, model.random_tolerance(seed))
+  Forest { ..drawn, stream: Stream { reaches, has_costs: true } }
+}
+
+// The forest has extra existing gauges, since the search seldom builds one that's over the limit.
+fn print_plan_with_errors(seed: Int, dollars: u8) -> Printed {
+  print_plan_for(forest_with_extra_gauges(seed), seed, dollars, model.random_tolerance(seed))
 }
 
 // What the model says should be printed as a gauge's error.
@@ -371,4 +375,50 @@ test "what's too uncertain is listed, and each treatment is still counted once" 
   isolated = printed.rows("Isolated treatments")
   expect first_cells(isolated) == printed.names(expected.isolated)
   expect first_cells(isolated.filter(row => row[4] != "(none)")) == printed.names(expected.paired)
+}
+
+// Any of the existing gauges, whether or not it would do as a control.
+fn random_references(forest: Forest, seed: Int) -> Set<Size> {
+  var rng = random.new(seed +% 1), references = Set<Size>()
+  for at, reach in forest.stream.reaches {
+    if reach.site is :existing and rng.chance(0.5) { references.add(at) }
+  }
+
+  references
+}
+
+test "each control is the model's, and is shown as a reference just if it was named" (
+  seed: Int,
+  dollars: u8,
+) {
+  set_time_limit(120s)
+  forest = forest_with_extra_gauges(seed)
+  references = random_references(forest, seed)
+  tolerance = model.tolerance_if(each(false, true), seed)
+  printed = print_plan_for(forest, seed, dollars, tolerance, references)
+  land = model.own_land(forest, printed.gauged)
+  for row in printed.rows("Isolated treatments") {
+    gauge = reach_called(forest, row[2].cut(' ').0)
+    control = model.control_for(forest, printed.gauged, gauge, printed.criteria, references) else {
+      expect row[4] == "(none)"
+      continue
+    }
+
+    var details: List<Text> = ["area {whole_area(land[control])}"]
+    if references.has(control) { details.insert(0, "reference") }
+    if tolerance is not none { details.push("error {printed.error(control)}") }
+    expect row[4] == "{forest.stream.reaches[control].name} ({details.join(", ")})"
+  }
+}
+
+test "references change nothing in a report but its controls" (seed: Int, dollars: u8) {
+  set_time_limit(120s)
+  forest = forest_with_extra_gauges(seed)
+  tolerance = model.tolerance_if(each(false, true), seed)
+  usual = print_plan_for(forest, seed, dollars, tolerance)
+  named = print_plan_for(forest, seed, dollars, tolerance, random_references(forest, seed))
+  title = "Isolated treatments"
+  expect named.rows(title).map(row => copy row[..4]) == usual.rows(title).map(row => copy row[..4])
+  expect named.text.split_text("\n\n").filter(part => not part.starts_with(title))
+    == usual.text.split_text("\n\n").filter(part => not part.starts_with(title))
 }
