@@ -94,7 +94,7 @@ fn find_columns(headings: [Text], line: Int, required: [Str], optional: [Str]) -
 
 // Text that's pasted into a spreadsheet brings odd spaces and invisible marks with it. A person
 // can't see those to mend them, so they mustn't change what a cell means.
-fn as_seen(cell: Str) -> Text {
+pub fn as_seen(cell: Str) -> Text {
   var visible = ""
   for char in cell.chars {
     if not is_invisible(char) { visible.push_char(char) }
