@@ -7,6 +7,7 @@ import ./network { Cost, Forest, GaugeError }
 import ./patches_file
 import ./planner
 import ./reaches_file
+import ./references
 import ./report
 import ./sheet
 
@@ -27,6 +28,7 @@ data Options {
   effort: Effort = 3,  // about how many seconds the search may take
   gauge_error: GaugeError?,  // how far a gauge's reading may be off
   max_error: ErrorLimit?,  // how far a subtraction may be off, with --gauge-error (25 by default)
+  references: List<Text>,  // an existing gauge to prefer as a control, where it qualifies as one
 } where max_error is none or gauge_error is not none, "--max-error needs --gauge-error"
 
 Options is cli.Cli {
@@ -35,6 +37,7 @@ Options is cli.Cli {
   share as "--share PERCENT"
   gauge_error as "--gauge-error PERCENT"
   max_error as "--max-error PERCENT"
+  references as "--reference NAME"
 }
 
 data BadInput { message: Text }
@@ -62,9 +65,14 @@ fn main() -> u8 {
     return io.report(2, "gauges: {system.unquoted_line(e.message)}")
   }
 
+  named = references.find(forest.stream, options.references) catch e {
+    return io.report(2, "gauges: --reference: {system.unquoted_line(e.message)}")
+  }
+
   tolerance = options.tolerance()
   criteria = Criteria { share: options.share, area_ratio: options.area_ratio, tolerance }
-  plan = planner.plan(forest, options.budget, criteria, Int(options.effort) * work_per_effort)
+  work_limit = Int(options.effort) * work_per_effort
+  plan = planner.plan(forest, options.budget, criteria, work_limit, named)
   text = report.describe(forest, options.budget, criteria, plan)
   io.with_stdout(print => print(text)) catch e {
     return io.report(3, "gauges: the report is incomplete: {e}")

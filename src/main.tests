@@ -827,6 +827,330 @@ test "a mistake in the error column is reported with its file and line" with sce
   })
 }
 
+const reference_reaches = """
+  reach,flows_into,gauge,cost
+  main_weir,,existing,
+  east,main_weir,existing,
+  west,main_weir,possible,4000
+  """
+
+const reference_patches = """
+  patch,reach,area,treatment
+  valley,main_weir,21,
+  east_hill,east,26,
+  west_hill,west,20,burn
+  """
+
+test "a treatment takes the reference, though another gauge is closer in size" with scenarios {
+  expected = """
+    Treatments: 1 isolated with a control, 0 isolated without one, 0 mixed, 0 unmeasured.
+    Budget: 4000 of 5000 spent.
+    No plan within the budget does better.
+
+    New gauges
+      site  cost
+      west  4000
+
+    Isolated treatments
+      treatment  treated area  gauge           share   control
+      burn       20 of 20      west (area 20)  100.0%  east (reference, area 26)
+
+    Treatments still mixed: none
+
+    Treated ground that no gauge measures: none
+
+    Gauges
+      gauge      status    own area  reading for its own area
+      main_weir  existing  21        main_weir - east - west
+      east       existing  26        east
+      west       new       20        west
+
+    Patches
+      patch      area  treatment  gauge
+      valley     21    untreated  main_weir
+      east_hill  26    untreated  east
+      west_hill  20    burn       west
+
+    """
+  with_tool(() => {
+    expect run_on(reference_reaches, reference_patches, budget: 5000, options: "--reference east")
+      == CommandResult { stdout: expected }
+  })
+}
+
+test "a reference is shown with its error" with scenarios {
+  expected = """
+    Treatments: 1 isolated with a control, 0 isolated without one, 0 too uncertain, 0 mixed, 0 unmeasured.
+    Budget: 4000 of 5000 spent.
+    No plan within the budget does better.
+
+    New gauges
+      site  cost
+      west  4000
+
+    Isolated treatments
+      treatment  treated area  gauge                       share   control
+      burn       20 of 20      west (area 20, error 4.0%)  100.0%  east (reference, area 26, error 4.0%)
+
+    Too uncertain to use (error over 25%): none
+
+    Treatments still mixed: none
+
+    Treated ground that no gauge measures: none
+
+    Gauges
+      gauge      status    own area  error  reading for its own area
+      main_weir  existing  21        21.6%  main_weir - east - west
+      east       existing  26        4.0%   east
+      west       new       20        4.0%   west
+
+    Patches
+      patch      area  treatment  gauge
+      valley     21    untreated  main_weir
+      east_hill  26    untreated  east
+      west_hill  20    burn       west
+
+    """
+  with_tool(() => {
+    expect run_on(
+      reference_reaches,
+      reference_patches,
+      budget: 5000,
+      options: "--gauge-error 4 --reference east",
+    ) == CommandResult { stdout: expected }
+  })
+}
+
+test "each treatment takes the reference that's closest to it in size" with scenarios {
+  stream = """
+    reach,flows_into,gauge
+    alder,,existing
+    birch,,existing
+    old_north,,existing
+    old_south,,existing
+    pine,,existing
+    """
+  land = """
+    patch,reach,area,treatment
+    a,alder,20,burn
+    b,birch,30,thinning
+    n,old_north,17,
+    s,old_south,33,
+    p,pine,20,
+    """
+  expected = """
+    Treatments: 2 isolated with a control, 0 isolated without one, 0 mixed, 0 unmeasured.
+    Budget: 0 of 0 new gauges. There is no "cost" column, so each site counts as 1.
+    No plan within the budget does better.
+
+    New gauges: none
+
+    Isolated treatments
+      treatment  treated area  gauge            share   control
+      burn       20 of 20      alder (area 20)  100.0%  old_north (reference, area 17)
+      thinning   30 of 30      birch (area 30)  100.0%  old_south (reference, area 33)
+
+    Treatments still mixed: none
+
+    Treated ground that no gauge measures: none
+
+    Gauges
+      gauge      status    own area  reading for its own area
+      alder      existing  20        alder
+      birch      existing  30        birch
+      old_north  existing  17        old_north
+      old_south  existing  33        old_south
+      pine       existing  20        pine
+
+    Patches
+      patch  area  treatment  gauge
+      a      20    burn       alder
+      b      30    thinning   birch
+      n      17    untreated  old_north
+      s      33    untreated  old_south
+      p      20    untreated  pine
+
+    """
+  with_tool(() => {
+    expect run_on(stream, land, budget: 0, options: "--reference old_south --reference old_north")
+      == CommandResult { stdout: expected }
+  })
+}
+
+test "of two references that are as close, it takes the one that's listed first" with scenarios {
+  stream = """
+    reach,flows_into,gauge
+    fern,,existing
+    large,,existing
+    small,,existing
+    same,,existing
+    """
+  land = """
+    patch,reach,area,treatment
+    f,fern,12,clearcut
+    s,small,8,
+    l,large,18,
+    m,same,12,
+    """
+  expected = """
+    Treatments: 1 isolated with a control, 0 isolated without one, 0 mixed, 0 unmeasured.
+    Budget: 0 of 0 new gauges. There is no "cost" column, so each site counts as 1.
+    No plan within the budget does better.
+
+    New gauges: none
+
+    Isolated treatments
+      treatment  treated area  gauge           share   control
+      clearcut   12 of 12      fern (area 12)  100.0%  large (reference, area 18)
+
+    Treatments still mixed: none
+
+    Treated ground that no gauge measures: none
+
+    Gauges
+      gauge  status    own area  reading for its own area
+      fern   existing  12        fern
+      large  existing  18        large
+      small  existing  8         small
+      same   existing  12        same
+
+    Patches
+      patch  area  treatment  gauge
+      f      12    clearcut   fern
+      s      8     untreated  small
+      l      18    untreated  large
+      m      12    untreated  same
+
+    """
+  options = each(
+    "--reference small --reference large --reference small",
+    "--reference large --reference small",
+  )
+  with_tool(() => {
+    expect run_on(stream, land, budget: 0, options) == CommandResult { stdout: expected }
+  })
+}
+
+test "a reference's name is matched as it would be in the files" with scenarios {
+  stream = """
+    reach,flows_into,gauge
+    Watershed 2,,existing
+    Watershed 3,,existing
+    Watershed 6,,existing
+    """
+  land = """
+    patch,reach,area,treatment
+    w2,Watershed 2,15.6,clearcut
+    w3,Watershed 3,24.4,
+    w6,Watershed 6,13.2,
+    """
+  expected = """
+    Treatments: 1 isolated with a control, 0 isolated without one, 0 mixed, 0 unmeasured.
+    Budget: 0 of 0 new gauges. There is no "cost" column, so each site counts as 1.
+    No plan within the budget does better.
+
+    New gauges: none
+
+    Isolated treatments
+      treatment  treated area  gauge                    share   control
+      clearcut   15.6 of 15.6  Watershed 2 (area 15.6)  100.0%  Watershed 3 (reference, area 24.4)
+
+    Treatments still mixed: none
+
+    Treated ground that no gauge measures: none
+
+    Gauges
+      gauge        status    own area  reading for its own area
+      Watershed 2  existing  15.6      Watershed 2
+      Watershed 3  existing  24.4      Watershed 3
+      Watershed 6  existing  13.2      Watershed 6
+
+    Patches
+      patch  area  treatment  gauge
+      w2     15.6  clearcut   Watershed 2
+      w3     24.4  untreated  Watershed 3
+      w6     13.2  untreated  Watershed 6
+
+    """
+  with_tool(() => {
+    expect run_on(stream, land, budget: 0, options: "--reference ' Watershed  3'")
+      == CommandResult { stdout: expected }
+  })
+}
+
+test "a reference isn't shown if no treatment is isolated" with scenarios {
+  stream = """
+    reach,flows_into,gauge
+    weir,,existing
+    east,weir,existing
+    """
+  land = """
+    patch,reach,area,treatment
+    a,weir,10,burn
+    b,weir,10,thinning
+    e,east,20,
+    """
+  expected = """
+    Treatments: 0 isolated with a control, 0 isolated without one, 2 mixed, 0 unmeasured.
+    Budget: 0 of 0 new gauges. There is no "cost" column, so each site counts as 1.
+    No plan within the budget does better.
+
+    New gauges: none
+
+    Isolated treatments: none
+
+    Treatments still mixed
+      gauge  its own area
+      weir   burn 50.0%, thinning 50.0%
+
+    Treated ground that no gauge measures: none
+
+    Gauges
+      gauge  status    own area  reading for its own area
+      weir   existing  20        weir - east
+      east   existing  20        east
+
+    Patches
+      patch  area  treatment  gauge
+      a      10    burn       weir
+      b      10    thinning   weir
+      e      20    untreated  east
+
+    """
+  with_tool(() => {
+    expect run_on(stream, land, budget: 0, options: "--reference east")
+      == CommandResult { stdout: expected }
+  })
+}
+
+test "a reference that's no reach, or has no existing gauge, is refused" with scenarios {
+  (name, message) =
+    each(("East", `there's no reach called "East"`), ("west", `reach "west" has no existing gauge`))
+  with_tool(() => {
+    expect run_on(reference_reaches, reference_patches, budget: 5000, options: "--reference {name}")
+      == refusal("--reference: {message}")
+  })
+}
+
+test "a reference that doesn't qualify as a control leaves the report as it was" with scenarios {
+  (options, name) = each(
+    ("--area-ratio 1.29", "east"),     // It's too large.
+    ("--gauge-error 5", "main_weir"),  // Its error is 26.9%.
+  )
+  with_tool(() => {
+    usual = run_on(reference_reaches, reference_patches, budget: 5000, options)
+    expect usual.stdout.starts_with("Treatments: 1 isolated with a control")
+    expect run_command("r.csv p.csv --budget 5000 {options} --reference {name}") == usual
+  })
+}
+
+test "a treated reference isn't a control, and isn't marked where it isolates" with scenarios {
+  with_tool(() => {
+    expect run_command("r.csv p.csv --budget 0 --reference east").stdout
+      .contains("east (area 10)  90.0%  spring (area 11)\n")
+  })
+}
+
 test "files with no rows make an empty plan" with scenarios {
   with_tool(() => {
     write_file("r.csv", "reach,flows_into,gauge\n")
