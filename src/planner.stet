@@ -70,3 +70,17 @@ fn drop_idle_gauges(edit scorer: Scorer, edit best: Candidate) {
     if best.gauges.size == count { return }
   }
 }
+
+// The harm: a gauge that's built, or left out, because of a reference.
+pub proof fn references_never_move_a_gauge(
+  forest: Forest,
+  budget: Cost,
+  criteria: Criteria,
+  work_limit: Int,
+  references: Set<Size>,
+) {
+  claim if plan(forest, budget, criteria, work_limit, references) returns named
+      and plan(forest, budget, criteria, work_limit) returns usual {
+    named.placement == usual.placement
+  }
+}

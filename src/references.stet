@@ -9,7 +9,20 @@ pub fn find(stream: Stream, names: [Text]) -> Set<Size> {
   gauges_called(stream, names.map(name => sheet.as_seen(name)))
 }
 
+spec fn is_existing_gauge(stream: Stream, name: Str) -> Bool {
+  any reach in stream.reaches { reach.name == name and reach.site is :existing }
+}
+
 fn gauges_called(stream: Stream, names: [Text]) -> Set<Size> {
+  // No two reaches in a file share a name.
+  claim if stream.reaches.all_distinct(reach => reach.name) {
+    succeeds == every name in names { is_existing_gauge(stream, name) }
+  }
+
+  claim if succeeds and stream.reaches.all_distinct(reach => reach.name) {
+    every at, reach in stream.reaches { result.has(at) == names.has(reach.name) }
+  }
+
   var gauges = Set<Size>()
   for name in names {
     at = stream.reaches.find_where(reach => reach.name == name)
