@@ -116,6 +116,26 @@ only at such gauges is counted as *too uncertain*, and not as mixed. That adds n
 rank, so no gauge is built for it. "Treatments still mixed" leaves out a gauge whose only treatment
 has the required share.
 
+## Reference gauges
+A treatment's control is usually the untreated area that's closest to it in size. If you have a
+reference watershed, name its gauge, and treatments take that in preference:
+
+    tmp/main reaches.csv patches.csv --budget 5000 --reference east
+
+The `control` column then reads `east (reference, area 26)`, or with `--gauge-error`,
+`east (reference, area 26, error 5.0%)`. Nothing else in the report changes, and the same new gauges
+are chosen.
+
+Give the option once for each reference, in any order. A treatment takes the one that's closest in
+size, by ratio, and of two that are as close, the one that comes first under "Gauges". A name is
+matched as it is between the two files, so case matters and extra spaces don't. One that's no reach,
+or whose reach has no existing gauge, is refused.
+
+A reference still has to qualify as a control. Its own area must have no treated ground, be similar
+in size by `--area-ratio`, and be within any limit on error. If no reference qualifies, the
+treatment gets the control that it would have had without the option, if any. If yours is passed
+over for its size, you can raise `--area-ratio`, though that may change the plan.
+
 ## Input
 Both files are CSV in UTF-8, with a header row. Other columns are ignored.
 
@@ -161,6 +181,7 @@ marks, such as `?` or a long dash, aren't caught, and are taken for treatments.
 | `--effort N` | 3 | Roughly how many seconds the search may take. |
 | `--gauge-error PERCENT` | off | How far a gauge's reading may be off, from 0 to 100. |
 | `--max-error PERCENT` | 25 | The limit on an own area's error, 0 or more. It needs `--gauge-error`. |
+| `--reference NAME` | none | An existing gauge to prefer as a control. It can be given several times. |
 
 It exits with 0 when it has printed a plan, with 2 for a mistake in a file or an option, and with 3
 if the report couldn't be written.
@@ -189,6 +210,8 @@ don't rule out a crash.
   patches that name the same treatment share it.
 - No treatment cell is one of the seven marks for a missing value, so none of them is taken for a
   treatment or for untreated ground.
+- The names given to `--reference`, once tidied, are accepted if each is a reach with an existing
+  gauge, and only then. Those gauges are the references, and no others.
 
 **Proved,** for every plan:
 - Each patch belongs to the first gauge that its water meets, or to none if it meets none.
@@ -202,9 +225,11 @@ don't rule out a crash.
   the subtraction further off than that.
 - A gauge isolates a treatment if that makes up the required share of its own area, and the error is
   within any limit, and only then. Two treatments can't both have that share.
-- A control has no treated patch, and is within the area ratio and any limit on error. It's the
-  closest such one in size, and the first of a tie. An isolated treatment goes without a control
-  only if none of the plan's gauges would do.
+- A control has no treated patch, and is within the area ratio and any limit on error. It's a
+  reference if any qualifies. Among those, or among the rest if none does, it's the closest in size,
+  and the first of a tie. An isolated treatment goes without a control only if none of the plan's
+  gauges would do.
+- The same new gauges are chosen with any references as with none.
 - Every treatment is classed once. One that no gauge isolates is too uncertain if it has the
   required share at some gauge. If not, it's mixed if the water from any of its patches meets a
   gauge, and otherwise unmeasured.
@@ -227,11 +252,11 @@ that exists.
   large budget and treatments that share controls.
 - That every new gauge is needed.
 - Splitting the files into cells, finding the columns (the costs and errors among them), refusing a
-  heading such as `Cost (USD)`, ignoring characters that can't be seen, accepting every valid file,
-  and reading the options.
+  heading such as `Cost (USD)`, ignoring characters that can't be seen in a cell or a reference's
+  name, accepting every valid file, and reading the options.
 - Putting the plan into words: the names, totals, percentages and errors, whether the budget is
-  called spent or a count of gauges, which section a treatment is in, and which gauges are listed as
-  too uncertain or still mixed. The printed report, with its subtractions, is read back and compared
-  with a slow model.
+  called spent or a count of gauges, which section a treatment is in, which controls are marked as
+  references, and which gauges are listed as too uncertain or still mixed. The printed report, with
+  its subtractions, is read back and compared with a slow model.
 - Networks of 100,000 reaches with a few gauges and 20 treatments, which take a few seconds. Tens of
   thousands of gauges take longer, and thousands of treatments on one long channel take gigabytes.

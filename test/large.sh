@@ -37,3 +37,8 @@ plan 'int((i - 1) / 2)' 6 5 '--gauge-error 5'
 # In the channel, the control is now a reading of 20 less one of 10.
 plan 'i - 1' 2 1 '--gauge-error 5'
 grep -q '(area 10, error 15.0%)$' out
+
+# The star's outlet is nearly 100,000 times the size of a treatment, so it's only a control with a
+# ratio to match. It still has treated ground unless all 20 treatments are gauged.
+plan '0' 20 20 '--area-ratio 100000 --reference r0'
+[ "$(grep -c ' r0 (reference, area 999800)$' out)" = 20 ]
