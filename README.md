@@ -201,17 +201,18 @@ with 25 sites. Then it gives the best plan that it found, and says that a better
 ## What's proved, and what's tested
 The proofs start once the files have been split into cells, and the cells tidied and matched to
 their headings. They stop before the report is put into words. They cover the runs that finish, and
-don't rule out a crash.
+don't rule out a crash. They show that a plan is allowed and rightly assessed, but not that its
+sites are well chosen, which is only tested.
 
 **Proved,** for files that are accepted:
-- Every reach keeps its name, its downstream reach, its kind of site, its cost and its own error if
-  that's read, though the reaches are reordered. None is lost, added or listed twice.
+- Every reach keeps its name, its downstream reach, its kind of site and its cost. With
+  `--gauge-error`, it keeps its figure for error too. No reach is lost, added or listed twice.
 - Every patch keeps its name, its reach, its area and its treatment. None is lost or added, and
   patches that name the same treatment share it.
 - No treatment cell is one of the seven marks for a missing value, so none of them is taken for a
   treatment or for untreated ground.
-- The names given to `--reference`, once tidied, are accepted if each is a reach with an existing
-  gauge, and only then. Those gauges are the references, and no others.
+- A name given to `--reference` is accepted if it's a reach with an existing gauge, and refused if
+  not. The references are just the gauges that were named.
 
 **Proved,** for every plan:
 - Each patch belongs to the first gauge that its water meets, or to none if it meets none.
@@ -225,16 +226,17 @@ don't rule out a crash.
   the subtraction further off than that.
 - A gauge isolates a treatment if that makes up the required share of its own area, and the error is
   within any limit, and only then. Two treatments can't both have that share.
-- A control has no treated patch, and is within the area ratio and any limit on error. It's a
-  reference if any qualifies. Among those, or among the rest if none does, it's the closest in size,
-  and the first of a tie. An isolated treatment goes without a control only if none of the plan's
-  gauges would do.
-- The same new gauges are chosen with any references as with none.
+- A gauge qualifies as a control only if its own area has no treated patch, and is within the area
+  ratio and any limit on error. There may still be treated ground further uphill, behind a gauge
+  that's subtracted.
+- An isolated treatment gets a control whenever one of the plan's gauges qualifies. A reference that
+  qualifies is preferred, then the gauge that's closest in size, and then the one listed first. A
+  reference that doesn't qualify is passed over.
+- Naming references never changes which new gauges are chosen.
 - Every treatment is classed once. One that no gauge isolates is too uncertain if it has the
   required share at some gauge. If not, it's mixed if the water from any of its patches meets a
   gauge, and otherwise unmeasured.
 - Existing gauges stay, new ones are only at possible sites, and together they're within the budget.
-  The search never proposes more than that, so the budget check that each run makes can't stop it.
 
 **Checked on every run:** no reach's water runs in a circle, and every patch drains into a reach
 that exists.
@@ -258,5 +260,7 @@ that exists.
   called spent or a count of gauges, which section a treatment is in, which controls are marked as
   references, and which gauges are listed as too uncertain or still mixed. The printed report, with
   its subtractions, is read back and compared with a slow model.
-- Networks of 100,000 reaches with a few gauges and 20 treatments, which take a few seconds. Tens of
-  thousands of gauges take longer, and thousands of treatments on one long channel take gigabytes.
+- Networks of 100,000 reaches with 20 treatments and a budget of up to 20 gauges, which take a few
+  seconds. Tens of thousands of gauges take longer, and thousands of treatments on one long channel
+  take gigabytes. If one river has tens of thousands of side streams, a budget for thousands of
+  gauges can take minutes, whatever `--effort` says.
