@@ -74,3 +74,70 @@ These follow README.md and NOTES.md, but could hurt a user. I saw each one, and 
 8. **A search that's cut short can leave easy gains.** On a star of 5,000 reaches with about 1,000
    existing gauges and 100 treatments, it isolated 68 and built 48 of the 300 gauges allowed.
    `--effort 30` isolated 99. The report does say that a better plan may exist.
+
+## 2027-01-09, a second review, at 766f5b7
+I looked where the review above didn't, and found no wrong answer, crash or new bug. Its slow search
+is still there, and I found two more ways to reach it.
+
+### What I tried
+- 1,200 forests of 20 to 42 possible sites, with costs, gauge error and shared controls, against a
+  separate program that tries every affordable set. Every plan had the best rank, including the 73
+  that weren't called the best.
+- 45 forests of 60 to 1,000 sites whose best plan is known, with large budgets and shared controls.
+  See question 15.
+- 300 forests against the build from before `--reference`. The reports were identical.
+- 1,000 forests with their areas and costs scaled up to the largest allowed. They isolated as many
+  treatments, with as many gauges, at the scaled cost.
+- 10,000 randomly damaged copies of the example. Each was either refused with exit 2, or reported
+  with as many patches as another CSV reader finds.
+- Pipes as input, one file given as both, the report fed back in, and output that's closed or too
+  large for its file.
+- A million patches under 1,000 gauges (3 seconds), 110 MB of map outlines in an unused column (under
+  1), and 5,000 treatments on a channel of 20,000 reaches (2 seconds, 800 MB).
+
+### More inputs for the slow search
+Both should take a few seconds, for the reason given above. Try a fix on them too.
+
+- **It doesn't need a large budget, if sites are free.** Take the star above with n = 50,000, add a
+  `cost` column of 0s, and give `--budget 0`. It took 51 seconds, run alone, to build 21 gauges.
+- **It doesn't need the side streams to meet at one reach.** Take a main stem of 50,000 reaches,
+  gauged at its outlet and with no other sites, and give each reach one side stream that's a possible
+  site. I used areas of 5 to 40, and about 20 treated patches at random. With free sites and
+  `--budget 0`, it took 92 seconds. With costs of 3000 to 9000, figures for error of 1 to 9 and
+  `--budget 1000000000 --gauge-error 5`, I stopped it after 130. Up to four ran at once. When the
+  stem's reaches are possible sites too, both take under 2 seconds.
+
+### For the owner to decide
+These go on from the list above. They too follow README.md and NOTES.md, and each exits with 0.
+
+9. **A point between thousands is read as a decimal point.** Write the example's costs as `9.000`,
+   `4.500` and so on, as much of Europe does, and give `--budget 10000`. The report says "21 of
+   10000 spent", for gauges that really cost 21000. Should a cost with three decimal places be
+   refused, even if they end in 0?
+10. **Numbered controls are treatments.** README.md says to name replicates `burn_1` and `burn_2`.
+    Someone who also writes `control_1` and `control_2` gets four isolated treatments, and no control
+    for any. Likewise `burn` and `Burn` at one gauge are two treatments, "still mixed" with each
+    other. Should such names be refused, or warned of?
+11. **The rest of an isolating gauge's area may be another treatment.** A gauge with 80 of thinning
+    and 20 of clearcut isolates the thinning at 80.0%. If the clearcut is isolated elsewhere, the
+    report says "Treatments still mixed: none", just as if the 20 were untreated. Only the list of
+    patches shows it. Should the gauge's row name the other treatment?
+12. **A control can be worked out from the treated gauge's own reading.** A gauged burn of 20 flows
+    into a weir with 20 of untreated ground. Its control is `weir - burn`, in preference to a
+    separately gauged, untreated stream of 21, even with `--gauge-error 5`, where their errors are
+    15% and 5%. If the burn's gauge reads high, that control reads low by as much, which doubles the
+    false effect. Should a control that doesn't subtract the treatment's gauge be preferred?
+13. **A forgotten `flows_into` can make a false control.** Leave it blank for a clearcut stream that
+    really flows into the weir. It becomes a second outlet, and the weir is offered as an untreated
+    control. The only sign is that the clearcut is called unmeasured. Should the report list the
+    outlets?
+14. **The ranking can leave most of the treated ground unmeasured.** One pair, at 1000 and 4000, is
+    built in preference to five gauges at 1000 that would isolate all five treatments without
+    controls. And a gauge on 1 of a burn's 101 is built at 4000, in preference to one on the other
+    100 at 4001, with a budget of 10000. Both say "No plan within the budget does better", and both
+    list the unmeasured ground. NOTES.md has these rules. Are they wanted this strictly?
+15. **The search gives up well before `--effort` seconds.** At the default of 3, each of the 45
+    forests took under a second here. Up to 120 sites, it always found the best plan. At 250 it
+    missed at most one treatment, at 500 five, and at 1,000 up to 58 of 266, with a quarter of the
+    budget unspent. The report does say that a better plan may exist. Should it search for longer by
+    default?
