@@ -275,6 +275,31 @@ test "costs under another heading are refused" with scenarios {
   })
 }
 
+const priced_patches = "patch,reach,area,treatment\np1,alder,20,burn\np2,cedar,22,\np3,weir,100,\n"
+const thousands = "has three digits after its point: write it with no mark between thousands"
+
+// The best plan builds both alder and cedar, if it can.
+fn run_with_prices(alder: Str, cedar: Str, budget: Str) -> CommandResult {
+  sites = "alder,weir,possible,{alder}\ncedar,weir,possible,{cedar}\n"
+  write_file("r.csv", "reach,flows_into,gauge,cost\nweir,,existing,\n{sites}")
+  write_file("p.csv", priced_patches)
+  run_command("r.csv p.csv --budget {budget}")
+}
+
+test "a cost with a point between its thousands is refused" with scenarios {
+  with_tool(() => {
+    expect run_with_prices("9.000", "4.500", budget: "10000")
+      == refusal("r.csv: line 3: the cost {thousands}")
+  })
+}
+
+test "so is such a budget" with scenarios {
+  with_tool(() => {
+    expect run_with_prices("9000", "4500", budget: "20.000")
+      == refusal("--budget {thousands} (see --help)")
+  })
+}
+
 test "with no cost column, the report says that it counts gauges" with scenarios {
   stream = """
     reach,flows_into,gauge,price
