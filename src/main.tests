@@ -1,4 +1,5 @@
 // These tests run the real main on a simulated machine.
+import random
 import server/scenarios { CommandResult, run_command, start_command, write_file }
 
 const reaches = """
@@ -297,6 +298,54 @@ test "so is such a budget" with scenarios {
   with_tool(() => {
     expect run_with_prices("9000", "4500", budget: "20.000")
       == refusal("--budget {thousands} (see --help)")
+  })
+}
+
+// Gives the amount as alder's cost, or else as the budget. The other is as easy to meet as can be.
+fn run_with_amount(written: Str, is_cost: Bool) -> CommandResult {
+  if is_cost {
+    return run_with_prices("\"{written}\"", "0", budget: "1000000000000")
+  }
+
+  run_with_prices("0", "0", budget: written)
+}
+
+fn is_read_as(ended: CommandResult, amount: Int) -> Bool {
+  ended.exit_code == 0 and ended.stdout.lines()[1].words().has("{amount}")
+}
+
+// Each has from 1 to 9 digits.
+fn random_amount(seed: Int) -> Int {
+  var rng = random.new(seed)
+  rng.between(1, 999) * 10.pow(rng.below(7))
+}
+
+test "however its thousands are marked, an amount is read in full or refused" (seed: Int)
+    with scenarios {
+  amount = random_amount(seed)
+  written = amount.with_commas().replace(",", each(".", ",", "\u{2019}", "\u{202f}"))
+  is_cost = each(true, false)
+  with_tool(() => {
+    for (sign, cents) in [("", ""), ("+", ""), ("", ".00")] {
+      ended = run_with_amount("{sign}{written}{cents}", is_cost)
+      expect is_read_as(ended, amount) or (amount >= 1000 and ended.exit_code == 2)
+    }
+  })
+}
+
+test "an amount is refused for its zeros just when there are three after its point" (seed: Int)
+    with scenarios {
+  amount = random_amount(seed)
+  (is_cost, exponent) = (each(true, false), each("", "e0"))
+  with_tool(() => {
+    for zeros in 0..7 {
+      ended = run_with_amount("{amount}.{"0".repeat(zeros)}{exponent}", is_cost)
+      if zeros == 3 {
+        expect ended.exit_code == 2 and ended.stderr.contains(thousands)
+      } else {
+        expect is_read_as(ended, amount)
+      }
+    }
   })
 }
 
