@@ -24,6 +24,7 @@
 13. A printed error is never less than the worst case.
 14. Naming a reference never changes which new gauges are chosen.
 15. Only a gauge that was named is shown as a reference.
+16. No cost or budget that could have a point between thousands is read as a small number.
 
 ## Other rules
 - A "similar" area is one that's similar in size. Soil, slope and aspect aren't considered.
@@ -62,4 +63,5 @@
   column that's used can't be there twice.
 - If there's a cost column, every possible site needs a cost, which may be 0.
 - A number with too many decimal places is refused, not rounded. A cost or a ratio may have 2,
-  and an error 1. Zeros at the end don't count.
+  and an error 1. Zeros at the end don't count, except that a cost or a budget is refused if it has
+  exactly three places. That goes for a budget that counts gauges too, and for `9.000e3`.

@@ -154,6 +154,10 @@ budget counts gauges:
 
     Budget: 4 of 10000 new gauges. There is no "cost" column, so each site counts as 1.
 
+A possible site's cost, or a budget, is refused if it has exactly three digits after its point, since
+`9.000` could mean nine or nine thousand. Write it with no mark between thousands, as `9000` or
+`9000.00`.
+
 The `error` column is only read with `--gauge-error`. Then, if no column is called `error`, a heading
 that contains the word is refused too. The column and both options for error take at most one
 decimal place, and no % sign.
@@ -162,7 +166,7 @@ decimal place, and no % sign.
 |-|-|
 | `patch` | The name of a piece of land. |
 | `reach` | The reach that it drains into. |
-| `area` | In any one unit, with up to 6 decimal places. |
+| `area` | In any one unit, with up to 6 decimal places. A point in an area is always a decimal point, so `20.500` is 20.5. |
 | `treatment` | Its name, or blank, `none`, `untreated` or `control` for untreated ground. |
 
 Patches that name the same treatment count as one treatment. To tell replicates apart, give each its

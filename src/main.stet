@@ -2,8 +2,9 @@
 import cli
 import io
 import system
+import ./costs
 import ./criteria { Criteria, ErrorLimit, Ratio, Share, Tolerance }
-import ./network { Cost, Forest, GaugeError }
+import ./network { Forest, GaugeError }
 import ./patches_file
 import ./planner
 import ./reaches_file
@@ -22,7 +23,8 @@ data Options {
   // a CSV file with the columns reach, flows_into, gauge and, if you like, cost and error
   reaches: cli.File,
   patches: cli.File,  // a CSV file with the columns patch, reach, area and treatment
-  budget: Cost,  // how many new gauges there may be, or their total cost if the sites have costs
+  // how many new gauges there may be, or their total cost if the sites have costs (at least 0)
+  budget: Text,
   share: Share = 80,  // how much of a gauge's own area a treatment needs, to count as isolated
   area_ratio: Ratio = 2,  // how many times larger or smaller a control may be
   effort: Effort = 3,  // about how many seconds the search may take
@@ -34,6 +36,7 @@ data Options {
 Options is cli.Cli {
   reaches as "REACHES"
   patches as "PATCHES"
+  budget as "--budget N"
   share as "--share PERCENT"
   gauge_error as "--gauge-error PERCENT"
   max_error as "--max-error PERCENT"
@@ -61,6 +64,10 @@ fn Options.tolerance(self) -> Tolerance? {
 
 fn main() -> u8 {
   options = cli.read<Options>("gauges") catch e { return cli.report(e) }
+  budget = costs.read(options.budget) catch problem {
+    return cli.report(cli.invalid("gauges", "--budget {problem.message}"))
+  }
+
   forest = read_forest(options) catch e {
     return io.report(2, "gauges: {system.unquoted_line(e.message)}")
   }
@@ -72,8 +79,8 @@ fn main() -> u8 {
   tolerance = options.tolerance()
   criteria = Criteria { share: options.share, area_ratio: options.area_ratio, tolerance }
   work_limit = Int(options.effort) * work_per_effort
-  plan = planner.plan(forest, options.budget, criteria, work_limit, named)
-  text = report.describe(forest, options.budget, criteria, plan)
+  plan = planner.plan(forest, budget, criteria, work_limit, named)
+  text = report.describe(forest, budget, criteria, plan)
   io.with_stdout(print => print(text)) catch e {
     return io.report(3, "gauges: the report is incomplete: {e}")
   }

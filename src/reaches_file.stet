@@ -1,4 +1,5 @@
 // Reads the stream tree from a CSV file that has a row for each reach.
+import ./costs
 import ./network { Amount, Cost, GaugeError, Percent, Reach, Site, Stream }
 import ./sheet { Row }
 
@@ -115,8 +116,10 @@ fn read_site(row: Row) -> Site {
 // With no column of costs, each site costs 1, which makes the budget a number of gauges.
 fn read_cost(row: Row) -> Cost {
   cell = row.optional_cell("cost") else return 1
-  if Amount.read(cell) is some(amount) and Cost.of(amount) is some(cost) { return cost }
-  fail row.mistake("a possible site needs a cost of 0 or more, with at most 2 decimal places")
+  costs.read(cell) catch problem {
+    if problem is :thousands { fail row.mistake("the cost {problem.message}") }
+    fail row.mistake("a possible site needs a cost of 0 or more, with at most 2 decimal places")
+  }
 }
 
 // Returns none if the cell is blank, or if the reach can't have a gauge.

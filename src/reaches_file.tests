@@ -23,8 +23,10 @@ test "only a possible site has a cost" {
 }
 
 test "a cost that can't be used is refused" {
-  expect refusal("a,,possible,{each("", "-1", "0.001", "free", "99999999999999999999")}")
+  expect refusal("a,,possible,{each("", "-1", "0.0001", "free", "99999999999999999999")}")
     == "2: a possible site needs a cost of 0 or more, with at most 2 decimal places"
+  expect refusal("a,,possible,0.001")
+    == "2: the cost has three digits after its point: write it with no mark between thousands"
 }
 
 test "the first heading that mentions cost is refused, unless there's a cost column" (seed: Int) {
