@@ -67,3 +67,35 @@ test "a mark for a missing value is refused just when it's the whole treatment c
     }
   }
 }
+
+// What becomes of a cell, however untidily it's written.
+fn reading_of(cell: Str, edit rng: random.Rng) -> Text {
+  forest = read_rows(samples.untidy_row(["a", "low", "1", cell], edit rng)) catch e {
+    return "{e.line}: {e.message.cut(':').0}"
+  }
+
+  if forest.treatments == [cell] { "a treatment" } else { "something else" }
+}
+
+test "a name for a control plot is refused just when it's the whole treatment cell" (seed: Int) {
+  var rng = random.new(seed), names: List<Text> = ["reference", "no treatment"]
+  number = List.filled_by(rng.between(1, 25), _ => "{rng.below(10)}").join("")
+  for word in ["control", "reference", "untreated"] {
+    for gap in ["", " ", "_", "-"] { names.push("{word}{gap}{number}") }
+    for end in ["_", "-", "_a", " burn", "s", "__{number}", " -{number}", ".{number}", "1 2"] {
+      expect reading_of(samples.in_any_case("{word}{end}", edit rng), edit rng) == "a treatment"
+    }
+  }
+
+  for usual in names {
+    name = samples.in_any_case(usual, edit rng)
+    expect reading_of(name, edit rng) == "2: \"{name}\" looks like untreated ground"
+    for longer in ["weed_{name}", "{name}a", "1{name}"] {
+      expect reading_of(longer, edit rng) == "a treatment"
+    }
+  }
+
+  for name in [number, "none_{number}", "no treatment {number}", "no_treatment"] {
+    expect reading_of(name, edit rng) == "a treatment"
+  }
+}
