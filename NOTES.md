@@ -25,6 +25,8 @@
 14. Naming a reference never changes which new gauges are chosen.
 15. Only a gauge that was named is shown as a reference.
 16. No cost or budget that could have a point between thousands is read as a small number.
+17. None of the names for a control plot that README.md says are refused is ever taken for a
+    treatment.
 
 ## Other rules
 - A "similar" area is one that's similar in size. Soil, slope and aspect aren't considered.

@@ -177,6 +177,11 @@ treatment cell. The marks are `NA`, `N/A`, `#N/A`, `NaN`, `null`, `<null>` and `
 Leave the cell blank for untreated ground, or give the treatment another name, such as `NA-2`. Other
 marks, such as `?` or a long dash, aren't caught, and are taken for treatments.
 
+Don't number the controls: leave their cells blank, or write plain `control` or `untreated`. A
+treatment cell is refused if its whole text, in any case, is `reference` or `no treatment`, or is
+`control`, `reference` or `untreated` followed by digits, either directly or after one space, `_` or
+`-`. Other names aren't caught, so `control_a`, `control burn` and `weed_control_1` are treatments.
+
 | Option | Default | |
 |-|-|-|
 | `--budget N` | required | The most that new gauges may cost. With 0, it assesses what you have. |

@@ -77,9 +77,13 @@ fn from_rows(rows: [Row], take stream: Stream) -> Forest {
     total = total.checked_add(area) else fail row.mistake("the total area is too large to add up")
 
     name = row.cell("treatment")
+    advice = "leave the cell blank for untreated ground, or give the treatment another name"
     if marks_missing_value(name) {
-      advice = "leave the cell blank for untreated ground, or give the treatment another name"
       fail row.mistake("\"{name}\" marks a missing value: {advice}")
+    }
+
+    if names_a_control(name) {
+      fail row.mistake("\"{name}\" looks like untreated ground: {advice}")
     }
 
     var treatment: Size? = none
@@ -109,4 +113,17 @@ fn means_untreated(treatment: Str) -> Bool {
 // Such a mark could mean untreated or unknown, and only the researcher can say which.
 fn marks_missing_value(treatment: Str) -> Bool {
   treatment.lower_ascii() is "na" | "n/a" | "#n/a" | "nan" | "null" | "<null>" | "-"
+}
+
+// Such a plot is probably untreated, and taking it for a treatment would lose a control.
+fn names_a_control(treatment: Str) -> Bool {
+  name = treatment.lower_ascii()
+  name is "reference" | "no treatment"
+    or ["control", "reference", "untreated"].any(word => is_numbered(name, word))
+}
+
+fn is_numbered(name: Str, word: Str) -> Bool {
+  rest = name.strip_prefix(word) else return false
+  number = rest.strip_prefix(" ") else rest.strip_prefix("_") else rest.strip_prefix("-") else rest
+  not number.is_empty() and number.bytes.all(byte => byte.is_digit())
 }
