@@ -1313,6 +1313,145 @@ test "a reference that doesn't qualify as a control leaves the report as it was"
   })
 }
 
+test "the report says why a treatment doesn't take the reference" with scenarios {
+  stream = """
+    reach,flows_into,gauge,cost
+    main_weir,,existing,
+    alder,main_weir,possible,4000
+    east,,existing,
+    south,,existing,
+    """
+  land = """
+    patch,reach,area,treatment
+    p1,main_weir,21,
+    p2,alder,20,burn
+    p3,east,41,
+    p4,south,50,thinning
+    """
+  expected = """
+    Treatments: 2 isolated with a control, 0 isolated without one, 0 mixed, 0 unmeasured.
+    Budget: 4000 of 5000 spent.
+    No plan within the budget does better.
+
+    New gauges
+      site   cost
+      alder  4000
+
+    Isolated treatments
+      treatment  treated area  gauge            share   control
+      burn       20 of 20      alder (area 20)  100.0%  main_weir (area 21)
+      thinning   50 of 50      south (area 50)  100.0%  east (reference, area 41)
+
+    References passed over
+      treatment  gauge  reference  reason
+      burn       alder  east       not similar in size
+
+    Treatments still mixed: none
+
+    Treated ground that no gauge measures: none
+
+    Gauges
+      gauge      status    own area  reading for its own area
+      main_weir  existing  21        main_weir - alder
+      alder      new       20        alder
+      east       existing  41        east
+      south      existing  50        south
+
+    Patches
+      patch  area  treatment  gauge
+      p1     21    untreated  main_weir
+      p2     20    burn       alder
+      p3     41    untreated  east
+      p4     50    thinning   south
+
+    """
+  with_tool(() => {
+    expect run_on(stream, land, budget: 5000, options: "--reference east")
+      == CommandResult { stdout: expected }
+  })
+}
+
+test "it gives the first true reason for each reference, in the order of the gauges"
+    with scenarios {
+  stream = """
+    reach,flows_into,gauge,error
+    alder,,existing,
+    fern,,existing,
+    big,,existing,
+    old,,existing,40
+    road,,existing,40
+    dry,,existing,
+    cedar,,existing,
+    """
+  land = """
+    patch,reach,area,treatment
+    p1,alder,20,burn
+    p2,fern,4,gaps
+    p3,big,90,
+    p4,old,100,
+    p5,road,19.9,
+    p6,road,0.1,burn
+    p7,cedar,24,
+    """
+  expected = """
+    Treatments: 1 isolated with a control, 1 isolated without one, 0 too uncertain, 0 mixed, 0 unmeasured.
+    Budget: 0 of 0 new gauges. There is no "cost" column, so each site counts as 1.
+    No plan within the budget does better.
+
+    New gauges: none
+
+    Isolated treatments
+      treatment  treated area  gauge                        share   control
+      burn       20 of 20.1    alder (area 20, error 5.0%)  100.0%  cedar (area 24, error 5.0%)
+      gaps       4 of 4        fern (area 4, error 5.0%)    100.0%  (none)
+
+    References passed over
+      treatment  gauge  reference  reason
+      burn       alder  big        not similar in size
+      burn       alder  old        error over the limit
+      burn       alder  road       treated ground
+      burn       alder  dry        no own area
+      gaps       fern   big        not similar in size
+      gaps       fern   old        error over the limit
+      gaps       fern   road       treated ground
+      gaps       fern   dry        no own area
+
+    Too uncertain to use (error over 25%)
+      gauge  would measure  error
+      old    untreated      40.0%
+
+    Treatments still mixed: none
+
+    Treated ground that no gauge measures: none
+
+    Gauges
+      gauge  status    own area  error   reading for its own area
+      alder  existing  20        5.0%    alder
+      fern   existing  4         5.0%    fern
+      big    existing  90        5.0%    big
+      old    existing  100       40.0%   old
+      road   existing  20        40.0%   road
+      dry    existing  0         (none)  dry
+      cedar  existing  24        5.0%    cedar
+
+    Patches
+      patch  area  treatment  gauge
+      p1     20    burn       alder
+      p2     4     gaps       fern
+      p3     90    untreated  big
+      p4     100   untreated  old
+      p5     19.9  untreated  road
+      p6     0.1   burn       road
+      p7     24    untreated  cedar
+
+    """
+  named = "--reference dry --reference road --reference old --reference big"
+  with_tool(() => {
+    expect run_on(stream, land, budget: 0, options: "--gauge-error 5 {named}")
+      == CommandResult { stdout: expected }
+  })
+}
+
 test "a treated reference isn't a control, and isn't marked where it isolates" with scenarios {
   with_tool(() => {
     expect run_command("r.csv p.csv --budget 0 --reference east").stdout
