@@ -125,6 +125,27 @@ pub fn control_for(
   (try choices.sorted_by(((at, ratio)) => (ratio, at)).first()).0
 }
 
+// Everything that's wrong with `other` as the control for `gauge`, in the report's order.
+pub fn faults_as_control(
+  forest: Forest,
+  gauged: [Bool],
+  gauge: Size,
+  other: Size,
+  criteria: Criteria,
+) -> List<Text> {
+  land = own_land(forest, gauged)
+  sizes = [size_of(land[gauge]), size_of(land[other])].sorted()
+  var faults = List<Text>()
+  if land[other].is_empty() { faults.push("no own area") }
+  if land[other].any(patch => patch.treatment is not none) { faults.push("treated ground") }
+  if is_over_limit(forest, gauged, other, criteria) { faults.push("error over the limit") }
+  if sizes[1] * 100 > i128(sizes[0]) * criteria.area_ratio.units {
+    faults.push("not similar in size")
+  }
+
+  faults
+}
+
 // Sets of treatments, each of which is a part of the next.
 pub data Treatments { paired: Set<Int>, isolated: Set<Int>, measured: Set<Int> }
 

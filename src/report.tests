@@ -411,6 +411,35 @@ test "each control is the model's, and is shown as a reference just if it was na
   }
 }
 
+test "a treatment has a reference as its control, or a true reason for every reference" (
+  seed: Int,
+  dollars: u8,
+) {
+  set_time_limit(120s)
+  forest = forest_with_extra_gauges(seed)
+  references = random_references(forest, seed)
+  tolerance = model.tolerance_if(each(false, true), seed)
+  printed = print_plan_for(forest, seed, dollars, tolerance, references)
+  named = printed.rows("Gauges")
+    .map(row => reach_called(forest, row[0]))
+    .filter(gauge => references.has(gauge))
+  var expected = Table()
+  for row in printed.rows("Isolated treatments") {
+    if row[4].contains("(reference, ") { continue }
+    gauge = reach_called(forest, row[2].cut(' ').0)
+    for reference in named {
+      faults = model.faults_as_control(forest, printed.gauged, gauge, reference, printed.criteria)
+      expect not faults.is_empty()
+      reaches = forest.stream.reaches
+      expected.push([row[0], reaches[gauge].name, reaches[reference].name, faults[0]])
+    }
+  }
+
+  title = "References passed over"
+  expect printed.text.contains(title) == not expected.is_empty()
+  if not expected.is_empty() { expect printed.rows(title) == expected }
+}
+
 test "references change nothing in a report but its controls" (seed: Int, dollars: u8) {
   set_time_limit(120s)
   forest = forest_with_extra_gauges(seed)
