@@ -1,9 +1,7 @@
 # Notes
 
 ## Open questions about the spec
-- Should a treatment take a reference that has treated ground, is outside `--area-ratio` or is over
-  `--max-error`? The ticket for `--reference` makes no exception, but rules 5 and 12 forbid such a
-  control. They're kept, so that reference is passed over, and the report doesn't say why.
+None.
 
 ## Rules that must always hold
 1. Each patch belongs to exactly one gauge, the nearest one downstream, or is marked unmeasured.
@@ -27,6 +25,8 @@
 16. No cost or budget that could have a point between thousands is read as a small number.
 17. None of the names for a control plot that README.md says are refused is ever taken for a
     treatment.
+18. With `--reference`, each isolated treatment either has a reference as its control, or the report
+    gives a true reason for every reference.
 
 ## Other rules
 - A "similar" area is one that's similar in size. Soil, slope and aspect aren't considered.
@@ -42,7 +42,8 @@
   close.
 - A reference qualifies as any control does, by its own area in the plan. So a new gauge may be
   built uphill of it, which makes that area smaller.
-- A reference is only marked in the `control` column, even if it isolates a treatment itself.
+- A reference isn't marked in the `gauge` column where it isolates a treatment itself. It's passed
+  over as its own control, for its treated ground.
 - A gauge whose own area is empty neither isolates a treatment nor serves as a control. It has no
   error, so it's never too uncertain, but its figure counts in the subtraction downstream.
 - An untreated own area that's over the limit is listed as too uncertain, even if it isn't similar

@@ -123,8 +123,7 @@ reference watershed, name its gauge, and treatments take that in preference:
     tmp/main reaches.csv patches.csv --budget 5000 --reference east
 
 The `control` column then reads `east (reference, area 26)`, or with `--gauge-error`,
-`east (reference, area 26, error 5.0%)`. Nothing else in the report changes, and the same new gauges
-are chosen.
+`east (reference, area 26, error 5.0%)`. The same new gauges are chosen as without the option.
 
 Give the option once for each reference, in any order. A treatment takes the one that's closest in
 size, by ratio, and of two that are as close, the one that comes first under "Gauges". A name is
@@ -133,8 +132,18 @@ or whose reach has no existing gauge, is refused.
 
 A reference still has to qualify as a control. Its own area must have no treated ground, be similar
 in size by `--area-ratio`, and be within any limit on error. If no reference qualifies, the
-treatment gets the control that it would have had without the option, if any. If yours is passed
-over for its size, you can raise `--area-ratio`, though that may change the plan.
+treatment gets the control that it would have had without the option, if any, and the report says
+why:
+
+    References passed over
+      treatment  gauge  reference  reason
+      burn       alder  east       not similar in size
+
+For each row of "Isolated treatments" that has no reference as its control, there's a row for every
+reference. The reason is the first of these that's true of the reference's own area in the plan:
+`no own area`, `treated ground`, `error over the limit` or `not similar in size`. With no rows, the
+section is left out. If yours is passed over for its size, you can raise `--area-ratio`, though that
+may change the plan.
 
 ## Input
 Both files are CSV in UTF-8, with a header row. Other columns are ignored.
@@ -241,6 +250,8 @@ sites are well chosen, which is only tested.
 - An isolated treatment gets a control whenever one of the plan's gauges qualifies. A reference that
   qualifies is preferred, then the gauge that's closest in size, and then the one listed first. A
   reference that doesn't qualify is passed over.
+- Where a treatment is isolated with no reference as its control, a reason is found for every
+  reference, and it's true of that reference's own area.
 - Naming references never changes which new gauges are chosen.
 - Every treatment is classed once. One that no gauge isolates is too uncertain if it has the
   required share at some gauge. If not, it's mixed if the water from any of its patches meets a
@@ -267,8 +278,9 @@ that exists.
   name, accepting every valid file, and reading the options.
 - Putting the plan into words: the names, totals, percentages and errors, whether the budget is
   called spent or a count of gauges, which section a treatment is in, which controls are marked as
-  references, and which gauges are listed as too uncertain or still mixed. The printed report, with
-  its subtractions, is read back and compared with a slow model.
+  references, which rows "References passed over" has and that each gives the first reason that's
+  true, and which gauges are listed as too uncertain or still mixed. The printed report, with its
+  subtractions, is read back and compared with a slow model.
 - Networks of 100,000 reaches with 20 treatments and a budget of up to 20 gauges, which take a few
   seconds. Tens of thousands of gauges take longer, and thousands of treatments on one long channel
   take gigabytes. If one river has tens of thousands of side streams, a budget for thousands of

@@ -10,6 +10,14 @@ import ./zones { Zone }
 // `control` is a position in the list of zones.
 pub data Isolation { treatment: Size, control: Size? }
 
+// What can keep a gauge from being a treatment's control.
+pub table Fault | label: Str {
+  empty         | "no own area"
+  treated       | "treated ground"
+  too_uncertain | "error over the limit"
+  dissimilar    | "not similar in size"
+}
+
 // `nearest` and `subtracted` have an item for each reach, `zones`, `dominant` and `isolations` one
 // for each gauge, and `outcomes` one for each treatment. A zone's dominant treatment is the one
 // with the required share, whatever the error.
@@ -255,15 +263,24 @@ fn best_control(zone: Zone, all: [Zone], criteria: Criteria) -> Size? {
   for at, other in all {
     invariant is_paired_rightly(zone, best, all[..at], criteria)
 
-    if not is_control(other.untreated, other.area) { continue }
-    if criteria.is_too_uncertain(other.error) { continue }
-    if not criteria.are_similar(zone.area, other.area) { continue }
+    if first_fault(zone, other, criteria) is not none { continue }
     if best is some(held) and not is_preferred(zone, other, all[held]) { continue }
 
     best = at
   }
 
   best
+}
+
+// Returns why `other` can't be the zone's control, or none if it qualifies.
+pub fn first_fault(zone: Zone, other: Zone, criteria: Criteria) -> Fault? {
+  claim (result is none) == can_be_paired(zone, other, criteria)
+
+  if other.area <= 0 { return :empty }
+  if not is_control(other.untreated, other.area) { return :treated }
+  if criteria.is_too_uncertain(other.error) { return :too_uncertain }
+  if not criteria.are_similar(zone.area, other.area) { return :dissimilar }
+  none
 }
 
 // Whether `a` makes a better control for the zone than `b` does, if both qualify.
@@ -317,6 +334,38 @@ pub proof fn nothing_rests_on_an_error_over_the_limit(
   spec gauge = found.zones[at].gauge
   claim uncertainty.worst_case(forest, gauge, found.subtracted[gauge], tolerance)
     <= tolerance.max_error.units * zones.own_area(forest, found.nearest, gauge)
+}
+
+// The harm: a reference that's passed over for no reason, or for one that isn't true of its land.
+pub proof fn a_reference_is_passed_over_for_a_true_reason(
+  found: Findings,
+  forest: Forest,
+  gauged: [Bool],
+  criteria: Criteria,
+  at: Size,
+  reference: Zone,
+) {
+  require are_right(found, forest, gauged, criteria)
+  require found.zones.has(reference), reference.is_reference
+  require at < found.zones.size, found.isolations[at] is not none
+  require if found.isolations[at]?.control is some(other) { not found.zones[other].is_reference }
+
+  spec gauge = reference.gauge
+  spec area = zones.own_area(forest, found.nearest, gauge)
+  spec wanted = zones.own_area(forest, found.nearest, found.zones[at].gauge)
+  claim match first_fault(found.zones[at], reference, criteria) {
+    some(:empty) => every patch in forest.patches {
+      not zones.belongs(found.nearest, patch.reach, gauge)
+    }
+    some(:treated) => any patch in forest.patches {
+      zones.belongs(found.nearest, patch.reach, gauge) and patch.treatment is not none
+    }
+    some(:too_uncertain) => criteria.tolerance is some(tolerance)
+      and uncertainty.worst_case(forest, gauge, found.subtracted[gauge], tolerance)
+        > tolerance.max_error.units * area
+    some(:dissimilar) => max(area, wanted) * 100 > min(area, wanted) * criteria.area_ratio.units
+    none => false
+  }
 }
 
 proof fn zones_add_up(

@@ -1301,15 +1301,23 @@ test "a reference that's no reach, or has no existing gauge, is refused" with sc
   })
 }
 
-test "a reference that doesn't qualify as a control leaves the report as it was" with scenarios {
-  (options, name) = each(
-    ("--area-ratio 1.29", "east"),     // It's too large.
-    ("--gauge-error 5", "main_weir"),  // Its error is 26.9%.
+test "a reference that doesn't qualify as a control only adds the reason" with scenarios {
+  (options, name, reason) = each(
+    ("--area-ratio 1.29", "east", "not similar in size"),
+    ("--gauge-error 5", "main_weir", "error over the limit"),  // Its error is 26.9%.
   )
+  added = """
+    References passed over
+      treatment  gauge  reference  reason
+      burn       west   {name.pad_end(9)}  {reason}
+    """
   with_tool(() => {
     usual = run_on(reference_reaches, reference_patches, budget: 5000, options)
     expect usual.stdout.starts_with("Treatments: 1 isolated with a control")
-    expect run_command("r.csv p.csv --budget 5000 {options} --reference {name}") == usual
+    var sections = usual.stdout.split_text("\n\n").map(part => "{part}")
+    sections.insert(3, added)
+    expect run_command("r.csv p.csv --budget 5000 {options} --reference {name}")
+      == CommandResult { stdout: sections.join("\n\n") }
   })
 }
 

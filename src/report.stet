@@ -15,6 +15,7 @@ pub fn describe(forest: Forest, budget: Cost, criteria: Criteria, plan: Plan) ->
     summary(forest, plan, budget, criteria),
     sites_section(forest, found),
     isolated_section(forest, found),
+    passed_over_section(forest, found, criteria),
     uncertain_section(forest, found, criteria),
     mixed_section(forest, found),
     unmeasured_section(forest, found),
@@ -89,6 +90,30 @@ fn control_label(forest: Forest, zone: Zone) -> Text {
 fn zone_label(forest: Forest, zone: Zone, note: Str = "") -> Text {
   error: Text = if zone.error is none { "" } else { ", error {error_text(zone)}" }
   "{reach_name(forest, zone.gauge)} ({note}area {number(zone.area)}{error})"
+}
+
+// Says why each reference won't do, wherever a treatment is isolated without one as its control.
+// There is no such section if there's nothing to say.
+fn passed_over_section(forest: Forest, found: Findings, criteria: Criteria) -> Text? {
+  references = found.zones.filter(zone => zone.is_reference)
+  var rows = Table()
+  for at, zone in found.zones {
+    isolation = found.isolations[at] else continue
+    if isolation.control is some(other) and found.zones[other].is_reference { continue }
+    for reference in references {
+      fault = findings.first_fault(zone, reference, criteria)
+        else panic("a reference that qualifies is preferred")
+      rows.push([
+        forest.treatments[isolation.treatment],
+        reach_name(forest, zone.gauge),
+        reach_name(forest, reference.gauge),
+        fault.label,
+      ])
+    }
+  }
+
+  if rows.is_empty() { return none }
+  section("References passed over", ["treatment", "gauge", "reference", "reason"], rows)
 }
 
 // Lists each gauge that would isolate a treatment or qualify as a control, but for its error. There

@@ -440,7 +440,7 @@ test "a treatment has a reference as its control, or a true reason for every ref
   if not expected.is_empty() { expect printed.rows(title) == expected }
 }
 
-test "references change nothing in a report but its controls" (seed: Int, dollars: u8) {
+test "references change nothing in a report but what it says of controls" (seed: Int, dollars: u8) {
   set_time_limit(120s)
   forest = forest_with_extra_gauges(seed)
   tolerance = model.tolerance_if(each(false, true), seed)
@@ -448,6 +448,7 @@ test "references change nothing in a report but its controls" (seed: Int, dollar
   named = print_plan_for(forest, seed, dollars, tolerance, random_references(forest, seed))
   title = "Isolated treatments"
   expect named.rows(title).map(row => copy row[..4]) == usual.rows(title).map(row => copy row[..4])
-  expect named.text.split_text("\n\n").filter(part => not part.starts_with(title))
-    == usual.text.split_text("\n\n").filter(part => not part.starts_with(title))
+  expect named.text.split_text("\n\n").filter(part => {
+    not part.starts_with(title) and not part.starts_with("References passed over")
+  }) == usual.text.split_text("\n\n").filter(part => not part.starts_with(title))
 }
