@@ -92,6 +92,39 @@ test "every new gauge is needed, even if the search is cut short" (seed: Int, wo
   }
 }
 
+// The burn at the outlet is only isolated if nearly every side stream is gauged. Half of those have
+// a trace of it, which draws the search to it. `gauged` other treatments have a gauge each.
+fn outlet_that_needs_every_site(sites: Int, gauged: Int) -> Forest {
+  var reaches = "reach,flows_into,gauge\nmain,,existing\n"
+  var patches = "patch,reach,area,treatment\nhill,main,10,burn\n"
+  for at in 0..sites {
+    reaches.add("r{at},main,possible\n")
+    patches.add("p{at},r{at},10,\n")
+    if at % 2 == 0 { patches.add("trace{at},r{at},0.01,burn\n") }
+  }
+
+  for at in 0..gauged {
+    reaches.add("g{at},,existing\n")
+    patches.add("plot{at},g{at},10,t{at}\n")
+  }
+
+  patches_file.parse(patches, reaches_file.parse(reaches))
+}
+
+test "however many gauges the budget allows, dropping the idle ones is in proportion to the effort" {
+  set_time_limit(120s)
+  forest = outlet_that_needs_every_site(sites: each(100, 500, 600, 700), gauged: each(0, 200))
+  work_limit = each(20_000, 500_000)
+  all = stations.list(forest)
+  var scorer = Scorer.new(all, forest.treatments.size, Criteria { share: 80, area_ratio: 2 })
+  gauges = scorer.existing_gauges()
+  var best = Candidate { gauges, score: scorer.score(gauges) }
+  annealing.search(edit scorer, 1000, work_limit, edit best)
+  searched = scorer.work
+  drop_idle_gauges(edit scorer, edit best)
+  expect scorer.work - searched <= 20 * work_limit
+}
+
 test "the search can weigh the largest areas against the largest limit" {
   reaches =
     "reach,flows_into,gauge,error\nlow,,possible,100\nmid,low,possible,0\ntop,mid,existing,100\n"

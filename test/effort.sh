@@ -46,3 +46,12 @@ plan 30 --budget 0
 
 forest 50000 'i - 1' 0
 plan 30 --budget 0
+
+# Nor does it matter how many side streams meet at a reach, or why the money never runs out.
+for stem in 0 'int(i / 100)' 'i - 1'; do
+  forest 40000 "$stem" '3000 + i * 7919 % 6001'
+  plan 10 --effort 1 --budget 1000000000
+
+  forest 40000 "$stem" 'i % 2'
+  plan 10 --effort 1 --budget 21
+done
