@@ -27,6 +27,7 @@ None.
     treatment.
 18. With `--reference`, each isolated treatment either has a reference as its control, or the report
     gives a true reason for every reference.
+19. The same files and options always give the same plan, however fast the computer is.
 
 ## Other rules
 - A "similar" area is one that's similar in size. Soil, slope and aspect aren't considered.
@@ -52,8 +53,10 @@ None.
   it's only diluted by untreated ground, and "unmeasured" if none is.
 - Among plans that tie, the search leans to higher shares and closer controls, but doesn't promise
   the best of those. It doesn't lean to lower errors, once they're within the limit.
-- The same files and options always give the same plan. Effort is counted in steps, not by a clock.
-  If the search is cut short, more effort usually gives a better plan, but can give a worse one.
+- Effort is counted in steps, not by a clock. If the search is cut short, more effort usually gives
+  a better plan, but can give a worse one.
+- A treatment that takes thousands of new gauges to isolate, or hundreds on the largest networks,
+  may be left mixed to keep within `--effort`, even if the budget would pay for them.
 - In a subtraction, a name that has a quotation mark, or both a space and any kind of dash, is
   quoted as in CSV, so that a reach called "east - upper" isn't read as two gauges.
 - Shares are compared exactly, and printed rounded down.

@@ -281,7 +281,6 @@ that exists.
   references, which rows "References passed over" has and that each gives the first reason that's
   true, and which gauges are listed as too uncertain or still mixed. The printed report, with its
   subtractions, is read back and compared with a slow model.
-- Networks of 100,000 reaches with 20 treatments and a budget of up to 20 gauges, which take a few
-  seconds. Tens of thousands of gauges take longer, and thousands of treatments on one long channel
-  take gigabytes. If one river has tens of thousands of side streams, a budget for thousands of
-  gauges can take minutes, whatever `--effort` says.
+- Networks of 100,000 reaches with 20 treatments, which take a few seconds, whether the budget is
+  tight or more than enough, or the sites are free. Tens of thousands of existing gauges take
+  longer, and thousands of treatments on one long channel take gigabytes.

@@ -13,13 +13,16 @@ const first_temperature = 0.4
 const last_temperature = 0.005
 const usual_branch_size = 16
 
+// Dropping the winner's idle gauges may take about this many times the work of the search.
+const max_pruning_ratio = 10
+
 // Replaces `best` with any better set that it finds. The same input always gives the same result.
 pub fn search(edit scorer: Scorer, budget: Cost, work_limit: Int, edit best: Candidate) {
   proved require price(scorer.stations, best.gauges) <= budget.units
   claim identical(scorer.stations, old scorer.stations)
   claim price(scorer.stations, best.gauges) <= budget.units
 
-  var mover = Mover.new(scorer.stations, budget, scorer.criteria) else return
+  var mover = Mover.new(scorer.stations, budget, scorer.criteria, work_limit) else return
   round_work = work_limit / rounds
   for _ in 0..rounds {
     invariant price(scorer.stations, best.gauges) <= budget.units
@@ -33,7 +36,13 @@ pub fn search(edit scorer: Scorer, budget: Cost, work_limit: Int, edit best: Can
       gauges.clear()
       gauges.extend(current.gauges)
       mover.change(edit gauges)
+      work_before = scorer.work
       score = scorer.score(gauges)
+
+      // The winner is scored again without each new gauge, to drop the idle ones. One change can
+      // add thousands, so leave alone a set for which that would dwarf the search.
+      pruning_work = score.new_gauges * (scorer.work - work_before)
+      if pruning_work > max_pruning_ratio * work_limit { continue }
       if score.beats(best.score) { best = Candidate { gauges, score } }
 
       progress = F64(scorer.work + mover.work - start) / F64(round_work)
@@ -48,7 +57,7 @@ pub fn search(edit scorer: Scorer, budget: Cost, work_limit: Int, edit best: Can
 }
 
 // `sites` has the stations where a new gauge is affordable, and is never empty.
-// `with_treatment` has those with treated ground of their own.
+// `with_treatment` has those with treated ground of their own. `work_limit` is for one change.
 type Mover {
   stations: [Station],
   budget: Cost,
@@ -57,11 +66,12 @@ type Mover {
   with_treatment: List<Size>,
   mean_cost: F64,
   rng: random.Rng,
+  work_limit: Int,
   work: Int = 0,
 }
 
 // Returns none if no site is affordable.
-fn Mover.new(all: [Station], budget: Cost, criteria: Criteria) -> Mover? {
+fn Mover.new(all: [Station], budget: Cost, criteria: Criteria, work_limit: Int) -> Mover? {
   var sites = List<Size>(), with_treatment = List<Size>(), total = 0.0
   for at, station in all {
     if not station.local_treatments.is_empty() { with_treatment.push(at) }
@@ -73,7 +83,8 @@ fn Mover.new(all: [Station], budget: Cost, criteria: Criteria) -> Mover? {
 
   if sites.is_empty() { return none }
   mean_cost = total / F64(sites.size)
-  Mover { stations: all, budget, criteria, sites, with_treatment, mean_cost, rng: random.new(1) }
+  rng = random.new(1)
+  Mover { stations: all, budget, criteria, sites, with_treatment, mean_cost, rng, work_limit }
 }
 
 // A smooth stand-in for a score's rank. It only steers the search, and never picks the winner.
@@ -114,7 +125,8 @@ fn Mover.carve(edit self, edit gauges: List<Size>, station: Size, treatment: Siz
   // Carving takes time in proportion to the branch, so a large one is tried less often.
   if @rng.below(@stations[station].end - station) >= usual_branch_size { return }
   goal = Goal { treatment, share, tolerance: @criteria.tolerance }
-  wanted = carving.carve(@stations, gauges, station, goal, @budget, edit @work) else return
+  wanted =
+    carving.carve(@stations, gauges, station, goal, @budget, @work_limit, edit @work) else return
   @add(edit gauges, wanted)
 }
 

@@ -16,7 +16,7 @@ test "every change keeps the existing gauges and the budget" (seed: Int, cents: 
   budget = Amount.units(Int(cents))
   existing = Scorer.new(all, 4, usual).existing_gauges()
   criteria = Criteria { ..usual, tolerance: model.tolerance_if(each(false, true), seed) }
-  var mover = Mover.new(all, budget, criteria) else return
+  var mover = Mover.new(all, budget, criteria, 1_000_000) else return
   var gauges = copy existing
   for _ in 0..100 {
     mover.change(edit gauges)

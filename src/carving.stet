@@ -10,13 +10,15 @@ pub data Goal { treatment: Size?, share: Int, tolerance: Tolerance? = none }
 
 // Returns `gauge` and the new gauges that cut enough other land out of its zone to meet the goal,
 // or none if it finds no such set within the budget. `gauges` are those that are there already.
-// It's greedy, so it may miss a set that exists.
+// It's greedy, so it may miss a set that exists. Each gauge takes a pass over the whole branch, so
+// it also gives up once those have added more than `work_limit` to `work`.
 pub fn carve(
   all: [Station],
   gauges: [Size],
   gauge: Size,
   goal: Goal,
   budget: Amount,
+  work_limit: Int,
   edit work: Int,
 ) -> List<Size>? {
   // These lists, and positions from here on, only cover the gauge and the stations upstream of it.
@@ -29,7 +31,8 @@ pub fn carve(
   }
 
   var wanted: List<Size> = [gauge], left = budget - (all[gauge].cost else 0)
-  while left >= 0 {
+  last_step = work + work_limit
+  while left >= 0 and work <= last_step {
     work += branch.size
     var own = own_surpluses(branch, gauge, surpluses, is_gauged)
 

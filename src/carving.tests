@@ -3,7 +3,13 @@ import ./reaches_file
 
 // The stations are numbered main 0, a 1, b 2, spring 3 and c 4. The treatments are burn 0 and
 // thin 1.
-fn carved(gauges: [Size], gauge: Size, goal: Goal, budget: Amount) -> List<Size>? {
+fn carved(
+  gauges: [Size],
+  gauge: Size,
+  goal: Goal,
+  budget: Amount,
+  work_limit: Int = 1000,
+) -> List<Size>? {
   reaches = """
     reach,flows_into,gauge
     main,,possible
@@ -22,7 +28,7 @@ fn carved(gauges: [Size], gauge: Size, goal: Goal, budget: Amount) -> List<Size>
     """
   all = stations.list(patches_file.parse(patches, reaches_file.parse(reaches)))
   var work = 0
-  carve(all, gauges, gauge, goal, budget, edit work)
+  carve(all, gauges, gauge, goal, budget, work_limit, edit work)
 }
 
 const burn = Goal { treatment: 0, share: 80 }
@@ -30,6 +36,11 @@ const burn = Goal { treatment: 0, share: 80 }
 test "it cuts off the large tributaries, and leaves the small one" {
   expect carved([], 0, burn, 3) == [0, 1, 2]
   expect carved([], 0, burn, 2) is none
+}
+
+test "it gives up when it has used its work, whatever is left of the budget" {
+  expect carved([], 0, burn, 1000, work_limit: 10) == [0, 1, 2]
+  expect carved([], 0, burn, 1000, work_limit: 9) is none
 }
 
 test "it makes use of the gauges that are there" { expect carved([1], 0, burn, 2) == [0, 2] }
