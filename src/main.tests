@@ -1510,6 +1510,21 @@ test "a mistake in the input is reported with its file and line" with scenarios 
   })
 }
 
+test "the message about a circle names a reach on it, and not one that flows into it"
+    with scenarios {
+  stream = """
+    reach,flows_into,gauge
+    weir,,existing
+    spring,millrace,
+    millrace,pond,possible
+    pond,millrace,
+    """
+  with_tool(() => {
+    expect run_on(stream, "patch,reach,area,treatment\np1,weir,20,burn\n", budget: 1)
+      == refusal(`r.csv: line 4: the water from reach "millrace" runs in a circle`)
+  })
+}
+
 test "a name can't send control characters to the terminal" with scenarios {
   with_tool(() => {
     write_file(
