@@ -70,13 +70,19 @@ test "each reach keeps its downstream reach, site and cost, whatever the rows' o
   expect samples.reach_rows(parsed).sorted() == samples.reach_rows(stream).sorted()
 }
 
-test "a file is accepted just when all of its water gets to an outlet" {
-  // Each of four reaches flows into one of the four, or is an outlet, which is written as 4.
-  targets = [each(0..=4), each(0..=4), each(0..=4), each(0..=4)]
-  rows = List.filled_by(4, at => "{at},{["0", "1", "2", "3", ""][targets[at]]},,\n")
-  var places = [0, 1, 2, 3] + List<Int>()
-  for _ in 0..4 { places = places.map(at => targets.get(at) else 4) }
-  expect refusal(rows.join("")) == match places.find_where(at => at != 4) {
+test "a file is accepted just when it has no circle, or else the first reach on one is named" {
+  // Each of five reaches flows into one of the five, or is an outlet, which is written as 5.
+  targets = List.filled_by(5, _ => each(0..=5))
+  rows = List.filled_by(5, at => "{at},{["0", "1", "2", "3", "4", ""][targets[at]]},,\n")
+  var places = [0, 1, 2, 3, 4] + List<Int>(), comes_back = [false; 5]
+  for _ in 0..5 {
+    places = places.map(at => targets.get(at) else 5)
+    for start, at in places {
+      if at == start { comes_back[start] = true }
+    }
+  }
+
+  expect refusal(rows.join("")) == match comes_back.find(true) {
     some(at) => "{at + 2}: the water from reach \"{at}\" runs in a circle"
     none => "accepted"
   }
