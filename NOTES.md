@@ -67,6 +67,8 @@ None.
   accent is the same however it was typed. Look-alike letters from different alphabets still differ.
 - The headings are the first row that isn't blank. Every later row needs a cell for each, and a
   column that's used can't be there twice.
+- A circle is reported at the first reach in the file that's on one, and not at one that only flows
+  into it.
 - If there's a cost column, every possible site needs a cost, which may be 0.
 - A number with too many decimal places is refused, not rounded. A cost or a ratio may have 2,
   and an error 1. Zeros at the end don't count, except that a cost or a budget is refused if it has

@@ -276,6 +276,7 @@ that exists.
 - Splitting the files into cells, finding the columns (the costs and errors among them), refusing a
   heading such as `Cost (USD)`, ignoring characters that can't be seen in a cell or a reference's
   name, accepting every valid file, and reading the options.
+- Refusing `control_1` and the like as treatments, and which reach is named for a circle.
 - Putting the plan into words: the names, totals, percentages and errors, whether the budget is
   called spent or a count of gauges, which section a treatment is in, which controls are marked as
   references, which rows "References passed over" has and that each gives the first reason that's

@@ -1,4 +1,5 @@
 // Reads the stream tree from a CSV file that has a row for each reach.
+import graph { Graph }
 import ./costs
 import ./network { Amount, Cost, GaugeError, Percent, Reach, Site, Stream }
 import ./sheet { Row }
@@ -86,12 +87,24 @@ fn from_rows(rows: [Row], has_costs: Bool) -> Stream {
     })
   }
 
-  if moved_to.find_where(place => place is none) is some(stranded) {
-    row = rows[stranded]
+  if moved_to.any(place => place is none) {
+    row = rows[first_on_a_circle(downstream)]
     fail row.mistake("the water from reach \"{row.cell("reach")}\" runs in a circle")
   }
 
   Stream { reaches, has_costs }
+}
+
+// For when some water never gets to an outlet. A reach that only flows into a circle isn't at
+// fault.
+fn first_on_a_circle(downstream: [Size?]) -> Size {
+  var flows = List<(Int, Int)>()
+  for at, target in downstream {
+    if target is some(below) { flows.push((at, below)) }
+  }
+
+  stream = Graph.from_edges(downstream.size, flows) else panic("each flows into one of the others")
+  stream.cycles().find_where(circle => circle is not none) else panic("some water runs in a circle")
 }
 
 fn read_downstream(row: Row, positions: Map<Text, Size>) -> Size? {

@@ -42,3 +42,13 @@ grep -q '(area 10, error 15.0%)$' out
 # ratio to match. It still has treated ground unless all 20 treatments are gauged.
 plan '0' 20 20 '--area-ratio 100000 --reference r0'
 [ "$(grep -c ' r0 (reference, area 999800)$' out)" = 20 ]
+
+# A long channel that ends in a circle of two. Only the last two rows are on it.
+awk 'BEGIN {
+  print "reach,flows_into,gauge"
+  for (i = 0; i < 100000; i++) print "r" i ",r" (i < 99999 ? i + 1 : i - 1) ","
+}' > reaches.csv
+code=0
+"$PROGRAM" reaches.csv patches.csv --budget 0 2> err || code=$?
+[ "$code" = 2 ]
+grep -q 'line 100000: the water from reach "r99998" runs in a circle' err
