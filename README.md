@@ -163,9 +163,9 @@ budget counts gauges:
 
     Budget: 4 of 10000 new gauges. There is no "cost" column, so each site counts as 1.
 
-A possible site's cost, or a budget, is refused if it has exactly three digits after its point, since
-`9.000` could mean nine or nine thousand. Write it with no mark between thousands, as `9000` or
-`9000.00`.
+A possible site's cost, or a budget, is refused if it has exactly three digits after its point,
+since `9.000` could mean nine or nine thousand. Write it with no mark between thousands, as `9000`
+or `9000.00`.
 
 The `error` column is only read with `--gauge-error`. Then, if no column is called `error`, a heading
 that contains the word is refused too. The column and both options for error take at most one
@@ -229,6 +229,8 @@ sites are well chosen, which is only tested.
   patches that name the same treatment share it.
 - No treatment cell is one of the seven marks for a missing value, so none of them is taken for a
   treatment or for untreated ground.
+- No site's cost ends in a point and three digits, as `9.000` does. The budget is read by the same
+  function, though that's only tested.
 - A name given to `--reference` is accepted if it's a reach with an existing gauge, and refused if
   not. The references are just the gauges that were named.
 

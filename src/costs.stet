@@ -9,13 +9,15 @@ pub table Problem | message: LogLine {
 
 const digits = ascii_set("0123456789")
 
+pub spec fn ends_like_thousands(text: Str) -> Bool {
+  text.cut('.').1 is some(end) and end.size == 3 and end.bytes.all(byte => byte.is_digit())
+}
+
 pub fn read(text: Str) -> Cost {
   claim if succeeds { Amount.read(text) == result }
 
   // The harm: thousands that are taken for a fraction, as in 9.000.
-  claim if succeeds and text.cut('.').1 is some(end) {
-    not (end.size == 3 and end.bytes.all(byte => byte.is_digit()))
-  }
+  claim if succeeds { not ends_like_thousands(text) }
 
   if text.cut('.').1 is some(after) and after.skip(0, digits) == 3 { fail Problem.thousands }
   amount = Amount.read(text) else fail Problem.malformed

@@ -10,7 +10,7 @@ spec fn is_site_of(site: Site, row: Row) -> Bool {
     :unsuitable => word == ""
     :existing => word == "existing"
     :possible(cost) => word == "possible" and match row.optional_cell("cost") {
-      some(cell) => Amount.read(cell) == cost
+      some(cell) => Amount.read(cell) == cost and not costs.ends_like_thousands(cell)
       none => cost == 1
     }
   }
