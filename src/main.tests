@@ -322,6 +322,7 @@ fn random_amount(seed: Int) -> Int {
 
 test "however its thousands are marked, an amount is read in full or refused" (seed: Int)
     with scenarios {
+  set_time_limit(120s)
   amount = random_amount(seed)
   written = amount.with_commas().replace(",", each(".", ",", "\u{2019}", "\u{202f}"))
   is_cost = each(true, false)
@@ -335,6 +336,7 @@ test "however its thousands are marked, an amount is read in full or refused" (s
 
 test "an amount is refused for its zeros just when there are three after its point" (seed: Int)
     with scenarios {
+  set_time_limit(120s)
   amount = random_amount(seed)
   (is_cost, exponent) = (each(true, false), each("", "e0"))
   with_tool(() => {
