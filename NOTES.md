@@ -5,52 +5,37 @@ None.
 
 ## Rules that must always hold
 1. Each patch belongs to exactly one gauge, the nearest one downstream, or is marked unmeasured.
-2. A treatment is called isolated only when it makes up the required share of a gauge's own area,
+2. The subtraction that's printed for a gauge leaves exactly its own area.
+3. A treatment is called isolated only when it makes up the required share of a gauge's own area,
    and no gauge is credited with two treatments.
-3. Existing gauges stay put.
-4. New gauges go only at possible sites, and together they stay within the budget.
-5. A control has no treated ground, and is similar in size to the area that it's paired with.
+4. A control has no treated ground, and is similar in size to the area that it's paired with.
+5. No isolated treatment or control rests on a subtraction whose error is over the limit, and a
+   printed error is never less than the worst case.
 6. Every treatment is counted once: as isolated, too uncertain, still mixed or unmeasured.
-7. A plan is called the best possible only if no plan within the budget does better.
-8. The subtraction that's printed for a gauge leaves exactly its own area.
-9. A report never presents a count of gauges as money spent.
-10. None of the marks for a missing value that README.md lists is ever taken for a treatment, or for
-    untreated ground.
-11. A gauge whose own area has two or more treatments, and isolates none, is always listed as still
-    mixed.
-12. No isolated treatment or control rests on a subtraction whose error is over the limit.
-13. A printed error is never less than the worst case.
-14. Naming a reference never changes which new gauges are chosen.
-15. Only a gauge that was named is shown as a reference.
-16. No cost or budget that could have a point between thousands is read as a small number.
-17. None of the names for a control plot that README.md says are refused is ever taken for a
-    treatment.
-18. With `--reference`, each isolated treatment either has a reference as its control, or the report
-    gives a true reason for every reference.
-19. The same files and options always give the same plan, however fast the computer is.
+7. A gauge whose own area has two or more treatments, and isolates none, is always listed as still
+   mixed.
+8. Existing gauges stay put. New ones go only at possible sites, and together they stay within the
+   budget.
+9. A plan is called the best possible only if no plan within the budget does better.
+10. The same files and options always give the same plan, however fast the computer is, and naming a
+    reference never changes which new gauges are chosen.
+11. Only a gauge that was named is shown as a reference. With `--reference`, each isolated treatment
+    either has one as its control, or the report gives a true reason for every reference.
+12. A report never presents a count of gauges as money spent.
+13. No cost or budget that could have a point between thousands is read as a small number.
+14. A treatment cell that README.md says is refused, as a mark for a missing value or as a name for
+    a control plot, is never taken for a treatment or for untreated ground.
 
 ## Other rules
 - A "similar" area is one that's similar in size. Soil, slope and aspect aren't considered.
-- One treatment that's isolated with a control is worth more than any number without one.
-- A treatment is whatever shares a name. One gauge that isolates it is enough, however small the
-  plot, and however much of the treatment lies elsewhere.
-- Without `--gauge-error`, any amount may be subtracted. An own area of 1 below a gauge that reads
-  5,000 can then isolate a treatment, or be a control.
-- Without `--gauge-error`, an `error` column is ignored like any other, whatever is in it, and so is
-  a heading that contains the word.
-- Several treatments can share a control. Of the gauges that qualify, each gets a reference if
-  there's one, then the closest in size, by ratio, and the one that's listed first if two are as
-  close.
-- A reference qualifies as any control does, by its own area in the plan. So a new gauge may be
-  built uphill of it, which makes that area smaller.
+- One gauge that isolates a treatment is enough, however small the plot, and however much of the
+  treatment lies elsewhere.
+- Several treatments can share a control. The closest in size is the closest by ratio.
+- A new gauge may be built uphill of a reference, which makes its own area smaller.
 - A reference isn't marked in the `gauge` column where it isolates a treatment itself. It's passed
   over as its own control, for its treated ground.
-- A gauge whose own area is empty neither isolates a treatment nor serves as a control. It has no
-  error, so it's never too uncertain, but its figure counts in the subtraction downstream.
-- An untreated own area that's over the limit is listed as too uncertain, even if it isn't similar
-  in size to any treated one.
-- A treatment that's neither isolated nor too uncertain is "mixed" if any of it is measured, even if
-  it's only diluted by untreated ground, and "unmeasured" if none is.
+- A gauge whose own area is empty neither isolates a treatment nor serves as a control. It's never
+  too uncertain, but its figure counts in the subtraction downstream.
 - Among plans that tie, the search leans to higher shares and closer controls, but doesn't promise
   the best of those. It doesn't lean to lower errors, once they're within the limit.
 - Effort is counted in steps, not by a clock. If the search is cut short, more effort usually gives
@@ -70,6 +55,6 @@ None.
 - A circle is reported at the first reach in the file that's on one, and not at one that only flows
   into it.
 - If there's a cost column, every possible site needs a cost, which may be 0.
-- A number with too many decimal places is refused, not rounded. A cost or a ratio may have 2,
-  and an error 1. Zeros at the end don't count, except that a cost or a budget is refused if it has
-  exactly three places. That goes for a budget that counts gauges too, and for `9.000e3`.
+- A number with too many decimal places is refused, not rounded. A cost, a budget or a ratio may
+  have 2. Zeros at the end don't count, except that a cost or a budget is refused if it has exactly
+  three places. That goes for a budget that counts gauges too, and for `9.000e3`.
