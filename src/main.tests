@@ -1,4 +1,4 @@
-// These tests run the real main on a simulated machine.
+// Runs the real main on a simulated machine. The tests in end_to_end/ use these helpers too.
 import random
 import server/scenarios { CommandResult, run_command, start_command, write_file }
 
@@ -22,18 +22,28 @@ const patches = """
   grove,spring,11,
   """
 
-fn with_tool(scene: fn()) {
+// Runs `scene` with the files above as r.csv and p.csv.
+pub fn with_tool(scene: fn()) {
   scenarios.run(main, autostart: false, files: [("r.csv", reaches), ("p.csv", patches)], scene)
 }
 
-fn run_on(stream: Str, land: Str, budget: Int, options: Str = "") -> CommandResult {
+pub fn run_on(stream: Str, land: Str, budget: Int, options: Str = "") -> CommandResult {
   write_file("r.csv", stream)
   write_file("p.csv", land)
   run_command("r.csv p.csv --budget {budget} {options}")
 }
 
-fn refusal(message: Str) -> CommandResult {
+pub fn refusal(message: Str) -> CommandResult {
   CommandResult { exit_code: 2, stderr: "gauges: {message}\n" }
+}
+
+const reports: [(Str, Str)] = embed "end_to_end/reports/"
+
+// A run that prints just what's in end_to_end/reports/NAME.txt.
+pub fn whole_report(name: Str) -> CommandResult {
+  (_, stdout) = reports.first_where(((file, _)) => file == "{name}.txt")
+    else panic("there's no report called {name}")
+  CommandResult { stdout }
 }
 
 test "the report accounts for every treatment, gauge and patch" with scenarios {
@@ -995,477 +1005,6 @@ test "a mistake in the error column is reported with its file and line" with sce
     message = "r.csv: line 2: the error has to be blank or a number from 0 to 100, "
       + "with at most 1 decimal place and no % sign"
     expect run_on(in_percent, land, budget: 0, options: "--gauge-error 5") == refusal(message)
-  })
-}
-
-const reference_reaches = """
-  reach,flows_into,gauge,cost
-  main_weir,,existing,
-  east,main_weir,existing,
-  west,main_weir,possible,4000
-  """
-
-const reference_patches = """
-  patch,reach,area,treatment
-  valley,main_weir,21,
-  east_hill,east,26,
-  west_hill,west,20,burn
-  """
-
-test "a treatment takes the reference, though another gauge is closer in size" with scenarios {
-  expected = """
-    Treatments: 1 isolated with a control, 0 isolated without one, 0 mixed, 0 unmeasured.
-    Budget: 4000 of 5000 spent.
-    No plan within the budget does better.
-
-    New gauges
-      site  cost
-      west  4000
-
-    Isolated treatments
-      treatment  treated area  gauge           share   control
-      burn       20 of 20      west (area 20)  100.0%  east (reference, area 26)
-
-    Treatments still mixed: none
-
-    Treated ground that no gauge measures: none
-
-    Gauges
-      gauge      status    own area  reading for its own area
-      main_weir  existing  21        main_weir - east - west
-      east       existing  26        east
-      west       new       20        west
-
-    Patches
-      patch      area  treatment  gauge
-      valley     21    untreated  main_weir
-      east_hill  26    untreated  east
-      west_hill  20    burn       west
-
-    """
-  with_tool(() => {
-    expect run_on(reference_reaches, reference_patches, budget: 5000, options: "--reference east")
-      == CommandResult { stdout: expected }
-  })
-}
-
-test "a reference is shown with its error" with scenarios {
-  expected = """
-    Treatments: 1 isolated with a control, 0 isolated without one, 0 too uncertain, 0 mixed, 0 unmeasured.
-    Budget: 4000 of 5000 spent.
-    No plan within the budget does better.
-
-    New gauges
-      site  cost
-      west  4000
-
-    Isolated treatments
-      treatment  treated area  gauge                       share   control
-      burn       20 of 20      west (area 20, error 4.0%)  100.0%  east (reference, area 26, error 4.0%)
-
-    Too uncertain to use (error over 25%): none
-
-    Treatments still mixed: none
-
-    Treated ground that no gauge measures: none
-
-    Gauges
-      gauge      status    own area  error  reading for its own area
-      main_weir  existing  21        21.6%  main_weir - east - west
-      east       existing  26        4.0%   east
-      west       new       20        4.0%   west
-
-    Patches
-      patch      area  treatment  gauge
-      valley     21    untreated  main_weir
-      east_hill  26    untreated  east
-      west_hill  20    burn       west
-
-    """
-  with_tool(() => {
-    expect run_on(
-      reference_reaches,
-      reference_patches,
-      budget: 5000,
-      options: "--gauge-error 4 --reference east",
-    ) == CommandResult { stdout: expected }
-  })
-}
-
-test "each treatment takes the reference that's closest to it in size" with scenarios {
-  stream = """
-    reach,flows_into,gauge
-    alder,,existing
-    birch,,existing
-    old_north,,existing
-    old_south,,existing
-    pine,,existing
-    """
-  land = """
-    patch,reach,area,treatment
-    a,alder,20,burn
-    b,birch,30,thinning
-    n,old_north,17,
-    s,old_south,33,
-    p,pine,20,
-    """
-  expected = """
-    Treatments: 2 isolated with a control, 0 isolated without one, 0 mixed, 0 unmeasured.
-    Budget: 0 of 0 new gauges. There is no "cost" column, so each site counts as 1.
-    No plan within the budget does better.
-
-    New gauges: none
-
-    Isolated treatments
-      treatment  treated area  gauge            share   control
-      burn       20 of 20      alder (area 20)  100.0%  old_north (reference, area 17)
-      thinning   30 of 30      birch (area 30)  100.0%  old_south (reference, area 33)
-
-    Treatments still mixed: none
-
-    Treated ground that no gauge measures: none
-
-    Gauges
-      gauge      status    own area  reading for its own area
-      alder      existing  20        alder
-      birch      existing  30        birch
-      old_north  existing  17        old_north
-      old_south  existing  33        old_south
-      pine       existing  20        pine
-
-    Patches
-      patch  area  treatment  gauge
-      a      20    burn       alder
-      b      30    thinning   birch
-      n      17    untreated  old_north
-      s      33    untreated  old_south
-      p      20    untreated  pine
-
-    """
-  with_tool(() => {
-    expect run_on(stream, land, budget: 0, options: "--reference old_south --reference old_north")
-      == CommandResult { stdout: expected }
-  })
-}
-
-test "of two references that are as close, it takes the one that's listed first" with scenarios {
-  stream = """
-    reach,flows_into,gauge
-    fern,,existing
-    large,,existing
-    small,,existing
-    same,,existing
-    """
-  land = """
-    patch,reach,area,treatment
-    f,fern,12,clearcut
-    s,small,8,
-    l,large,18,
-    m,same,12,
-    """
-  expected = """
-    Treatments: 1 isolated with a control, 0 isolated without one, 0 mixed, 0 unmeasured.
-    Budget: 0 of 0 new gauges. There is no "cost" column, so each site counts as 1.
-    No plan within the budget does better.
-
-    New gauges: none
-
-    Isolated treatments
-      treatment  treated area  gauge           share   control
-      clearcut   12 of 12      fern (area 12)  100.0%  large (reference, area 18)
-
-    Treatments still mixed: none
-
-    Treated ground that no gauge measures: none
-
-    Gauges
-      gauge  status    own area  reading for its own area
-      fern   existing  12        fern
-      large  existing  18        large
-      small  existing  8         small
-      same   existing  12        same
-
-    Patches
-      patch  area  treatment  gauge
-      f      12    clearcut   fern
-      s      8     untreated  small
-      l      18    untreated  large
-      m      12    untreated  same
-
-    """
-  options = each(
-    "--reference small --reference large --reference small",
-    "--reference large --reference small",
-  )
-  with_tool(() => {
-    expect run_on(stream, land, budget: 0, options) == CommandResult { stdout: expected }
-  })
-}
-
-test "a reference's name is matched as it would be in the files" with scenarios {
-  stream = """
-    reach,flows_into,gauge
-    Watershed 2,,existing
-    Watershed 3,,existing
-    Watershed 6,,existing
-    """
-  land = """
-    patch,reach,area,treatment
-    w2,Watershed 2,15.6,clearcut
-    w3,Watershed 3,24.4,
-    w6,Watershed 6,13.2,
-    """
-  expected = """
-    Treatments: 1 isolated with a control, 0 isolated without one, 0 mixed, 0 unmeasured.
-    Budget: 0 of 0 new gauges. There is no "cost" column, so each site counts as 1.
-    No plan within the budget does better.
-
-    New gauges: none
-
-    Isolated treatments
-      treatment  treated area  gauge                    share   control
-      clearcut   15.6 of 15.6  Watershed 2 (area 15.6)  100.0%  Watershed 3 (reference, area 24.4)
-
-    Treatments still mixed: none
-
-    Treated ground that no gauge measures: none
-
-    Gauges
-      gauge        status    own area  reading for its own area
-      Watershed 2  existing  15.6      Watershed 2
-      Watershed 3  existing  24.4      Watershed 3
-      Watershed 6  existing  13.2      Watershed 6
-
-    Patches
-      patch  area  treatment  gauge
-      w2     15.6  clearcut   Watershed 2
-      w3     24.4  untreated  Watershed 3
-      w6     13.2  untreated  Watershed 6
-
-    """
-  with_tool(() => {
-    expect run_on(stream, land, budget: 0, options: "--reference ' Watershed  3'")
-      == CommandResult { stdout: expected }
-  })
-}
-
-test "a reference isn't shown if no treatment is isolated" with scenarios {
-  stream = """
-    reach,flows_into,gauge
-    weir,,existing
-    east,weir,existing
-    """
-  land = """
-    patch,reach,area,treatment
-    a,weir,10,burn
-    b,weir,10,thinning
-    e,east,20,
-    """
-  expected = """
-    Treatments: 0 isolated with a control, 0 isolated without one, 2 mixed, 0 unmeasured.
-    Budget: 0 of 0 new gauges. There is no "cost" column, so each site counts as 1.
-    No plan within the budget does better.
-
-    New gauges: none
-
-    Isolated treatments: none
-
-    Treatments still mixed
-      gauge  its own area
-      weir   burn 50.0%, thinning 50.0%
-
-    Treated ground that no gauge measures: none
-
-    Gauges
-      gauge  status    own area  reading for its own area
-      weir   existing  20        weir - east
-      east   existing  20        east
-
-    Patches
-      patch  area  treatment  gauge
-      a      10    burn       weir
-      b      10    thinning   weir
-      e      20    untreated  east
-
-    """
-  with_tool(() => {
-    expect run_on(stream, land, budget: 0, options: "--reference east")
-      == CommandResult { stdout: expected }
-  })
-}
-
-test "a reference that's no reach, or has no existing gauge, is refused" with scenarios {
-  (name, message) =
-    each(("East", `there's no reach called "East"`), ("west", `reach "west" has no existing gauge`))
-  with_tool(() => {
-    expect run_on(reference_reaches, reference_patches, budget: 5000, options: "--reference {name}")
-      == refusal("--reference: {message}")
-  })
-}
-
-test "a reference that doesn't qualify as a control only adds the reason" with scenarios {
-  (options, name, reason) = each(
-    ("--area-ratio 1.29", "east", "not similar in size"),
-    ("--gauge-error 5", "main_weir", "error over the limit"),  // Its error is 26.9%.
-  )
-  added = """
-    References passed over
-      treatment  gauge  reference  reason
-      burn       west   {name.pad_end(9)}  {reason}
-    """
-  with_tool(() => {
-    usual = run_on(reference_reaches, reference_patches, budget: 5000, options)
-    expect usual.stdout.starts_with("Treatments: 1 isolated with a control")
-    var sections = usual.stdout.split_text("\n\n").map(part => "{part}")
-    sections.insert(3, added)
-    expect run_command("r.csv p.csv --budget 5000 {options} --reference {name}")
-      == CommandResult { stdout: sections.join("\n\n") }
-  })
-}
-
-test "the report says why a treatment doesn't take the reference" with scenarios {
-  stream = """
-    reach,flows_into,gauge,cost
-    main_weir,,existing,
-    alder,main_weir,possible,4000
-    east,,existing,
-    south,,existing,
-    """
-  land = """
-    patch,reach,area,treatment
-    p1,main_weir,21,
-    p2,alder,20,burn
-    p3,east,41,
-    p4,south,50,thinning
-    """
-  expected = """
-    Treatments: 2 isolated with a control, 0 isolated without one, 0 mixed, 0 unmeasured.
-    Budget: 4000 of 5000 spent.
-    No plan within the budget does better.
-
-    New gauges
-      site   cost
-      alder  4000
-
-    Isolated treatments
-      treatment  treated area  gauge            share   control
-      burn       20 of 20      alder (area 20)  100.0%  main_weir (area 21)
-      thinning   50 of 50      south (area 50)  100.0%  east (reference, area 41)
-
-    References passed over
-      treatment  gauge  reference  reason
-      burn       alder  east       not similar in size
-
-    Treatments still mixed: none
-
-    Treated ground that no gauge measures: none
-
-    Gauges
-      gauge      status    own area  reading for its own area
-      main_weir  existing  21        main_weir - alder
-      alder      new       20        alder
-      east       existing  41        east
-      south      existing  50        south
-
-    Patches
-      patch  area  treatment  gauge
-      p1     21    untreated  main_weir
-      p2     20    burn       alder
-      p3     41    untreated  east
-      p4     50    thinning   south
-
-    """
-  with_tool(() => {
-    expect run_on(stream, land, budget: 5000, options: "--reference east")
-      == CommandResult { stdout: expected }
-  })
-}
-
-test "it gives the first true reason for each reference, in the order of the gauges"
-    with scenarios {
-  stream = """
-    reach,flows_into,gauge,error
-    alder,,existing,
-    fern,,existing,
-    big,,existing,
-    old,,existing,40
-    road,,existing,40
-    dry,,existing,
-    cedar,,existing,
-    """
-  land = """
-    patch,reach,area,treatment
-    p1,alder,20,burn
-    p2,fern,4,gaps
-    p3,big,90,
-    p4,old,100,
-    p5,road,19.9,
-    p6,road,0.1,burn
-    p7,cedar,24,
-    """
-  expected = """
-    Treatments: 1 isolated with a control, 1 isolated without one, 0 too uncertain, 0 mixed, 0 unmeasured.
-    Budget: 0 of 0 new gauges. There is no "cost" column, so each site counts as 1.
-    No plan within the budget does better.
-
-    New gauges: none
-
-    Isolated treatments
-      treatment  treated area  gauge                        share   control
-      burn       20 of 20.1    alder (area 20, error 5.0%)  100.0%  cedar (area 24, error 5.0%)
-      gaps       4 of 4        fern (area 4, error 5.0%)    100.0%  (none)
-
-    References passed over
-      treatment  gauge  reference  reason
-      burn       alder  big        not similar in size
-      burn       alder  old        error over the limit
-      burn       alder  road       treated ground
-      burn       alder  dry        no own area
-      gaps       fern   big        not similar in size
-      gaps       fern   old        error over the limit
-      gaps       fern   road       treated ground
-      gaps       fern   dry        no own area
-
-    Too uncertain to use (error over 25%)
-      gauge  would measure  error
-      old    untreated      40.0%
-
-    Treatments still mixed: none
-
-    Treated ground that no gauge measures: none
-
-    Gauges
-      gauge  status    own area  error   reading for its own area
-      alder  existing  20        5.0%    alder
-      fern   existing  4         5.0%    fern
-      big    existing  90        5.0%    big
-      old    existing  100       40.0%   old
-      road   existing  20        40.0%   road
-      dry    existing  0         (none)  dry
-      cedar  existing  24        5.0%    cedar
-
-    Patches
-      patch  area  treatment  gauge
-      p1     20    burn       alder
-      p2     4     gaps       fern
-      p3     90    untreated  big
-      p4     100   untreated  old
-      p5     19.9  untreated  road
-      p6     0.1   burn       road
-      p7     24    untreated  cedar
-
-    """
-  named = "--reference dry --reference road --reference old --reference big"
-  with_tool(() => {
-    expect run_on(stream, land, budget: 0, options: "--gauge-error 5 {named}")
-      == CommandResult { stdout: expected }
-  })
-}
-
-test "a treated reference isn't a control, and isn't marked where it isolates" with scenarios {
-  with_tool(() => {
-    expect run_command("r.csv p.csv --budget 0 --reference east").stdout
-      .contains("east (area 10)  90.0%  spring (area 11)\n")
   })
 }
 

@@ -7,6 +7,7 @@ import ./network { Patch, Stream }
 import ./patches_file
 import ./reaches_file
 import ./samples
+import ./tables
 
 // A random forest, the reaches that its plan gauges, and the report on that plan.
 data Printed { forest: Forest, criteria: Criteria, gauged: List<Bool>, text: Text }
@@ -30,14 +31,7 @@ fn print_plan_for(
 }
 
 // The cells of a section, without its headings.
-fn Printed.rows(self, title: Str) -> Table {
-  part = @text.split_text("\n\n").first_where(each_part => each_part.starts_with(title))
-    else panic("the report has every section")
-  if part.trim() == "{title}: none" { return [] }
-  part.lines()[2..].map(line => {
-    line.split_text("  ").filter(cell => not cell.is_blank()).map(cell => "{cell.trim()}")
-  })
-}
+fn Printed.rows(self, title: Str) -> Table { tables.rows(@text, title) }
 
 fn Printed.names(self, treatments: Set<Int>) -> Set<Text> {
   Set.of(treatments.map(at => @forest.treatments[at]))
