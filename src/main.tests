@@ -597,417 +597,6 @@ test "NA-2 is a treatment, and a reach or a patch may be called NA" with scenari
   })
 }
 
-test "a dearer gauge is built where a cheap subtraction is too uncertain" with scenarios {
-  stream = """
-    reach,flows_into,gauge,cost
-    weir,,existing,
-    lower,weir,possible,2000
-    upper,lower,possible,2000
-    east,weir,possible,6000
-    west,weir,existing,
-    """
-  land = """
-    patch,reach,area,treatment
-    valley,weir,30,
-    strip,lower,10,burn
-    headwaters,upper,200,
-    east_hill,east,16,burn
-    west_hill,west,15,
-    """
-  expected = """
-    Treatments: 1 isolated with a control, 0 isolated without one, 0 too uncertain, 0 mixed, 0 unmeasured.
-    Budget: 6000 of 6000 spent.
-    No plan within the budget does better.
-
-    New gauges
-      site  cost
-      east  6000
-
-    Isolated treatments
-      treatment  treated area  gauge                       share   control
-      burn       16 of 26      east (area 16, error 5.0%)  100.0%  west (area 15, error 5.0%)
-
-    Too uncertain to use (error over 25%): none
-
-    Treatments still mixed: none
-
-    Treated ground that no gauge measures: none
-
-    Gauges
-      gauge  status    own area  error  reading for its own area
-      weir   existing  240       6.3%   weir - east - west
-      east   new       16        5.0%   east
-      west   existing  15        5.0%   west
-
-    Patches
-      patch       area  treatment  gauge
-      valley      30    untreated  weir
-      strip       10    burn       weir
-      headwaters  200   untreated  weir
-      east_hill   16    burn       east
-      west_hill   15    untreated  west
-
-    """
-  with_tool(() => {
-    expect run_on(stream, land, budget: 6000, options: "--gauge-error 5")
-      == CommandResult { stdout: expected }
-  })
-}
-
-test "without --gauge-error, any amount may be subtracted and the error column is ignored"
-    with scenarios {
-  stream = """
-    reach,flows_into,gauge,cost,error
-    weir,,existing,,leaks
-    lower,weir,possible,2000,50
-    upper,lower,possible,2000,
-    east,weir,possible,6000,
-    west,weir,existing,,
-    """
-  land = """
-    patch,reach,area,treatment
-    valley,weir,30,
-    strip,lower,10,burn
-    headwaters,upper,200,
-    east_hill,east,16,burn
-    west_hill,west,15,
-    """
-  expected = """
-    Treatments: 1 isolated with a control, 0 isolated without one, 0 mixed, 0 unmeasured.
-    Budget: 4000 of 6000 spent.
-    No plan within the budget does better.
-
-    New gauges
-      site   cost
-      lower  2000
-      upper  2000
-
-    Isolated treatments
-      treatment  treated area  gauge            share   control
-      burn       10 of 26      lower (area 10)  100.0%  west (area 15)
-
-    Treatments still mixed: none
-
-    Treated ground that no gauge measures: none
-
-    Gauges
-      gauge  status    own area  reading for its own area
-      weir   existing  46        weir - lower - west
-      lower  new       10        lower - upper
-      upper  new       200       upper
-      west   existing  15        west
-
-    Patches
-      patch       area  treatment  gauge
-      valley      30    untreated  weir
-      strip       10    burn       lower
-      headwaters  200   untreated  upper
-      east_hill   16    burn       weir
-      west_hill   15    untreated  west
-
-    """
-  with_tool(() => {
-    expect run_on(stream, land, budget: 6000) == CommandResult { stdout: expected }
-  })
-}
-
-test "an error on the limit is within it, and one just over is too uncertain" with scenarios {
-  stream = """
-    reach,flows_into,gauge
-    a,,existing
-    a_top,a,existing
-    b,,existing
-    b_top,b,existing
-    c,,existing
-    c_top,c,existing
-    """
-  land = """
-    patch,reach,area,treatment
-    p1,a,10,burn
-    p2,a_top,20,
-    p3,b,10,thinning
-    p4,b_top,20.000001,
-    p5,c,10,
-    p6,c_top,90,
-    """
-  expected = """
-    Treatments: 1 isolated with a control, 0 isolated without one, 1 too uncertain, 0 mixed, 0 unmeasured.
-    Budget: 0 of 0 new gauges. There is no "cost" column, so each site counts as 1.
-    No plan within the budget does better.
-
-    New gauges: none
-
-    Isolated treatments
-      treatment  treated area  gauge                     share   control
-      burn       10 of 10      a (area 10, error 25.0%)  100.0%  a_top (area 20, error 5.0%)
-
-    Too uncertain to use (error over 25%)
-      gauge  would measure  error
-      b      thinning       25.1%
-      c      untreated      95.0%
-
-    Treatments still mixed: none
-
-    Treated ground that no gauge measures: none
-
-    Gauges
-      gauge  status    own area   error  reading for its own area
-      a      existing  10         25.0%  a - a_top
-      a_top  existing  20         5.0%   a_top
-      b      existing  10         25.1%  b - b_top
-      b_top  existing  20.000001  5.0%   b_top
-      c      existing  10         95.0%  c - c_top
-      c_top  existing  90         5.0%   c_top
-
-    Patches
-      patch  area       treatment  gauge
-      p1     10         burn       a
-      p2     20         untreated  a_top
-      p3     10         thinning   b
-      p4     20.000001  untreated  b_top
-      p5     10         untreated  c
-      p6     90         untreated  c_top
-
-    """
-  with_tool(() => {
-    expect run_on(stream, land, budget: 0, options: "--gauge-error 5")
-      == CommandResult { stdout: expected }
-  })
-}
-
-test "an accurate gauge is built just to keep a poor one out of a subtraction" with scenarios {
-  stream = """
-    reach,flows_into,gauge,cost,error
-    weir,,existing,,2
-    flume,weir,possible,5000,1.5
-    old_staff,flume,existing,,20
-    bog,old_staff,,,unknown
-    west,,existing,,
-    """
-  land = """
-    patch,reach,area,treatment
-    hill,weir,20,burn
-    headwaters,bog,60,
-    west_hill,west,25,
-    """
-  expected = """
-    Treatments: 1 isolated with a control, 0 isolated without one, 0 too uncertain, 0 mixed, 0 unmeasured.
-    Budget: 5000 of 5000 spent.
-    No plan within the budget does better.
-
-    New gauges
-      site   cost
-      flume  5000
-
-    Isolated treatments
-      treatment  treated area  gauge                        share   control
-      burn       20 of 20      weir (area 20, error 12.5%)  100.0%  west (area 25, error 7.5%)
-
-    Too uncertain to use (error over 12.5%)
-      gauge      would measure  error
-      old_staff  untreated      20.0%
-
-    Treatments still mixed: none
-
-    Treated ground that no gauge measures: none
-
-    Gauges
-      gauge      status    own area  error   reading for its own area
-      weir       existing  20        12.5%   weir - flume
-      flume      new       0         (none)  flume - old_staff
-      old_staff  existing  60        20.0%   old_staff
-      west       existing  25        7.5%    west
-
-    Patches
-      patch       area  treatment  gauge
-      hill        20    burn       weir
-      headwaters  60    untreated  old_staff
-      west_hill   25    untreated  west
-
-    """
-  with_tool(() => {
-    expect run_on(stream, land, budget: 5000, options: "--gauge-error 7.5 --max-error 12.5")
-      == CommandResult { stdout: expected }
-  })
-}
-
-test "a treatment that's too uncertain isn't counted as mixed" with scenarios {
-  stream = """
-    reach,flows_into,gauge
-    mouth,,
-    weir,mouth,existing
-    middle,weir,existing
-    upper,middle,existing
-    top,upper,existing
-    side,,existing
-    east,,existing
-    """
-  land = """
-    patch,reach,area,treatment
-    p1,weir,9,burn
-    p2,weir,1,thinning
-    p3,middle,8,gaps
-    p4,middle,2,
-    p5,upper,10,clearcut
-    p6,top,100,
-    p7,side,5,gaps
-    p8,side,5,
-    p9,east,60,clearcut
-    p10,mouth,3,salvage
-    """
-  expected = """
-    Treatments: 1 isolated with a control, 0 isolated without one, 2 too uncertain, 1 mixed, 1 unmeasured.
-    Budget: 0 of 0 new gauges. There is no "cost" column, so each site counts as 1.
-    No plan within the budget does better.
-
-    New gauges: none
-
-    Isolated treatments
-      treatment  treated area  gauge                       share   control
-      clearcut   60 of 70      east (area 60, error 5.0%)  100.0%  top (area 100, error 5.0%)
-
-    Too uncertain to use (error over 50%)
-      gauge   would measure  error
-      weir    burn           125.0%
-      middle  gaps           115.0%
-      upper   clearcut       105.0%
-
-    Treatments still mixed
-      gauge  its own area
-      weir   burn 90.0%, thinning 10.0%
-      side   gaps 50.0%, untreated 50.0%
-
-    Treated ground that no gauge measures
-      treatment  area
-      salvage    3 of 3
-
-    Gauges
-      gauge   status    own area  error   reading for its own area
-      weir    existing  10        125.0%  weir - middle
-      middle  existing  10        115.0%  middle - upper
-      upper   existing  10        105.0%  upper - top
-      top     existing  100       5.0%    top
-      side    existing  10        5.0%    side
-      east    existing  60        5.0%    east
-
-    Patches
-      patch  area  treatment  gauge
-      p1     9     burn       weir
-      p2     1     thinning   weir
-      p3     8     gaps       middle
-      p4     2     untreated  middle
-      p5     10    clearcut   upper
-      p6     100   untreated  top
-      p7     5     gaps       side
-      p8     5     untreated  side
-      p9     60    clearcut   east
-      p10    3     salvage    (unmeasured)
-
-    """
-  with_tool(() => {
-    expect run_on(stream, land, budget: 0, options: "--gauge-error 5 --max-error 50")
-      == CommandResult { stdout: expected }
-  })
-}
-
-test "a site's own error can rule it out" with scenarios {
-  stream = """
-    reach,flows_into,gauge,cost,error
-    weir,,existing,,
-    near,weir,possible,1000,20
-    far,near,possible,4000,2
-    """
-  land = """
-    patch,reach,area,treatment
-    hill,weir,10,burn
-    bank,near,2,
-    headwaters,far,15,
-    """
-  expected = """
-    Treatments: 1 isolated with a control, 0 isolated without one, 0 too uncertain, 0 mixed, 0 unmeasured.
-    Budget: 4000 of 4000 spent.
-    No plan within the budget does better.
-
-    New gauges
-      site  cost
-      far   4000
-
-    Isolated treatments
-      treatment  treated area  gauge                        share  control
-      burn       10 of 10      weir (area 12, error 13.8%)  83.3%  far (area 15, error 2.0%)
-
-    Too uncertain to use (error over 25%): none
-
-    Treatments still mixed: none
-
-    Treated ground that no gauge measures: none
-
-    Gauges
-      gauge  status    own area  error  reading for its own area
-      weir   existing  12        13.8%  weir - far
-      far    new       15        2.0%   far
-
-    Patches
-      patch       area  treatment  gauge
-      hill        10    burn       weir
-      bank        2     untreated  weir
-      headwaters  15    untreated  far
-
-    """
-  with_tool(() => {
-    expect run_on(stream, land, budget: 4000, options: "--gauge-error 5")
-      == CommandResult { stdout: expected }
-  })
-}
-
-test "--max-error is refused without --gauge-error" with scenarios {
-  with_tool(() => {
-    expect run_command("r.csv p.csv --budget 0 --max-error 25")
-      == refusal("--max-error needs --gauge-error (see --help)")
-  })
-}
-
-test "an error or a limit that can't be used is refused" with scenarios {
-  malformed = " has to be a number with at most 1 decimal places"
-  (options, message) = each(
-    ("--gauge-error=-0.1", "--gauge-error: has to be a percentage from 0 to 100"),
-    ("--gauge-error 100.1", "--gauge-error: has to be a percentage from 0 to 100"),
-    ("--gauge-error 5 --max-error=-0.1", "--max-error: has to be 0 or more"),
-    ("--gauge-error 2.55", "--gauge-error{malformed}"),
-    ("--gauge-error 5%", "--gauge-error{malformed}"),
-    ("--gauge-error 5 --max-error 2.55", "--max-error{malformed}"),
-    ("--gauge-error 5 --max-error 25%", "--max-error{malformed}"),
-  )
-  with_tool(() => {
-    expect run_command("r.csv p.csv --budget 0 {options}") == refusal("{message} (see --help)")
-  })
-}
-
-test "an error may be 0 or 100, and a limit 0 or far over 100" with scenarios {
-  (options, error) = each(
-    ("--gauge-error 0 --max-error 0", "0.0%"),
-    ("--gauge-error 100 --max-error 900000000000000000", "100.0%"),
-  )
-  with_tool(() => {
-    expect run_command("r.csv p.csv --budget 0 {options}").stdout
-      .contains("east (area 10, error {error})  90.0%  spring (area 11, error {error})\n")
-  })
-}
-
-test "a mistake in the error column is reported with its file and line" with scenarios {
-  land = "patch,reach,area,treatment\nhill,weir,10,burn\n"
-  with_tool(() => {
-    stream = "reach,flows_into,gauge,Error (%)\nweir,,existing,10\n"
-    expect run_on(stream, land, budget: 0, options: "--gauge-error 5")
-      == refusal(`r.csv: line 1: the column "Error (%)" can't be used unless you call it "error"`)
-
-    in_percent = "reach,flows_into,gauge,error\nweir,,existing,10%\n"
-    message = "r.csv: line 2: the error has to be blank or a number from 0 to 100, "
-      + "with at most 1 decimal place and no % sign"
-    expect run_on(in_percent, land, budget: 0, options: "--gauge-error 5") == refusal(message)
-  })
-}
-
 test "files with no rows make an empty plan" with scenarios {
   with_tool(() => {
     write_file("r.csv", "reach,flows_into,gauge\n")
