@@ -1,5 +1,4 @@
 // Runs the real main on a simulated machine. The tests in end_to_end/ use these helpers too.
-import random
 import server/scenarios { CommandResult, run_command, start_command, write_file }
 
 const reaches = """
@@ -22,7 +21,10 @@ const patches = """
   grove,spring,11,
   """
 
-// Runs `scene` with the files above as r.csv and p.csv.
+pub const example_reaches: Str = embed "../example/reaches.csv"
+pub const example_patches: Str = embed "../example/patches.csv"
+
+// Runs `scene` with `reaches` and `patches` as r.csv and p.csv.
 pub fn with_tool(scene: fn()) {
   scenarios.run(main, autostart: false, files: [("r.csv", reaches), ("p.csv", patches)], scene)
 }
@@ -253,14 +255,6 @@ test "nor can the longer dash that a word processor puts in its place" with scen
   })
 }
 
-test "a no-break space after the heading doesn't hide the costs" with scenarios {
-  with_tool(() => {
-    write_file("r.csv", "reach,flows_into,gauge,cost\u{a0}\nwest,,possible,500\n")
-    write_file("p.csv", "patch,reach,area,treatment\nslope,west,12,burn\n")
-    expect run_command("r.csv p.csv --budget 499").stdout.contains("New gauges: none\n")
-  })
-}
-
 test "untreated ground stays so, whatever can't be seen in its cell" with scenarios {
   cell = each("\u{a0}", "control\u{a0}", "\u{200b}none")
   with_tool(() => {
@@ -275,177 +269,6 @@ test "names that look the same are one treatment" with scenarios {
   with_tool(() => {
     write_file("p.csv", "patch,reach,area,treatment\na,east,1,éclaircie forte\nb,east,1,{twin}\n")
     expect run_command("r.csv p.csv --budget 0").stdout.contains("éclaircie forte  2 of 2")
-  })
-}
-
-test "costs under another heading are refused" with scenarios {
-  with_tool(() => {
-    stream = example_reaches.utf8_lossy().replace("cost", "Cost (USD)")
-    expect run_on(stream, example_patches.utf8_lossy(), budget: 10000)
-      == refusal(`r.csv: line 1: the column "Cost (USD)" can't be used unless you call it "cost"`)
-  })
-}
-
-const priced_patches = "patch,reach,area,treatment\np1,alder,20,burn\np2,cedar,22,\np3,weir,100,\n"
-const thousands = "has three digits after its point: write it with no mark between thousands"
-
-// The best plan builds both alder and cedar, if it can.
-fn run_with_prices(alder: Str, cedar: Str, budget: Str) -> CommandResult {
-  sites = "alder,weir,possible,{alder}\ncedar,weir,possible,{cedar}\n"
-  write_file("r.csv", "reach,flows_into,gauge,cost\nweir,,existing,\n{sites}")
-  write_file("p.csv", priced_patches)
-  run_command("r.csv p.csv --budget {budget}")
-}
-
-test "a cost with a point between its thousands is refused" with scenarios {
-  with_tool(() => {
-    expect run_with_prices("9.000", "4.500", budget: "10000")
-      == refusal("r.csv: line 3: the cost {thousands}")
-  })
-}
-
-test "so is such a budget" with scenarios {
-  with_tool(() => {
-    expect run_with_prices("9000", "4500", budget: "20.000")
-      == refusal("--budget {thousands} (see --help)")
-  })
-}
-
-// Gives the amount as alder's cost, or else as the budget. The other is as easy to meet as can be.
-fn run_with_amount(written: Str, is_cost: Bool) -> CommandResult {
-  if is_cost {
-    return run_with_prices("\"{written}\"", "0", budget: "1000000000000")
-  }
-
-  run_with_prices("0", "0", budget: written)
-}
-
-fn is_read_as(ended: CommandResult, amount: Int) -> Bool {
-  ended.exit_code == 0 and ended.stdout.lines()[1].words().has("{amount}")
-}
-
-// Each has from 1 to 9 digits.
-fn random_amount(seed: Int) -> Int {
-  var rng = random.new(seed)
-  rng.between(1, 999) * 10.pow(rng.below(7))
-}
-
-test "however its thousands are marked, an amount is read in full or refused" (seed: Int)
-    with scenarios {
-  set_time_limit(120s)
-  amount = random_amount(seed)
-  written = amount.with_commas().replace(",", each(".", ",", "\u{2019}", "\u{202f}"))
-  is_cost = each(true, false)
-  with_tool(() => {
-    for (sign, cents) in [("", ""), ("+", ""), ("", ".00")] {
-      ended = run_with_amount("{sign}{written}{cents}", is_cost)
-      expect is_read_as(ended, amount) or (amount >= 1000 and ended.exit_code == 2)
-    }
-  })
-}
-
-test "an amount is refused for its zeros just when there are three after its point" (seed: Int)
-    with scenarios {
-  set_time_limit(120s)
-  amount = random_amount(seed)
-  (is_cost, exponent) = (each(true, false), each("", "e0"))
-  with_tool(() => {
-    for zeros in 0..7 {
-      ended = run_with_amount("{amount}.{"0".repeat(zeros)}{exponent}", is_cost)
-      if zeros == 3 {
-        expect ended.exit_code == 2 and ended.stderr.contains(thousands)
-      } else {
-        expect is_read_as(ended, amount)
-      }
-    }
-  })
-}
-
-test "with no cost column, the report says that it counts gauges" with scenarios {
-  stream = """
-    reach,flows_into,gauge,price
-    weir,,existing,
-    alder,weir,possible,4000
-    """
-  land = """
-    patch,reach,area,treatment
-    hill,alder,10,burn
-    valley,weir,12,
-    """
-  expected = """
-    Treatments: 1 isolated with a control, 0 isolated without one, 0 mixed, 0 unmeasured.
-    Budget: 1 of 3000 new gauges. There is no "cost" column, so each site counts as 1.
-    No plan within the budget does better.
-
-    New gauges
-      site   cost
-      alder  1
-
-    Isolated treatments
-      treatment  treated area  gauge            share   control
-      burn       10 of 10      alder (area 10)  100.0%  weir (area 12)
-
-    Treatments still mixed: none
-
-    Treated ground that no gauge measures: none
-
-    Gauges
-      gauge  status    own area  reading for its own area
-      weir   existing  12        weir - alder
-      alder  new       10        alder
-
-    Patches
-      patch   area  treatment  gauge
-      hill    10    burn       alder
-      valley  12    untreated  weir
-
-    """
-  with_tool(() => {
-    expect run_on(stream, land, budget: 3000) == CommandResult { stdout: expected }
-  })
-}
-
-test "notes on costs are ignored beside a cost column, whose costs may all be 1" with scenarios {
-  stream = """
-    reach,flows_into,gauge,cost notes,Cost
-    weir,,existing,,
-    alder,weir,possible,in thousands,1
-    """
-  land = """
-    patch,reach,area,treatment
-    hill,alder,10,burn
-    valley,weir,12,
-    """
-  expected = """
-    Treatments: 1 isolated with a control, 0 isolated without one, 0 mixed, 0 unmeasured.
-    Budget: 1 of 3 spent.
-    No plan within the budget does better.
-
-    New gauges
-      site   cost
-      alder  1
-
-    Isolated treatments
-      treatment  treated area  gauge            share   control
-      burn       10 of 10      alder (area 10)  100.0%  weir (area 12)
-
-    Treatments still mixed: none
-
-    Treated ground that no gauge measures: none
-
-    Gauges
-      gauge  status    own area  reading for its own area
-      weir   existing  12        weir - alder
-      alder  new       10        alder
-
-    Patches
-      patch   area  treatment  gauge
-      hill    10    burn       alder
-      valley  12    untreated  weir
-
-    """
-  with_tool(() => {
-    expect run_on(stream, land, budget: 3) == CommandResult { stdout: expected }
   })
 }
 
@@ -605,13 +428,6 @@ test "files with no rows make an empty plan" with scenarios {
   })
 }
 
-test "the budget has to be given, and can't be negative" with scenarios {
-  with_tool(() => {
-    ended = run_command(each("r.csv p.csv", "r.csv p.csv --budget=-1"))
-    expect ended.exit_code == 2 and ended.stderr.contains("--budget")
-  })
-}
-
 test "the share and the area ratio can be set" with scenarios {
   with_tool(() => {
     expect run_command("r.csv p.csv --budget 0 --share 91").stdout
@@ -674,8 +490,6 @@ test "a reader that goes away ends the tool with 141" with scenarios {
   })
 }
 
-const example_reaches: [u8] = embed "../example/reaches.csv"
-const example_patches: [u8] = embed "../example/patches.csv"
 const readme: [u8] = embed "../README.md"
 
 test "the example prints what the README shows" with scenarios {
@@ -690,8 +504,8 @@ test "the example prints what the README shows" with scenarios {
 }
 
 test "with poorer gauges, the example does without north_fork, as the README says" with scenarios {
-  stream = example_reaches.utf8_lossy()
-  land = example_patches.utf8_lossy()
+  stream = example_reaches
+  land = example_patches
   with_tool(() => {
     expect run_on(stream, land, budget: 21000, options: "--gauge-error 7.5 --max-error 33.9").stdout
       .contains("north_fork (area 25, error 33.9%)")
