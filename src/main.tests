@@ -10,7 +10,7 @@ const reaches = """
   spring,west,existing
   """
 
-const patches = """
+pub const patches = """
   patch,reach,area,treatment
   flat,mouth,3,salvage
   bench,weir,6,thin
@@ -252,171 +252,6 @@ test "nor can the longer dash that a word processor puts in its place" with scen
     write_file("r.csv", "reach,flows_into,gauge\nweir,,existing\neast – upper,weir,existing\n")
     write_file("p.csv", "patch,reach,area,treatment\n")
     expect run_command("r.csv p.csv --budget 0").stdout.contains("weir - \"east – upper\"\n")
-  })
-}
-
-test "untreated ground stays so, whatever can't be seen in its cell" with scenarios {
-  cell = each("\u{a0}", "control\u{a0}", "\u{200b}none")
-  with_tool(() => {
-    expected = run_command("r.csv p.csv --budget 0")
-    write_file("p.csv", patches.replace("spring,11,", "spring,11,{cell}"))
-    expect run_command("r.csv p.csv --budget 0") == expected
-  })
-}
-
-test "names that look the same are one treatment" with scenarios {
-  twin = each("e\u{301}claircie forte", "éclair\u{ad}cie forte", "éclaircie\u{a0}forte")
-  with_tool(() => {
-    write_file("p.csv", "patch,reach,area,treatment\na,east,1,éclaircie forte\nb,east,1,{twin}\n")
-    expect run_command("r.csv p.csv --budget 0").stdout.contains("éclaircie forte  2 of 2")
-  })
-}
-
-test "a mark for a missing value is refused as a treatment" with scenarios {
-  (cell, mark) = each(("NA", "NA"), (`" <Null> "`, "<Null>"))
-  stream = "reach,flows_into,gauge\nweir,,existing\nalder,weir,possible\n"
-  land = "patch,reach,area,treatment\nhill,alder,10,burn\nvalley,weir,10,{cell}\n"
-  message = "p.csv: line 3: \"{mark}\" marks a missing value: "
-    + "leave the cell blank for untreated ground, or give the treatment another name"
-  with_tool(() => { expect run_on(stream, land, budget: 1) == refusal(message) })
-}
-
-fn refusal_of_control(line: Int, cell: Str) -> CommandResult {
-  advice = "leave the cell blank for untreated ground, or give the treatment another name"
-  refusal("p.csv: line {line}: \"{cell}\" looks like untreated ground: {advice}")
-}
-
-test "a numbered control is refused as a treatment" with scenarios {
-  stream = """
-    reach,flows_into,gauge
-    a,,existing
-    b,,existing
-    c,,existing
-    d,,existing
-    """
-  land = """
-    patch,reach,area,treatment
-    p1,a,20,burn_1
-    p2,b,20,burn_2
-    p3,c,20,control_1
-    p4,d,20,control_2
-    """
-  with_tool(() => {
-    expect run_on(stream, land, budget: 0) == refusal_of_control(4, "control_1")
-  })
-}
-
-test "so is a patch that's marked as the reference" with scenarios {
-  stream = "reach,flows_into,gauge\nweir,,existing\nalder,weir,existing\neast,,existing\n"
-  land = "patch,reach,area,treatment\np1,weir,21,\np2,alder,20,burn\np3,east,26,Reference\n"
-  with_tool(() => {
-    expect run_on(stream, land, budget: 0, options: "--reference east")
-      == refusal_of_control(4, "Reference")
-  })
-}
-
-test "names and numbers that only resemble the refused ones are read as they're written"
-    with scenarios {
-  stream = """
-    reach,flows_into,gauge,cost
-    weir,,existing,1.000
-    alder,weir,possible,9000.00
-    cedar,weir,possible,4500.0000
-    fern,weir,existing,
-    """
-  land = """
-    patch,reach,area,treatment
-    p1,alder,20.500,control burn
-    p2,cedar,22,Control
-    p3,fern,18,weed_control_1
-    p4,weir,90,untreated
-    p5,weir,10,control_a
-    """
-  expected = """
-    Treatments: 2 isolated with a control, 0 isolated without one, 1 mixed, 0 unmeasured.
-    Budget: 13500 of 13500.5 spent.
-    No plan within the budget does better.
-
-    New gauges
-      site   cost
-      alder  9000
-      cedar  4500
-
-    Isolated treatments
-      treatment       treated area  gauge              share   control
-      control burn    20.5 of 20.5  alder (area 20.5)  100.0%  cedar (area 22)
-      weed_control_1  18 of 18      fern (area 18)     100.0%  cedar (area 22)
-
-    Treatments still mixed
-      gauge  its own area
-      weir   control_a 10.0%, untreated 90.0%
-
-    Treated ground that no gauge measures: none
-
-    Gauges
-      gauge  status    own area  reading for its own area
-      weir   existing  100       weir - alder - cedar - fern
-      alder  new       20.5      alder
-      cedar  new       22        cedar
-      fern   existing  18        fern
-
-    Patches
-      patch  area  treatment       gauge
-      p1     20.5  control burn    alder
-      p2     22    untreated       cedar
-      p3     18    weed_control_1  fern
-      p4     90    untreated       weir
-      p5     10    control_a       weir
-
-    """
-  with_tool(() => {
-    write_file("r.csv", stream)
-    write_file("p.csv", land)
-    expect run_command("r.csv p.csv --budget 13500.50") == CommandResult { stdout: expected }
-  })
-}
-
-test "NA-2 is a treatment, and a reach or a patch may be called NA" with scenarios {
-  stream = """
-    reach,flows_into,gauge
-    weir,,existing
-    NA,weir,possible
-    """
-  land = """
-    patch,reach,area,treatment
-    NA,NA,10,NA-2
-    valley,weir,10,
-    """
-  expected = """
-    Treatments: 1 isolated with a control, 0 isolated without one, 0 mixed, 0 unmeasured.
-    Budget: 1 of 1 new gauges. There is no "cost" column, so each site counts as 1.
-    No plan within the budget does better.
-
-    New gauges
-      site  cost
-      NA    1
-
-    Isolated treatments
-      treatment  treated area  gauge         share   control
-      NA-2       10 of 10      NA (area 10)  100.0%  weir (area 10)
-
-    Treatments still mixed: none
-
-    Treated ground that no gauge measures: none
-
-    Gauges
-      gauge  status    own area  reading for its own area
-      weir   existing  10        weir - NA
-      NA     new       10        NA
-
-    Patches
-      patch   area  treatment  gauge
-      NA      10    NA-2       NA
-      valley  10    untreated  weir
-
-    """
-  with_tool(() => {
-    expect run_on(stream, land, budget: 1) == CommandResult { stdout: expected }
   })
 }
 
