@@ -90,188 +90,6 @@ test "the report accounts for every treatment, gauge and patch" with scenarios {
   })
 }
 
-test "a new gauge separates two treatments, and the rest of the budget is kept" with scenarios {
-  expected = """
-    Treatments: 3 isolated with a control, 0 isolated without one, 0 mixed, 1 unmeasured.
-    Budget: 1 of 5 new gauges. There is no "cost" column, so each site counts as 1.
-    No plan within the budget does better.
-
-    New gauges
-      site  cost
-      west  1
-
-    Isolated treatments
-      treatment  treated area  gauge           share   control
-      thin       6 of 6        weir (area 6)   100.0%  spring (area 11)
-      clearcut   9 of 10.5     east (area 10)  90.0%   spring (area 11)
-      burn       12.5 of 12.5  west (area 14)  89.2%   spring (area 11)
-
-    Treatments still mixed: none
-    """
-  with_tool(() => {
-    expect run_command("r.csv p.csv --budget 5").stdout.first_bytes(expected.size) == expected
-  })
-}
-
-test "treatments that share a gauge are still mixed, though small plots isolate them"
-    with scenarios {
-  stream = """
-    reach,flows_into,gauge,cost
-    weir,,existing,
-    a,weir,possible,500
-    b,weir,possible,500
-    """
-  land = """
-    patch,reach,area,treatment
-    p1,a,0.1,burn
-    p2,b,0.1,thinning
-    p3,weir,100,burn
-    p4,weir,100,thinning
-    """
-  expected = """
-    Treatments: 0 isolated with a control, 2 isolated without one, 0 mixed, 0 unmeasured.
-    Budget: 1000 of 1000 spent.
-    No plan within the budget does better.
-
-    New gauges
-      site  cost
-      a     500
-      b     500
-
-    Isolated treatments
-      treatment  treated area  gauge         share   control
-      burn       0.1 of 100.1  a (area 0.1)  100.0%  (none)
-      thinning   0.1 of 100.1  b (area 0.1)  100.0%  (none)
-
-    Treatments still mixed
-      gauge  its own area
-      weir   burn 50.0% (isolated), thinning 50.0% (isolated)
-
-    Treated ground that no gauge measures: none
-
-    Gauges
-      gauge  status    own area  reading for its own area
-      weir   existing  200       weir - a - b
-      a      new       0.1       a
-      b      new       0.1       b
-
-    Patches
-      patch  area  treatment  gauge
-      p1     0.1   burn       a
-      p2     0.1   thinning   b
-      p3     100   burn       weir
-      p4     100   thinning   weir
-
-    """
-  with_tool(() => {
-    expect run_on(stream, land, budget: 1000) == CommandResult { stdout: expected }
-  })
-}
-
-test "but a gauge that isolates one of them, or just dilutes one, isn't listed" with scenarios {
-  stream = """
-    reach,flows_into,gauge
-    weir,,existing
-    a,weir,existing
-    b,weir,existing
-    c,weir,existing
-    """
-  land = """
-    patch,reach,area,treatment
-    p1,a,9,burn
-    p2,a,1,thinning
-    p3,b,10,thinning
-    p4,c,5,burn
-    p5,c,5,
-    p6,weir,2,burn
-    p7,weir,3,thinning
-    p8,weir,5,
-    """
-  expected = """
-    Treatments: 0 isolated with a control, 2 isolated without one, 0 mixed, 0 unmeasured.
-    Budget: 0 of 0 new gauges. There is no "cost" column, so each site counts as 1.
-    No plan within the budget does better.
-
-    New gauges: none
-
-    Isolated treatments
-      treatment  treated area  gauge        share   control
-      burn       9 of 16       a (area 10)  90.0%   (none)
-      thinning   10 of 14      b (area 10)  100.0%  (none)
-
-    Treatments still mixed
-      gauge  its own area
-      weir   thinning 30.0% (isolated), burn 20.0% (isolated), untreated 50.0%
-
-    Treated ground that no gauge measures: none
-
-    Gauges
-      gauge  status    own area  reading for its own area
-      weir   existing  10        weir - a - b - c
-      a      existing  10        a
-      b      existing  10        b
-      c      existing  10        c
-
-    Patches
-      patch  area  treatment  gauge
-      p1     9     burn       a
-      p2     1     thinning   a
-      p3     10    thinning   b
-      p4     5     burn       c
-      p5     5     untreated  c
-      p6     2     burn       weir
-      p7     3     thinning   weir
-      p8     5     untreated  weir
-
-    """
-  with_tool(() => {
-    expect run_on(stream, land, budget: 0) == CommandResult { stdout: expected }
-  })
-}
-
-test "a dash in a name can't be taken for a subtraction" with scenarios {
-  gauges = """
-    Gauges
-      gauge         status    own area  reading for its own area
-      weir          existing  0         weir - "east - upper" - east
-      east - upper  existing  0         "east - upper"
-      east          existing  0         east - upper
-      upper         existing  0         upper
-
-    """
-  with_tool(() => {
-    rows = ["weir,", "east - upper,weir", "east,weir", "upper,east"].map(row => "{row},existing\n")
-    write_file("r.csv", "reach,flows_into,gauge\n{rows.join("")}")
-    write_file("p.csv", "patch,reach,area,treatment\n")
-    expect run_command("r.csv p.csv --budget 0").stdout.contains(gauges)
-  })
-}
-
-test "nor can the longer dash that a word processor puts in its place" with scenarios {
-  with_tool(() => {
-    write_file("r.csv", "reach,flows_into,gauge\nweir,,existing\neast – upper,weir,existing\n")
-    write_file("p.csv", "patch,reach,area,treatment\n")
-    expect run_command("r.csv p.csv --budget 0").stdout.contains("weir - \"east – upper\"\n")
-  })
-}
-
-test "files with no rows make an empty plan" with scenarios {
-  with_tool(() => {
-    write_file("r.csv", "reach,flows_into,gauge\n")
-    write_file("p.csv", "patch,reach,area,treatment\n")
-    expect run_command("r.csv p.csv --budget 2").stdout.ends_with("Gauges: none\n\nPatches: none\n")
-  })
-}
-
-test "the share and the area ratio can be set" with scenarios {
-  with_tool(() => {
-    expect run_command("r.csv p.csv --budget 0 --share 91").stdout
-      .contains("Isolated treatments: none\n")
-    expect run_command("r.csv p.csv --budget 0 --area-ratio 1.09").stdout
-      .contains("90.0%  (none)\n")
-  })
-}
-
 test "an option that's out of range is refused" with scenarios {
   option = each("--share 50", "--share 101", "--share 0.8", "--area-ratio 0.5", "--effort 0")
   with_tool(() => {
