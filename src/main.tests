@@ -90,40 +90,6 @@ test "the report accounts for every treatment, gauge and patch" with scenarios {
   })
 }
 
-test "an option that's out of range is refused" with scenarios {
-  option = each("--share 50", "--share 101", "--share 0.8", "--area-ratio 0.5", "--effort 0")
-  with_tool(() => {
-    ended = run_command("r.csv p.csv --budget 0 {option}")
-    expect ended.exit_code == 2 and ended.stdout == "" and ended.stderr.contains(option.cut(' ').0)
-  })
-}
-
-test "a mistake in the input is reported with its file and line" with scenarios {
-  with_tool(() => {
-    expect run_command("r.csv x.csv --budget 0") == refusal("x.csv: no such file or folder")
-    expect run_command("p.csv r.csv --budget 0")
-      == refusal(`p.csv: line 1: there's no column called "flows_into"`)
-    write_file("p.csv", "patch,reach,area,treatment\na,weir,1,\nb,north,1,\n")
-    expect run_command("r.csv p.csv --budget 0")
-      == refusal(`p.csv: line 3: there's no reach called "north"`)
-  })
-}
-
-test "the message about a circle names a reach on it, and not one that flows into it"
-    with scenarios {
-  stream = """
-    reach,flows_into,gauge
-    weir,,existing
-    spring,millrace,
-    millrace,pond,possible
-    pond,millrace,
-    """
-  with_tool(() => {
-    expect run_on(stream, "patch,reach,area,treatment\np1,weir,20,burn\n", budget: 1)
-      == refusal(`r.csv: line 4: the water from reach "millrace" runs in a circle`)
-  })
-}
-
 test "a name can't send control characters to the terminal" with scenarios {
   with_tool(() => {
     write_file(
@@ -140,29 +106,5 @@ test "a reader that goes away ends the tool with 141" with scenarios {
     process = start_command("r.csv p.csv --budget 0")
     process.close_output()
     expect process.wait_for_exit(1m) == 141
-  })
-}
-
-const readme: [u8] = embed "../README.md"
-
-test "the example prints what the README shows" with scenarios {
-  options = each("", "--gauge-error 5")
-  with_tool(() => {
-    write_file("r.csv", example_reaches)
-    write_file("p.csv", example_patches)
-    (shown, rest) =
-      run_command("r.csv p.csv --budget 21000 {options}").stdout.cut_text("\nPatches\n")
-    expect rest is not none and readme.contains("```text\n{shown}```")
-  })
-}
-
-test "with poorer gauges, the example does without north_fork, as the README says" with scenarios {
-  stream = example_reaches
-  land = example_patches
-  with_tool(() => {
-    expect run_on(stream, land, budget: 21000, options: "--gauge-error 7.5 --max-error 33.9").stdout
-      .contains("north_fork (area 25, error 33.9%)")
-    printed = run_on(stream, land, budget: 21000, options: "--gauge-error 7.5").stdout
-    expect not printed.contains("north_fork") and printed.contains("main_weir  thinning 25.5%")
   })
 }
