@@ -136,3 +136,21 @@ test "an amount is refused for its zeros just when there are three after its poi
     }
   })
 }
+
+test "a possible site with a blank cost is refused" with scenarios {
+  stream = """
+    reach,flows_into,gauge,cost
+    weir,,existing,
+    alder,weir,possible,
+    """
+  land = """
+    patch,reach,area,treatment
+    p1,weir,20,
+    p2,alder,20,burn
+    """
+  with_tool(() => {
+    expect run_on(stream, land, budget: 5000) == refusal(
+      "r.csv: line 3: a possible site needs a cost of 0 or more, with at most 2 decimal places"
+    )
+  })
+}

@@ -103,3 +103,132 @@ test "the longer dash of a word processor can't be taken for a subtraction" with
     expect run_command("r.csv p.csv --budget 0").stdout.contains("weir - \"east – upper\"\n")
   })
 }
+
+test "a share or a ratio that's just met is enough, and one that's just missed isn't"
+    with scenarios {
+  stream = """
+    reach,flows_into,gauge,cost
+    alder,,existing,
+    birch,,existing,
+    cedar,,existing,
+    fern,,existing,
+    """
+  land = """
+    patch,reach,area,treatment
+    p1,alder,18,burn
+    p2,alder,2,
+    p3,birch,17.999,thinning
+    p4,birch,2.001,
+    p5,cedar,30,
+    p6,fern,19.999,gaps
+    """
+  with_tool(() => {
+    ended = run_on(stream, land, budget: 0, options: "--share 90 --area-ratio 1.5")
+    expect column(ended.stdout, "Isolated treatments", "control") == ["cedar (area 30)", "(none)"]
+    expect rows(ended.stdout, "Treatments still mixed")
+      == [["birch", "thinning 89.9%, untreated 10.0%"]]
+    expect ended == whole_report("on_the_thresholds")
+  })
+}
+
+test "one treatment with a control is built in preference to three without" with scenarios {
+  stream = """
+    reach,flows_into,gauge,cost
+    weir,,,
+    alder,weir,possible,1000
+    birch,weir,possible,1500
+    fern,weir,possible,1500
+    cedar,weir,possible,3000
+    """
+  land = """
+    patch,reach,area,treatment
+    p1,alder,20,burn
+    p2,birch,21,thinning
+    p3,fern,22,gaps
+    p4,cedar,24,none
+    """
+  with_tool(() => {
+    ended = run_on(stream, land, budget: 4000)
+    expect column(ended.stdout, "New gauges", "site") == ["alder", "cedar"]
+    expect ended == whole_report("control_first")
+  })
+}
+
+test "at the same cost, fewer gauges are built, and a free one that adds nothing isn't"
+    with scenarios {
+  stream = """
+    reach,flows_into,gauge,cost
+    weir,,existing,
+    fork,weir,possible,3000
+    left,fork,possible,1500
+    right,fork,possible,1500
+    spare,weir,possible,0
+    west,,existing,
+    """
+  land = """
+    patch,reach,area,treatment
+    p1,weir,20,burn
+    p2,left,15,
+    p3,right,15,
+    p4,spare,1,
+    p5,west,25,
+    """
+  with_tool(() => {
+    ended = run_on(stream, land, budget: 9000)
+    expect column(ended.stdout, "New gauges", "site") == ["fork"]
+    expect ended == whole_report("fewest_gauges")
+  })
+}
+
+test "a trace of a treatment spoils a control, and is printed as under a tenth of a percent"
+    with scenarios {
+  stream = """
+    reach,flows_into,gauge
+    mouth,,
+    stem,mouth,possible
+    north,stem,possible
+    south,stem,possible
+    seep,stem,possible
+    """
+  land = """
+    patch,reach,area,treatment
+    p1,mouth,5,clearcut
+    p2,stem,40,clearcut
+    p3,north,35,
+    p4,south,90,
+    p5,south,0.05,road
+    p6,seep,2,
+    """
+  with_tool(() => {
+    ended = run_on(stream, land, budget: 3, options: "--effort 1")
+    expect rows(ended.stdout, "Treatments still mixed")
+      == [["south", "road <0.1%, untreated 99.9%"]]
+    expect ended == whole_report("trace")
+  })
+}
+
+test "a spreadsheet's untidy files are read, and awkward names are quoted in a subtraction"
+    with scenarios {
+  stream = [
+    `Gauge,Notes,Reach,Flows_Into`,
+    `Existing,"steep, wet",east - upper,weir`,
+    `,,,`,
+    `existing,,weir,`,
+    `existing,,"6"" flume",weir`,
+    `existing,,W-3,weir`,
+  ].join("\r\n") + "\r\n"
+  land = [
+    `Treatment,Area,Reach,Patch`,
+    `burn,12.5,weir,a`,
+    `Untreated,14,east - upper,b`,
+    "",
+    `Burn,9,"6"" flume",c`,
+    `,30, W-3 ,d`,
+  ].join("\r\n") + "\r\n"
+  with_tool(() => {
+    ended = run_on(stream, land, budget: 0)
+    expect column(ended.stdout, "Isolated treatments", "treatment") == ["burn", "Burn"]
+    expect ended.stdout.contains(`weir - "east - upper" - "6"" flume" - W-3`)
+    expect ended == whole_report("untidy_files")
+  })
+}

@@ -36,3 +36,37 @@ test "the message about a circle names a reach on it, and not one that flows int
       == refusal(`r.csv: line 4: the water from reach "millrace" runs in a circle`)
   })
 }
+
+test "a reach that's listed twice is refused" with scenarios {
+  stream = """
+    reach,flows_into,gauge,cost
+    weir,,existing,
+    alder,weir,possible,4000
+    alder,weir,possible,4500
+    """
+  land = """
+    patch,reach,area,treatment
+    p1,alder,20,burn
+    """
+  with_tool(() => {
+    expect run_on(stream, land, budget: 5000)
+      == refusal(`r.csv: line 4: reach "alder" is already on line 3`)
+  })
+}
+
+test "a patch is refused if its reach is spelled in another case" with scenarios {
+  stream = """
+    reach,flows_into,gauge,cost
+    weir,,existing,
+    alder,weir,possible,4000
+    """
+  land = """
+    patch,reach,area,treatment
+    p1,weir,20,
+    p2,Alder,20,burn
+    """
+  with_tool(() => {
+    expect run_on(stream, land, budget: 5000)
+      == refusal(`p.csv: line 3: there's no reach called "Alder"`)
+  })
+}
