@@ -1,8 +1,7 @@
 import ./exhaustive
+import ./fixtures { usual, usual_with }
 import ./model
 import ./stations
-
-const usual = Criteria { share: 80, area_ratio: 2 }
 
 fn annealed(edit scorer: Scorer, budget: Cost, work: Int) -> Candidate {
   gauges = scorer.existing_gauges()
@@ -15,7 +14,7 @@ test "every change keeps the existing gauges and the budget" (seed: Int, cents: 
   all = stations.list(model.random_forest(seed, 20, 4))
   budget = Amount.units(Int(cents))
   existing = Scorer.new(all, 4, usual).existing_gauges()
-  criteria = Criteria { ..usual, tolerance: model.tolerance_if(each(false, true), seed) }
+  criteria = usual_with(model.tolerance_if(each(false, true), seed))
   var mover = Mover.new(all, budget, criteria, 1_000_000) else return
   var gauges = copy existing
   for _ in 0..100 {
@@ -31,7 +30,7 @@ test "on its own, it finds the best set among 30 reaches" {
   has_error = each(false, true)
   for seed in 0..20 {
     all = stations.list(model.random_forest(seed, 30, 8))
-    criteria = Criteria { ..usual, tolerance: model.tolerance_if(has_error, seed) }
+    criteria = usual_with(model.tolerance_if(has_error, seed))
     var scorer = Scorer.new(all, 8, criteria), best = annealed(edit scorer, 5, 1_000_000)
     found = best.score.rank()
     expect exhaustive.search(edit scorer, 5, 100_000_000, edit best)

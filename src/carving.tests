@@ -1,5 +1,4 @@
-import ./patches_file
-import ./reaches_file
+import ./fixtures
 
 // The stations are numbered main 0, a 1, b 2, spring 3 and c 4. The treatments are burn 0 and
 // thin 1.
@@ -11,7 +10,6 @@ fn carved(
   work_limit: Int = 1000,
 ) -> List<Size>? {
   reaches = """
-    reach,flows_into,gauge
     main,,possible
     a,main,possible
     b,main,possible
@@ -19,14 +17,13 @@ fn carved(
     c,main,possible
     """
   patches = """
-    patch,reach,area,treatment
     1,main,10,burn
     2,a,30,
     3,b,15,
     4,spring,5,thin
     5,c,1,
     """
-  all = stations.list(patches_file.parse(patches, reaches_file.parse(reaches)))
+  all = stations.list(fixtures.forest(reaches, patches))
   var work = 0
   carve(all, gauges, gauge, goal, budget, work_limit, edit work)
 }

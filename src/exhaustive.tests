@@ -1,10 +1,9 @@
 import ./annealing
 import ./criteria { Criteria, Ratio }
+import ./fixtures { usual, with_any_share }
 import ./joined
 import ./model
 import ./network { Forest, Stream }
-import ./patches_file
-import ./reaches_file
 import ./stations
 
 fn existing_only(edit scorer: Scorer) -> Candidate {
@@ -25,8 +24,7 @@ test "the bound never hides the best set" {
   set_time_limit(120s)
   has_error = each(false, true)
   for seed in 0..1500 {
-    tolerance = model.tolerance_if(has_error, seed)
-    criteria = Criteria { share: [51, 80, 100][seed % 3], area_ratio: 2, tolerance }
+    criteria = with_any_share(seed, model.tolerance_if(has_error, seed))
     expect_the_best(seed, Amount.units(100 * (seed % 7)), criteria)
   }
 }
@@ -38,7 +36,7 @@ test "nor does it with any budget and criteria" (seed: Int, budget: Cost, criter
 
 test "a search that runs out of work says so" {
   all = stations.list(model.random_forest(1, 40, 8))
-  var scorer = Scorer.new(all, 8, Criteria { share: 80, area_ratio: 2 })
+  var scorer = Scorer.new(all, 8, usual)
   var best = existing_only(edit scorer)
   expect not search(edit scorer, 6, 100, edit best)
 }
@@ -48,8 +46,7 @@ test "among 40 sites, it finds the set that's known to be best" {
   set_time_limit(120s)
   (treatments_each, dollars) = each((4, 2), (4, 3), (2, 4), (1, 5))
   seed = each(0..6)
-  tolerance = model.tolerance_if(each(false, true), seed)
-  criteria = Criteria { share: [51, 80, 100][seed % 3], area_ratio: 2, tolerance }
+  criteria = with_any_share(seed, model.tolerance_if(each(false, true), seed))
   budget = Amount.units(100 * dollars)
   known = joined.solved(seed, treatments_each, budget, criteria)
   all = stations.list(known.forest)
@@ -65,8 +62,7 @@ test "among 40 sites, it finds the set that's known to be best" {
 test "among about 40 sites, it finds what trying every set of up to three does" {
   set_time_limit(120s)
   seed = each(0..12)
-  tolerance = model.tolerance_if(each(false, true), seed)
-  criteria = Criteria { share: [51, 80, 100][seed % 3], area_ratio: 2, tolerance }
+  criteria = with_any_share(seed, model.tolerance_if(each(false, true), seed))
   drawn = model.random_forest(seed, 54, 10, [2, 6, 54, 54][seed % 4])
   var reaches = drawn.stream.reaches
   for edit reach in reaches {
@@ -102,7 +98,7 @@ test "among up to 90 sites, the bound never cuts off the way to a good set" {
   has_error = each(false, true)
   for seed in 0..600 {
     tolerance = model.tolerance_if(has_error, seed)
-    criteria = Criteria { share: [51, 80, 100][seed % 3], area_ratio: ratios[seed % 4], tolerance }
+    criteria = Criteria { ..with_any_share(seed, tolerance), area_ratio: ratios[seed % 4] }
     treatments = 1 + seed % 29
     forest = model.random_forest(seed, 20 + seed % 101, treatments, [1, 2, 4, 12, 120][seed % 5])
     all = stations.list(forest)
@@ -118,7 +114,7 @@ test "among up to 90 sites, the bound never cuts off the way to a good set" {
 }
 
 test "nor where each new gauge isolates two treatments, by parting them" {
-  var reaches = "reach,flows_into,gauge\n", patches = "patch,reach,area,treatment\n"
+  var reaches = "", patches = ""
   for at in 0..40 {
     reaches.add("low{at},,existing\nhigh{at},low{at},possible\n")
     patches.add("a{at},low{at},1,burn{at}\nb{at},high{at},1,thin{at}\n")
@@ -128,8 +124,8 @@ test "nor where each new gauge isolates two treatments, by parting them" {
   reaches.add("spring,,existing\n")
   patches.add("grove,spring,1,\n")
 
-  all = stations.list(patches_file.parse(patches, reaches_file.parse(reaches)))
-  var scorer = Scorer.new(all, 80, Criteria { share: 80, area_ratio: 2 })
+  all = stations.list(fixtures.forest(reaches, patches))
+  var scorer = Scorer.new(all, 80, usual)
   gauges = List<Size>.filled_by(all.size, at => at)
   everywhere = Candidate { gauges, score: scorer.score(gauges) }
   expect everywhere.score.rank() == (80, 80, -40, -40)

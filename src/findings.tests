@@ -1,6 +1,5 @@
 import ./criteria { Tolerance }
-import ./patches_file
-import ./reaches_file
+import ./fixtures { five_percent, usual_with }
 
 // Three tributaries, a, b and c, join at the mouth, and all four have a gauge.
 fn isolations(
@@ -8,10 +7,8 @@ fn isolations(
   tolerance: Tolerance? = none,
   references: [Size] = [],
 ) -> List<Isolation?> {
-  stream = reaches_file.parse("reach,flows_into,gauge\nmouth,,\na,mouth,\nb,mouth,\nc,mouth,\n")
-  forest = patches_file.parse("patch,reach,area,treatment\n{patches}", stream)
-  criteria = Criteria { share: 80, area_ratio: 2, tolerance }
-  assess(forest, [true; 4], criteria, Set.of(references)).isolations
+  forest = fixtures.forest("mouth,,\na,mouth,\nb,mouth,\nc,mouth,\n", patches)
+  assess(forest, [true; 4], usual_with(tolerance), Set.of(references)).isolations
 }
 
 test "a treatment is isolated at the required share, and not just under it" {
@@ -37,8 +34,6 @@ test "two treatments can share a control" {
   expect isolations("1,a,10,burn\n2,b,12,thin\n3,c,11,").map(found => found?.control)
     == [none, 3, 3, none]
 }
-
-const five_percent = Tolerance { gauge_error: 5, max_error: 25 }
 
 test "a treatment is isolated at the limit on error, and not just over it" {
   expect isolations("1,mouth,10,burn\n2,a,20,", five_percent)[0]

@@ -1,12 +1,10 @@
 import random
+import ./fixtures
 import ./model
 import ./reaches_file
 import ./samples
 
-fn read_rows(rows: Str) -> Forest {
-  stream = reaches_file.parse("reach,flows_into,gauge\nhigh,low,\nlow,,\n")
-  parse("patch,reach,area,treatment\n{rows}", stream)
-}
+fn read_rows(rows: Str) -> Forest { fixtures.forest("high,low,\nlow,,\n", rows) }
 
 fn refusal(rows: Str) -> Text {
   _ = read_rows(rows) catch e { return "{e.line}: {e.message}" }

@@ -1,9 +1,7 @@
-import ./reaches_file
+import ./fixtures
 
 fn sample() -> Stream {
-  reaches_file.parse(
-    "reach,flows_into,gauge,cost\na,,existing,\nb,a,possible,2.5\nc,b,,\nd,c,possible,4\n"
-  )
+  fixtures.stream("a,,existing,\nb,a,possible,2.5\nc,b,,\nd,c,possible,4\n", extra: "cost")
 }
 
 test "an existing gauge stays, even with no budget" {

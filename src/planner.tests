@@ -1,9 +1,8 @@
 import ./criteria { Tolerance }
+import ./fixtures { five_percent, usual, usual_with, with_any_share }
 import ./joined
 import ./model
 import ./network { Amount }
-import ./patches_file
-import ./reaches_file
 
 test "a plan is as good as the best that the model can find" (
   seed: Int,
@@ -24,8 +23,7 @@ test "among 40 sites, a plan is only called the best if it is, wherever the sear
   has_error = each(false, true)
   var finished = 0, fell_short = 0
   for seed in 0..120 {
-    tolerance = model.tolerance_if(has_error, seed)
-    criteria = Criteria { share: [51, 80, 100][seed % 3], area_ratio: 2, tolerance }
+    criteria = with_any_share(seed, model.tolerance_if(has_error, seed))
     budget = Amount.units(100 * (seed % 11))
     known = joined.solved(seed, 1 + seed % 4, budget, criteria)
     chosen = plan(known.forest, budget, criteria, 10.pow(2 + seed % 5))
@@ -43,25 +41,24 @@ test "among 40 sites, a plan is only called the best if it is, wherever the sear
 }
 
 test "a treatment on the main stem gets all of the gauges that it needs, among 300 sites" {
-  var reaches = "reach,flows_into,gauge\nmain,,existing\n"
-  var patches = "patch,reach,area,treatment\nhill,main,100,burn\n"
+  var reaches = "main,,existing\n"
+  var patches = "hill,main,100,burn\n"
   for at in 0..300 {
     reaches.add("r{at},main,possible\n")
     patches.add("p{at},r{at},{if at % 30 == 0 { "60" } else { "0.01" }},\n")
   }
 
-  forest = patches_file.parse(patches, reaches_file.parse(reaches))
-  criteria = Criteria { share: 80, area_ratio: 2 }
-  chosen = plan(forest, 10, criteria, 2_000_000)
-  expect model.rank(forest, chosen.placement.gauged, criteria) == (1, 1, -10, -10)
+  forest = fixtures.forest(reaches, patches)
+  chosen = plan(forest, 10, usual, 2_000_000)
+  expect model.rank(forest, chosen.placement.gauged, usual) == (1, 1, -10, -10)
 }
 
 // On each of the ten large tributaries, an accurate site is next to a poor site or a poor gauge.
 test "and if gauges err, it gets all ten of the accurate ones" {
   set_time_limit(120s)
   (low, high) = each(("possible,30", "possible,1"), ("possible,1", "existing,30"))
-  var reaches = "reach,flows_into,gauge,error\nmain,,existing,1\nspring,,existing,\n"
-  var patches = "patch,reach,area,treatment\nhill,main,100,burn\ngrove,spring,100,\n"
+  var reaches = "main,,existing,1\nspring,,existing,\n"
+  var patches = "hill,main,100,burn\ngrove,spring,100,\n"
   for at in 0..300 {
     reaches.add("r{at},main,{if at % 30 == 0 { low } else { "possible," }}\n")
     patches.add("p{at},r{at},0.01,\n")
@@ -70,9 +67,8 @@ test "and if gauges err, it gets all ten of the accurate ones" {
     patches.add("head{at},top{at},60,\n")
   }
 
-  forest = patches_file.parse(patches, reaches_file.parse(reaches, reads_errors: true))
-  tolerance = Tolerance { gauge_error: 5, max_error: 25 }
-  criteria = Criteria { share: 80, area_ratio: 2, tolerance }
+  forest = fixtures.forest(reaches, patches, extra: "error")
+  criteria = usual_with(five_percent)
   chosen = plan(forest, 10, criteria, 2_000_000)
   expect model.rank(forest, chosen.placement.gauged, criteria) == (1, 1, -10, -10)
 }
@@ -80,8 +76,7 @@ test "and if gauges err, it gets all ten of the accurate ones" {
 test "every new gauge is needed, even if the search is cut short" (seed: Int, work: u16) {
   set_time_limit(120s)
   forest = model.random_forest(seed, 40, 8)
-  tolerance = model.tolerance_if(each(false, true), seed)
-  criteria = Criteria { share: 80, area_ratio: 2, tolerance }
+  criteria = usual_with(model.tolerance_if(each(false, true), seed))
   gauged = plan(forest, 30, criteria, Int(work) % 5000).placement.gauged
   with_all = model.rank(forest, gauged, criteria)
   for at, reach in forest.stream.reaches {
@@ -95,8 +90,8 @@ test "every new gauge is needed, even if the search is cut short" (seed: Int, wo
 // The burn at the outlet is only isolated if nearly every side stream is gauged. Half of those have
 // a trace of it, which draws the search to it. `gauged` other treatments have a gauge each.
 fn outlet_that_needs_every_site(sites: Int, gauged: Int) -> Forest {
-  var reaches = "reach,flows_into,gauge\nmain,,existing\n"
-  var patches = "patch,reach,area,treatment\nhill,main,10,burn\n"
+  var reaches = "main,,existing\n"
+  var patches = "hill,main,10,burn\n"
   for at in 0..sites {
     reaches.add("r{at},main,possible\n")
     patches.add("p{at},r{at},10,\n")
@@ -108,7 +103,7 @@ fn outlet_that_needs_every_site(sites: Int, gauged: Int) -> Forest {
     patches.add("plot{at},g{at},10,t{at}\n")
   }
 
-  patches_file.parse(patches, reaches_file.parse(reaches))
+  fixtures.forest(reaches, patches)
 }
 
 test "however many gauges the budget allows, dropping the idle ones is in proportion to the effort" {
@@ -116,7 +111,7 @@ test "however many gauges the budget allows, dropping the idle ones is in propor
   forest = outlet_that_needs_every_site(sites: each(100, 500, 600, 700), gauged: each(0, 200))
   work_limit = each(20_000, 500_000)
   all = stations.list(forest)
-  var scorer = Scorer.new(all, forest.treatments.size, Criteria { share: 80, area_ratio: 2 })
+  var scorer = Scorer.new(all, forest.treatments.size, usual)
   gauges = scorer.existing_gauges()
   var best = Candidate { gauges, score: scorer.score(gauges) }
   annealing.search(edit scorer, 1000, work_limit, edit best)
@@ -126,12 +121,11 @@ test "however many gauges the budget allows, dropping the idle ones is in propor
 }
 
 test "the search can weigh the largest areas against the largest limit" {
-  reaches =
-    "reach,flows_into,gauge,error\nlow,,possible,100\nmid,low,possible,0\ntop,mid,existing,100\n"
-  patches = "patch,reach,area,treatment\na,low,0.000001,burn\nb,mid,1,\nc,top,9223372036853,\n"
-  forest = patches_file.parse(patches, reaches_file.parse(reaches, reads_errors: true))
+  reaches = "low,,possible,100\nmid,low,possible,0\ntop,mid,existing,100\n"
+  patches = "a,low,0.000001,burn\nb,mid,1,\nc,top,9223372036853,\n"
+  forest = fixtures.forest(reaches, patches, extra: "error")
   tolerance = Tolerance { gauge_error: 100, max_error: 922_337_203_685_477_580.7 }
-  chosen = plan(forest, 2, Criteria { share: 80, area_ratio: 2, tolerance }, 100_000)
+  chosen = plan(forest, 2, usual_with(tolerance), 100_000)
 
   // Even this limit is less than the burn's error, which is about 10 to the 21st percent.
   expect chosen.is_best and chosen.placement.gauged == [false, false, true]

@@ -1,9 +1,10 @@
 import random
+import ./fixtures
 import ./model
 import ./samples
 
 fn refusal(rows: Str) -> Text {
-  _ = parse("reach,flows_into,gauge,cost\n{rows}") catch e { return "{e.line}: {e.message}" }
+  _ = fixtures.stream(rows, extra: "cost") catch e { return "{e.line}: {e.message}" }
   "accepted"
 }
 
@@ -94,8 +95,7 @@ test "names are matched exactly" {
 }
 
 fn errors_in(rows: Str) -> List<GaugeError?> {
-  parse("reach,flows_into,gauge,error\n{rows}", reads_errors: true).reaches
-    .map(reach => reach.error)
+  fixtures.stream(rows, extra: "error").reaches.map(reach => reach.error)
 }
 
 test "a gauge or a site may have its own error, and any other reach's cell is ignored" {

@@ -1,11 +1,9 @@
 import random
-import ./reaches_file
+import ./fixtures
 import ./samples
 
 fn stream() -> Stream {
-  reaches_file.parse(
-    "reach,flows_into,gauge\nweir,,existing\nrivière été,weir,existing\nsite,weir,possible\nbog,weir,\n"
-  )
+  fixtures.stream("weir,,existing\nrivière été,weir,existing\nsite,weir,possible\nbog,weir,\n")
 }
 
 test "the order of the names doesn't matter, and nor does giving one twice" {

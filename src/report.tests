@@ -2,6 +2,7 @@
 import csv
 import random
 import ./criteria { Tolerance }
+import ./fixtures { usual, with_any_share }
 import ./model
 import ./network { Patch, Stream }
 import ./patches_file
@@ -23,7 +24,7 @@ fn print_plan_for(
   tolerance: Tolerance? = none,
   references: Set<Size> = Set(),
 ) -> Printed {
-  criteria = Criteria { share: [80, 51, 100][seed.floor_mod(3)], area_ratio: 2, tolerance }
+  criteria = with_any_share(seed, tolerance)
   budget = Amount.units(100 * (Int(dollars) % 6))
   plan = planner.plan(forest, budget, criteria, 2000, references)
   text = describe(forest, budget, criteria, plan)
@@ -132,7 +133,7 @@ fn names_in(printed: Str) -> List<Text> {
 }
 
 test "a subtraction reads back as its own gauges, whatever they're called" (seed: Int) {
-  var rng = random.new(seed), reaches = "reach,flows_into,gauge\n", outlet = ""
+  var rng = random.new(seed), reaches = "", outlet = ""
   for at in 0..4 {
     dash = dashes[rng.below(dashes.size)]
     pieces: List<Text> = ["east", "\u{a0}", "\"", dash, " {dash}", "{dash} ", " {dash} "]
@@ -142,8 +143,8 @@ test "a subtraction reads back as its own gauges, whatever they're called" (seed
     if at == 0 { outlet = parts.join("") }
   }
 
-  forest = patches_file.parse("patch,reach,area,treatment\n", reaches_file.parse(reaches))
-  found = findings.assess(forest, [true; 4], Criteria { share: 80, area_ratio: 2 })
+  forest = fixtures.forest(reaches, patches: "")
+  found = findings.assess(forest, [true; 4], usual)
   expect names_in(subtraction(forest, found, 0)) == forest.stream.reaches.map(reach => reach.name)
 }
 
@@ -278,9 +279,8 @@ test "a gauge is listed if it has several treatments and isolates none, or one t
 
 test "a search that's cut short isn't called the best" {
   forest = model.random_forest(1, 40, 8)
-  criteria = Criteria { share: 80, area_ratio: 2 }
-  plan = planner.plan(forest, 6, criteria, 100)
-  expect describe(forest, 6, criteria, plan)
+  plan = planner.plan(forest, 6, usual, 100)
+  expect describe(forest, 6, usual, plan)
     .lines()[2]
     .starts_with("This is the best plan found, and a better one may exist.")
 }
@@ -438,11 +438,11 @@ test "references change nothing in a report but what it says of controls" (seed:
   set_time_limit(120s)
   forest = forest_with_extra_gauges(seed)
   tolerance = model.tolerance_if(each(false, true), seed)
-  usual = print_plan_for(forest, seed, dollars, tolerance)
+  plain = print_plan_for(forest, seed, dollars, tolerance)
   named = print_plan_for(forest, seed, dollars, tolerance, random_references(forest, seed))
   title = "Isolated treatments"
-  expect named.rows(title).map(row => copy row[..4]) == usual.rows(title).map(row => copy row[..4])
+  expect named.rows(title).map(row => copy row[..4]) == plain.rows(title).map(row => copy row[..4])
   expect named.text.split_text("\n\n").filter(part => {
     not part.starts_with(title) and not part.starts_with("References passed over")
-  }) == usual.text.split_text("\n\n").filter(part => not part.starts_with(title))
+  }) == plain.text.split_text("\n\n").filter(part => not part.starts_with(title))
 }

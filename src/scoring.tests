@@ -1,9 +1,8 @@
 import random
 import ./criteria { Ratio }
 import ./findings
+import ./fixtures { usual }
 import ./model
-import ./patches_file
-import ./reaches_file
 
 test "the scorer, the findings and the model agree" (
   seed: Int,
@@ -57,10 +56,9 @@ test "the scorer agrees with the model on 80 reaches, with few gauges or many" (
 }
 
 fn score_of(patches: Str) -> Score {
-  stream = reaches_file.parse("reach,flows_into,gauge\na,,existing\nb,,existing\n")
-  forest = patches_file.parse("patch,reach,area,treatment\n{patches}", stream)
+  forest = fixtures.forest("a,,existing\nb,,existing\n", patches)
   all = stations.list(forest)
-  var scorer = Scorer.new(all, forest.treatments.size, Criteria { share: 80, area_ratio: 2 })
+  var scorer = Scorer.new(all, forest.treatments.size, usual)
   scorer.score([0, 1])
 }
 

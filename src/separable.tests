@@ -1,15 +1,12 @@
 import random
 import ./criteria { Tolerance }
+import ./fixtures { five_percent, usual_with }
 import ./model
-import ./patches_file
-import ./reaches_file
 
 // The stations are numbered low 0 and high 1.
 fn first_for(high: Str, patches: Str, tolerance: Tolerance? = none) -> List<Size> {
-  stream = reaches_file.parse("reach,flows_into,gauge\nlow,,possible\nhigh,low,{high}\n")
-  forest = patches_file.parse("patch,reach,area,treatment\n{patches}", stream)
-  criteria = Criteria { share: 80, area_ratio: 2, tolerance }
-  first_stations(stations.list(forest), forest.treatments.size, criteria)
+  forest = fixtures.forest("low,,possible\nhigh,low,{high}\n", patches)
+  first_stations(stations.list(forest), forest.treatments.size, usual_with(tolerance))
 }
 
 test "two treatments on one reach can't be separated" {
@@ -23,9 +20,8 @@ test "a site upstream can be used or not, but an existing gauge always cuts its 
 }
 
 test "a treatment can't be separated if even its largest zone would be over the limit" {
-  tolerance = Tolerance { gauge_error: 5, max_error: 25 }
-  expect first_for("possible", "1,low,8,burn\n2,low,2,\n3,high,20,", tolerance) == [0]
-  expect first_for("possible", "1,low,8,burn\n2,low,2,\n3,high,20.000001,", tolerance) == [2]
+  expect first_for("possible", "1,low,8,burn\n2,low,2,\n3,high,20,", five_percent) == [0]
+  expect first_for("possible", "1,low,8,burn\n2,low,2,\n3,high,20.000001,", five_percent) == [2]
 }
 
 // If it ruled out too much, the search would call a plan the best too soon.

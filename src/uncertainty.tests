@@ -1,19 +1,14 @@
 import random
-import ./criteria { Criteria }
 import ./findings
+import ./fixtures { five_percent, usual_with }
 import ./model
-import ./patches_file
-import ./reaches_file
 
 // The errors of a gauge and of the one above it, in tenths of a percent. Each is off by 5%, unless
 // it has a figure of its own.
 fn errors(patches: Str, low: Str = "", high: Str = "") -> List<i128?> {
-  reaches = "reach,flows_into,gauge,error\nlow,,existing,{low}\nhigh,low,existing,{high}\n"
-  stream = reaches_file.parse(reaches, reads_errors: true)
-  forest = patches_file.parse("patch,reach,area,treatment\n{patches}", stream)
-  tolerance = Tolerance { gauge_error: 5, max_error: 25 }
-  criteria = Criteria { share: 80, area_ratio: 2, tolerance }
-  findings.assess(forest, [true; 2], criteria).zones.map(zone => zone.error)
+  reaches = "low,,existing,{low}\nhigh,low,existing,{high}\n"
+  forest = fixtures.forest(reaches, patches, extra: "error")
+  findings.assess(forest, [true; 2], usual_with(five_percent)).zones.map(zone => zone.error)
 }
 
 test "200 subtracted from 210 can be off by 205%" {
@@ -45,7 +40,7 @@ test "each zone's error is the model's" (seed: Int) {
   gauged = forest.stream.reaches.map(_ => rng.chance(0.5))
   tolerance = model.random_tolerance(seed)
   land = model.own_land(forest, gauged)
-  found = findings.assess(forest, gauged, Criteria { share: 80, area_ratio: 2, tolerance })
+  found = findings.assess(forest, gauged, usual_with(tolerance))
   for zone in found.zones {
     area = model.size_of(land[zone.gauge])
     worst = model.worst_case(forest, gauged, zone.gauge, tolerance)

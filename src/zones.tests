@@ -1,19 +1,15 @@
-import ./patches_file
-import ./reaches_file
+import ./fixtures
 
 // The reaches are numbered mouth 0, fork 1, east 2 and west 3.
 fn sample() -> Forest {
-  stream =
-    reaches_file.parse("reach,flows_into,gauge\nmouth,,\nfork,mouth,\neast,fork,\nwest,fork,\n")
   patches = """
-    patch,reach,area,treatment
     a,mouth,1,
     b,fork,2,burn
     c,east,4,thin
     d,west,8,
     e,west,16,burn
     """
-  patches_file.parse(patches, stream)
+  fixtures.forest("mouth,,\nfork,mouth,\neast,fork,\nwest,fork,\n", patches)
 }
 
 test "land belongs to the first gauge that its water meets, and below the last is unmeasured" {
