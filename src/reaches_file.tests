@@ -132,7 +132,7 @@ test "errors are ignored unless they're asked for, whatever their headings and c
 
 test "each reach keeps its error, whatever the rows' order" (seed: Int, size: u8) {
   stream = model.random_forest(seed, Int(size) % 60, 1).stream
-  parsed = parse(samples.reaches_csv_with_errors(stream, seed), reads_errors: true)
-  expect samples.reach_rows_with_errors(parsed).sorted()
-    == samples.reach_rows_with_errors(stream).sorted()
+  parsed = parse(samples.reaches_csv(stream, seed, has_errors: true), reads_errors: true)
+  expect samples.reach_rows(parsed, has_errors: true).sorted()
+    == samples.reach_rows(stream, has_errors: true).sorted()
 }

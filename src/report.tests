@@ -13,11 +13,22 @@ import ./tables
 // A random forest, the reaches that its plan gauges, and the report on that plan.
 data Printed { forest: Forest, criteria: Criteria, gauged: List<Bool>, text: Text }
 
-fn print_plan(seed: Int, dollars: u8) -> Printed {
-  print_plan_for(model.random_forest(seed, 20, 5), seed, dollars)
+fn usual_forest(seed: Int) -> Forest { model.random_forest(seed, 20, 5) }
+
+// For the tests of errors, since the search seldom builds a gauge that's over the limit, and of
+// references, which have to be existing gauges.
+fn forest_with_extra_gauges(seed: Int) -> Forest {
+  var rng = random.new(seed)
+  drawn = model.random_forest(seed, 20, 5, rng.between(1, 20))
+  var reaches = drawn.stream.reaches
+  for edit reach in reaches {
+    if rng.chance(0.3) { reach.site = :existing }
+  }
+
+  Forest { ..drawn, stream: Stream { reaches, has_costs: true } }
 }
 
-fn print_plan_for(
+fn print_plan(
   take forest: Forest,
   seed: Int,
   dollars: u8,
@@ -44,23 +55,30 @@ fn Printed.is_over_limit(self, gauge: Size) -> Bool {
 
 fn first_cells(rows: Table) -> Set<Text> { Set.of(rows.map(row => row[0])) }
 
-test "every treatment is counted once, and named in the right section" (seed: Int, dollars: u8) {
-  set_time_limit(120s)
-  printed = print_plan(seed, dollars)
-  forest = printed.forest
-  expected = model.treatments(forest, printed.gauged, printed.criteria)
-  mixed = expected.measured.difference(expected.isolated)
-  counts = [
+// Checks the first line's counts, and which treatments are listed as isolated. `doubtful` has those
+// with the required share at a gauge that's over the limit.
+fn expect_counted_once(printed: Printed, doubtful: Set<Int>) {
+  expected = model.treatments(printed.forest, printed.gauged, printed.criteria)
+  uncertain = doubtful.difference(expected.isolated)
+  var counts: List<Text> = [
     "{expected.paired.size} isolated with a control",
     "{expected.isolated.size - expected.paired.size} isolated without one",
-    "{mixed.size} mixed",
-    "{forest.treatments.size - expected.measured.size} unmeasured",
+    "{expected.measured.difference(expected.isolated).difference(uncertain).size} mixed",
+    "{printed.forest.treatments.size - expected.measured.size} unmeasured",
   ]
+  if printed.criteria.tolerance is not none { counts.insert(2, "{uncertain.size} too uncertain") }
   expect printed.text.lines()[0] == "Treatments: {counts.join(", ")}."
 
   isolated = printed.rows("Isolated treatments")
   expect first_cells(isolated) == printed.names(expected.isolated)
   expect first_cells(isolated.filter(row => row[4] != "(none)")) == printed.names(expected.paired)
+}
+
+test "every treatment is counted once, and named in the right section" (seed: Int, dollars: u8) {
+  set_time_limit(120s)
+  printed = print_plan(usual_forest(seed), seed, dollars)
+  forest = printed.forest
+  expect_counted_once(printed, doubtful: Set())
 
   var called_mixed = Set<Text>()
   for row in printed.rows("Treatments still mixed") {
@@ -70,7 +88,8 @@ test "every treatment is counted once, and named in the right section" (seed: In
     }
   }
 
-  expect called_mixed == printed.names(mixed)
+  expected = model.treatments(forest, printed.gauged, printed.criteria)
+  expect called_mixed == printed.names(expected.measured.difference(expected.isolated))
 
   var missed = Set<Int>()
   for patch in forest.patches {
@@ -100,7 +119,7 @@ test "each printed subtraction leaves the water from that gauge's own area" (
   dollars: u8,
 ) {
   set_time_limit(120s)
-  printed = print_plan(seed, dollars)
+  printed = print_plan(usual_forest(seed), seed, dollars)
   forest = printed.forest
   rows = printed.rows("Gauges")
   expect rows.size == printed.gauged.count(is_gauged => is_gauged)
@@ -156,7 +175,7 @@ test "each patch is printed with its gauge, and each gauge with its area and cos
   dollars: u8,
 ) {
   set_time_limit(120s)
-  printed = print_plan(seed, dollars)
+  printed = print_plan(usual_forest(seed), seed, dollars)
   forest = printed.forest
   reaches = forest.stream.reaches
   expect printed.rows("Patches").map(row => "{row[0]} {row[3]}") == forest.patches.map(patch => {
@@ -192,7 +211,7 @@ test "what's called spent is what the gauges really cost, and a count is called 
   real = model.random_forest(seed, Int(size) % 12, 3)
   stream = reaches_file.parse(samples.reaches_csv(real.stream, seed, heading))
   forest = patches_file.parse(samples.patches_csv(real, seed), stream)
-  printed = print_plan_for(forest, seed, dollars)
+  printed = print_plan(forest, seed, dollars)
   prices = printed.rows("New gauges").map(row => {
     :possible(cost) = real.stream.reaches[reach_called(real, row[0])].site
       else panic("a new gauge is at a possible site")
@@ -214,7 +233,7 @@ test "a printed isolation has the share, and its control is untreated and simila
   dollars: u8,
 ) {
   set_time_limit(120s)
-  printed = print_plan(seed, dollars)
+  printed = print_plan(usual_forest(seed), seed, dollars)
   forest = printed.forest
   land = model.own_land(forest, printed.gauged)
   for row in printed.rows("Isolated treatments") {
@@ -251,7 +270,7 @@ test "a gauge is listed if it has several treatments and isolates none, or one t
 
   // With few treatments, those that share a gauge are often all isolated elsewhere.
   forest = model.random_forest(seed, 20, 2 + seed.floor_mod(2))
-  printed = print_plan_for(forest, seed, dollars, model.tolerance_if(each(false, true), seed))
+  printed = print_plan(forest, seed, dollars, model.tolerance_if(each(false, true), seed))
   isolated = model.treatments(forest, printed.gauged, printed.criteria).isolated
   var expected = Table()
   for gauge, own in model.own_land(forest, printed.gauged) {
@@ -285,22 +304,6 @@ test "a search that's cut short isn't called the best" {
     .starts_with("This is the best plan found, and a better one may exist.")
 }
 
-fn forest_with_extra_gauges(seed: Int) -> Forest {
-  var rng = random.new(seed)
-  drawn = model.random_forest(seed, 20, 5, rng.between(1, 20))
-  var reaches = drawn.stream.reaches
-  for edit reach in reaches {
-    if rng.chance(0.3) { reach.site = :existing }
-  }
-
-  Forest { ..drawn, stream: Stream { reaches, has_costs: true } }
-}
-
-// The forest has extra existing gauges, since the search seldom builds one that's over the limit.
-fn print_plan_with_errors(seed: Int, dollars: u8) -> Printed {
-  print_plan_for(forest_with_extra_gauges(seed), seed, dollars, model.random_tolerance(seed))
-}
-
 // What the model says should be printed as a gauge's error.
 fn Printed.error(self, gauge: Size) -> Text {
   tolerance = @criteria.tolerance else panic("these gauges err")
@@ -314,7 +317,7 @@ test "each gauge is printed with its error, and none that's used is over the lim
   dollars: u8,
 ) {
   set_time_limit(120s)
-  printed = print_plan_with_errors(seed, dollars)
+  printed = print_plan(forest_with_extra_gauges(seed), seed, dollars, model.random_tolerance(seed))
   forest = printed.forest
   for row in printed.rows("Gauges") { expect row[3] == printed.error(reach_called(forest, row[0])) }
 
@@ -334,7 +337,7 @@ test "what's too uncertain is listed, and each treatment is still counted once" 
   dollars: u8,
 ) {
   set_time_limit(120s)
-  printed = print_plan_with_errors(seed, dollars)
+  printed = print_plan(forest_with_extra_gauges(seed), seed, dollars, model.random_tolerance(seed))
   forest = printed.forest
   var rows = Table(), doubtful = Set<Int>()
   for gauge, own in model.own_land(forest, printed.gauged) {
@@ -354,21 +357,7 @@ test "what's too uncertain is listed, and each treatment is still counted once" 
 
   limit = model.random_tolerance(seed).max_error.text().trim_suffix(".0")
   expect printed.rows("Too uncertain to use (error over {limit}%)") == rows
-
-  expected = model.treatments(forest, printed.gauged, printed.criteria)
-  uncertain = doubtful.difference(expected.isolated)
-  counts = [
-    "{expected.paired.size} isolated with a control",
-    "{expected.isolated.size - expected.paired.size} isolated without one",
-    "{uncertain.size} too uncertain",
-    "{expected.measured.difference(expected.isolated).difference(uncertain).size} mixed",
-    "{forest.treatments.size - expected.measured.size} unmeasured",
-  ]
-  expect printed.text.lines()[0] == "Treatments: {counts.join(", ")}."
-
-  isolated = printed.rows("Isolated treatments")
-  expect first_cells(isolated) == printed.names(expected.isolated)
-  expect first_cells(isolated.filter(row => row[4] != "(none)")) == printed.names(expected.paired)
+  expect_counted_once(printed, doubtful)
 }
 
 // Any of the existing gauges, whether or not it would do as a control.
@@ -389,7 +378,7 @@ test "each control is the model's, and is shown as a reference just if it was na
   forest = forest_with_extra_gauges(seed)
   references = random_references(forest, seed)
   tolerance = model.tolerance_if(each(false, true), seed)
-  printed = print_plan_for(forest, seed, dollars, tolerance, references)
+  printed = print_plan(forest, seed, dollars, tolerance, references)
   land = model.own_land(forest, printed.gauged)
   for row in printed.rows("Isolated treatments") {
     gauge = reach_called(forest, row[2].cut(' ').0)
@@ -413,7 +402,7 @@ test "a treatment has a reference as its control, or a true reason for every ref
   forest = forest_with_extra_gauges(seed)
   references = random_references(forest, seed)
   tolerance = model.tolerance_if(each(false, true), seed)
-  printed = print_plan_for(forest, seed, dollars, tolerance, references)
+  printed = print_plan(forest, seed, dollars, tolerance, references)
   named = printed.rows("Gauges")
     .map(row => reach_called(forest, row[0]))
     .filter(gauge => references.has(gauge))
@@ -438,8 +427,8 @@ test "references change nothing in a report but what it says of controls" (seed:
   set_time_limit(120s)
   forest = forest_with_extra_gauges(seed)
   tolerance = model.tolerance_if(each(false, true), seed)
-  plain = print_plan_for(forest, seed, dollars, tolerance)
-  named = print_plan_for(forest, seed, dollars, tolerance, random_references(forest, seed))
+  plain = print_plan(forest, seed, dollars, tolerance)
+  named = print_plan(forest, seed, dollars, tolerance, random_references(forest, seed))
   title = "Isolated treatments"
   expect named.rows(title).map(row => copy row[..4]) == plain.rows(title).map(row => copy row[..4])
   expect named.text.split_text("\n\n").filter(part => {

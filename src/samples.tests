@@ -66,8 +66,9 @@ fn untidy_csv(headings: [Text], take rows: List<List<Text>>, seed: Int) -> Text 
   text
 }
 
-// What each reach's row says: its name, the reach that it flows into, its site and its cost.
-pub fn reach_rows(stream: Stream) -> List<List<Text>> {
+// What each reach's row says: its name, the reach that it flows into, its site and its cost, and
+// then its own error if the file `has_errors`.
+pub fn reach_rows(stream: Stream, has_errors: Bool = false) -> List<List<Text>> {
   stream.reaches.map(reach => {
     below: Text = if reach.downstream is some(at) { stream.reaches[at].name } else { "" }
     site: List<Text> = match reach.site {
@@ -76,30 +77,24 @@ pub fn reach_rows(stream: Stream) -> List<List<Text>> {
       :possible(cost) => ["possible", "{cost}"]
     }
 
-    [reach.name, below] + site
+    var cells = [reach.name, below] + site
+    if has_errors {
+      cells.push(if reach.error is some(error) { "{error}" } else { "" })
+    }
+
+    cells
   })
 }
 
-pub fn reaches_csv(stream: Stream, seed: Int, cost_heading: Str = "cost") -> Text {
-  untidy_csv(["reach", "flows_into", "gauge", cost_heading], reach_rows(stream), seed)
-}
-
-// The same, and then its own error.
-pub fn reach_rows_with_errors(stream: Stream) -> List<List<Text>> {
-  var rows = reach_rows(stream)
-  for at, reach in stream.reaches {
-    rows[at].push(if reach.error is some(error) { "{error}" } else { "" })
-  }
-
-  rows
-}
-
-pub fn reaches_csv_with_errors(stream: Stream, seed: Int) -> Text {
-  untidy_csv(
-    ["reach", "flows_into", "gauge", "cost", "error"],
-    reach_rows_with_errors(stream),
-    seed,
-  )
+pub fn reaches_csv(
+  stream: Stream,
+  seed: Int,
+  cost_heading: Str = "cost",
+  has_errors: Bool = false,
+) -> Text {
+  var headings: List<Text> = ["reach", "flows_into", "gauge", cost_heading]
+  if has_errors { headings.push("error") }
+  untidy_csv(headings, reach_rows(stream, has_errors), seed)
 }
 
 // What each patch's row says: its name, its reach, its area and its treatment.
