@@ -4,8 +4,7 @@ import ./model
 import ./stations
 
 fn annealed(edit scorer: Scorer, budget: Cost, work: Int) -> Candidate {
-  gauges = scorer.existing_gauges()
-  var best = Candidate { gauges, score: scorer.score(gauges) }
+  var best = scorer.existing_only()
   search(edit scorer, budget, work, edit best)
   best
 }

@@ -6,15 +6,10 @@ import ./model
 import ./network { Forest, Stream }
 import ./stations
 
-fn existing_only(edit scorer: Scorer) -> Candidate {
-  gauges = scorer.existing_gauges()
-  Candidate { gauges, score: scorer.score(gauges) }
-}
-
 fn expect_the_best(seed: Int, budget: Cost, criteria: Criteria) {
   forest = model.random_forest(seed, 10, 4)
   all = stations.list(forest)
-  var scorer = Scorer.new(all, 4, criteria), best = existing_only(edit scorer)
+  var scorer = Scorer.new(all, 4, criteria), best = scorer.existing_only()
   expect search(edit scorer, budget, 1_000_000, edit best)
   expect best.score.rank() == model.best_rank(forest, budget, criteria)
   expect best.score == scorer.score(best.gauges)
@@ -37,7 +32,7 @@ test "nor does it with any budget and criteria" (seed: Int, budget: Cost, criter
 test "a search that runs out of work says so" {
   all = stations.list(model.random_forest(1, 40, 8))
   var scorer = Scorer.new(all, 8, usual)
-  var best = existing_only(edit scorer)
+  var best = scorer.existing_only()
   expect not search(edit scorer, 6, 100, edit best)
 }
 
@@ -53,7 +48,7 @@ test "among 40 sites, it finds the set that's known to be best" {
   expect all.count(station => station.cost is not none) == 40
 
   var scorer = Scorer.new(all, known.forest.treatments.size, criteria)
-  var best = existing_only(edit scorer)
+  var best = scorer.existing_only()
   expect search(edit scorer, budget, 1_000_000_000, edit best)
   expect best.score.rank() == known.best
 }
@@ -71,7 +66,7 @@ test "among about 40 sites, it finds what trying every set of up to three does" 
 
   forest = Forest { ..drawn, stream: Stream { reaches, has_costs: true } }
   all = stations.list(forest)
-  var scorer = Scorer.new(all, 10, criteria), best = existing_only(edit scorer)
+  var scorer = Scorer.new(all, 10, criteria), best = scorer.existing_only()
   expect search(edit scorer, 3, 1_000_000_000, edit best)
   expect best.score.rank() == model.best_rank(forest, 3, criteria)
 }
@@ -102,7 +97,7 @@ test "among up to 90 sites, the bound never cuts off the way to a good set" {
     treatments = 1 + seed % 29
     forest = model.random_forest(seed, 20 + seed % 101, treatments, [1, 2, 4, 12, 120][seed % 5])
     all = stations.list(forest)
-    var scorer = Scorer.new(all, treatments, criteria), good = existing_only(edit scorer)
+    var scorer = Scorer.new(all, treatments, criteria), good = scorer.existing_only()
     annealing.search(edit scorer, Amount.units(100 * (seed % 31)), 100_000, edit good)
     expect_a_way_to(good, edit scorer)
 

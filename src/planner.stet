@@ -38,8 +38,7 @@ fn propose(forest: Forest, budget: Cost, criteria: Criteria, work_limit: Int) ->
 
   all = stations.list(forest)
   var scorer = Scorer.new(all, forest.treatments.size, criteria)
-  gauges = scorer.existing_gauges()
-  var best = Candidate { gauges, score: scorer.score(gauges) }
+  var best = scorer.existing_only()
 
   // Annealing goes first, since the better the plan to beat, the more the bound rules out.
   annealing_work = min(work_limit / 2, all.size * all.size * 5000)

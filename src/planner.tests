@@ -112,8 +112,7 @@ test "however many gauges the budget allows, dropping the idle ones is in propor
   work_limit = each(20_000, 500_000)
   all = stations.list(forest)
   var scorer = Scorer.new(all, forest.treatments.size, usual)
-  gauges = scorer.existing_gauges()
-  var best = Candidate { gauges, score: scorer.score(gauges) }
+  var best = scorer.existing_only()
   annealing.search(edit scorer, 1000, work_limit, edit best)
   searched = scorer.work
   drop_idle_gauges(edit scorer, edit best)

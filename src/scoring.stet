@@ -52,6 +52,12 @@ pub fn Scorer.existing_gauges(self) -> List<Size> {
   gauges
 }
 
+// The set with no new gauges, which every search starts from.
+pub fn Scorer.existing_only(edit self) -> Candidate {
+  gauges = @existing_gauges()
+  Candidate { gauges, score: @score(gauges) }
+}
+
 // `gauges` has stations in rising order, and includes the existing ones.
 pub fn Scorer.score(edit self, gauges: [Size]) -> Score {
   claim identical(@stations, old @stations)
