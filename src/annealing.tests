@@ -9,7 +9,10 @@ fn annealed(edit scorer: Scorer, budget: Cost, work: Int) -> Candidate {
   best
 }
 
-test "every change keeps the existing gauges and the budget" (seed: Int, cents: u16) {
+test "every change that annealing makes keeps the existing gauges and the budget" (
+  seed: Int,
+  cents: u16,
+) {
   all = stations.list(model.random_forest(seed, 20, 4))
   budget = Amount.units(Int(cents))
   existing = Scorer.new(all, 4, usual).existing_gauges()
@@ -24,7 +27,7 @@ test "every change keeps the existing gauges and the budget" (seed: Int, cents: 
   }
 }
 
-test "on its own, it finds the best set among 30 reaches" {
+test "annealing on its own finds the best set among 30 reaches" {
   set_time_limit(120s)
   has_error = each(false, true)
   for seed in 0..20 {

@@ -30,19 +30,19 @@ fn carved(
 
 const burn = Goal { treatment: 0, share: 80 }
 
-test "it cuts off the large tributaries, and leaves the small one" {
+test "carving cuts off the large tributaries, and leaves the small one" {
   expect carved([], 0, burn, 3) == [0, 1, 2]
   expect carved([], 0, burn, 2) is none
 }
 
-test "it gives up when it has used its work, whatever is left of the budget" {
+test "carving gives up when it has used its work, whatever is left of the budget" {
   expect carved([], 0, burn, 1000, work_limit: 10) == [0, 1, 2]
   expect carved([], 0, burn, 1000, work_limit: 9) is none
 }
 
-test "it makes use of the gauges that are there" { expect carved([1], 0, burn, 2) == [0, 2] }
+test "carving makes use of the gauges that are there" { expect carved([1], 0, burn, 2) == [0, 2] }
 
-test "it makes a control, unless the treated ground can't be cut off" {
+test "carving makes a control, unless the treated ground can't be cut off" {
   untreated = Goal { treatment: none, share: 100 }
   expect carved([], 2, untreated, 9) == [2, 3]
   expect carved([], 0, untreated, 9) is none

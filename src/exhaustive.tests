@@ -24,7 +24,11 @@ test "the bound never hides the best set" {
   }
 }
 
-test "nor does it with any budget and criteria" (seed: Int, budget: Cost, criteria: Criteria) {
+test "with any budget and criteria, the bound never hides the best set" (
+  seed: Int,
+  budget: Cost,
+  criteria: Criteria,
+) {
   set_time_limit(120s)
   expect_the_best(seed, budget, criteria)
 }
@@ -37,7 +41,7 @@ test "a search that runs out of work says so" {
 }
 
 // Annealing hasn't gone first, so it can't make up for a set that this search skips.
-test "among 40 sites, it finds the set that's known to be best" {
+test "among 40 sites, the exhaustive search finds the set that's known to be best" {
   set_time_limit(120s)
   (treatments_each, dollars) = each((4, 2), (4, 3), (2, 4), (1, 5))
   seed = each(0..6)
@@ -54,7 +58,7 @@ test "among 40 sites, it finds the set that's known to be best" {
 }
 
 // Unlike the joined forests', these treatments are scattered and share controls.
-test "among about 40 sites, it finds what trying every set of up to three does" {
+test "among about 40 sites, the search finds what trying every set of up to three does" {
   set_time_limit(120s)
   seed = each(0..12)
   criteria = with_any_share(seed, model.tolerance_if(each(false, true), seed))
@@ -108,7 +112,7 @@ test "among up to 90 sites, the bound never cuts off the way to a good set" {
   }
 }
 
-test "nor where each new gauge isolates two treatments, by parting them" {
+test "the bound leaves the way open to a set whose new gauges each isolate two treatments" {
   var reaches = "", patches = ""
   for at in 0..40 {
     reaches.add("low{at},,existing\nhigh{at},low{at},possible\n")

@@ -69,7 +69,7 @@ test "a reference that's too large, too small, slightly treated or empty is pass
     == Isolation { treatment: 0, control: none }
 }
 
-test "so is a reference that's over the limit on error" {
+test "a reference that's over the limit on error is passed over" {
   patches = "1,mouth,12,\n2,a,10,burn\n3,b,11,\n4,c,19,"
   expect isolations(patches, references: [0])[1]?.control == 0
   expect isolations(patches, five_percent, references: [0])[1]?.control == 2

@@ -54,7 +54,7 @@ test "a treatment on the main stem gets all of the gauges that it needs, among 3
 }
 
 // On each of the ten large tributaries, an accurate site is next to a poor site or a poor gauge.
-test "and if gauges err, it gets all ten of the accurate ones" {
+test "if gauges err, a treatment on the main stem gets all ten of the accurate ones" {
   set_time_limit(120s)
   (low, high) = each(("possible,30", "possible,1"), ("possible,1", "existing,30"))
   var reaches = "main,,existing,1\nspring,,existing,\n"
