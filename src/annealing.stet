@@ -3,6 +3,7 @@
 import random
 import ./carving { Goal }
 import ./criteria { Criteria }
+import ./effort { Meter }
 import ./network { Amount, Cost }
 import ./scoring { Candidate, Score, Scorer }
 import ./stations { Station, price }
@@ -28,24 +29,24 @@ pub fn search(edit scorer: Scorer, budget: Cost, work_limit: Int, edit best: Can
     invariant price(scorer.stations, best.gauges) <= budget.units
 
     var current = copy best, gauges = List<Size>()
-    start = scorer.work + mover.work
-    while scorer.work + mover.work - start < round_work {
+    start = scorer.meter.steps
+    while scorer.meter.since(start) < round_work {
       // Every set that's visited is affordable, so whichever becomes `best` is too.
       invariant price(scorer.stations, current.gauges) <= budget.units
 
       gauges.clear()
       gauges.extend(current.gauges)
-      mover.change(edit gauges)
-      work_before = scorer.work
+      mover.change(edit gauges, edit scorer.meter)
+      work_before = scorer.meter.steps
       score = scorer.score(gauges)
 
       // The winner is scored again without each new gauge, to drop the idle ones. One change can
       // add thousands, so leave alone a set for which that would dwarf the search.
-      pruning_work = score.new_gauges * (scorer.work - work_before)
+      pruning_work = score.new_gauges * scorer.meter.since(work_before)
       if pruning_work > max_pruning_ratio * work_limit { continue }
       if score.beats(best.score) { best = Candidate { gauges, score } }
 
-      progress = F64(scorer.work + mover.work - start) / F64(round_work)
+      progress = F64(scorer.meter.since(start)) / F64(round_work)
       temperature = first_temperature * (last_temperature / first_temperature).pow(progress)
       gain = mover.worth(score) - mover.worth(current.score)
       if gain >= 0.0 or mover.rng.chance((gain / temperature).exp()) {
@@ -67,7 +68,6 @@ type Mover {
   mean_cost: F64,
   rng: random.Rng,
   work_limit: Int,
-  work: Int = 0,
 }
 
 // Returns none if no site is affordable.
@@ -95,7 +95,7 @@ fn Mover.worth(self, score: Score) -> F64 {
 }
 
 // Makes one random change, which leaves the existing gauges alone and keeps within the budget.
-fn Mover.change(edit self, edit gauges: List<Size>) {
+fn Mover.change(edit self, edit gauges: List<Size>, edit meter: Meter) {
   proved require price(@stations, gauges) <= @budget.units
   claim identical(@stations, old @stations) and @budget == old @budget
   claim price(@stations, gauges) <= @budget.units
@@ -103,8 +103,8 @@ fn Mover.change(edit self, edit gauges: List<Size>) {
   match @rng.below(8) {
     0 | 1 => _ = @remove_any(edit gauges)
     2 => @add(edit gauges, [@any_site()])
-    3 => @carve_treatment(edit gauges)
-    4 => @carve(edit gauges, @rng.below(@stations.size), treatment: none, share: 100)
+    3 => @carve_treatment(edit gauges, edit meter)
+    4 => @carve(edit gauges, @rng.below(@stations.size), treatment: none, share: 100, edit meter)
     5 => {
       _ = @remove_any(edit gauges)
       @add(edit gauges, [@any_site()])
@@ -114,19 +114,26 @@ fn Mover.change(edit self, edit gauges: List<Size>) {
 }
 
 // Tries to isolate a treatment just below its ground, or a little further downstream.
-fn Mover.carve_treatment(edit self, edit gauges: List<Size>) {
+fn Mover.carve_treatment(edit self, edit gauges: List<Size>, edit meter: Meter) {
   var station = @rng.choice(@with_treatment) else return
   treatment = @rng.choice(@stations[station].local_treatments) else panic("it has treated ground")
   while @stations[station].below is some(below) and @rng.chance(0.5) { station = below }
-  @carve(edit gauges, station, treatment, @criteria.share)
+  @carve(edit gauges, station, treatment, @criteria.share, edit meter)
 }
 
-fn Mover.carve(edit self, edit gauges: List<Size>, station: Size, treatment: Size?, share: Int) {
+fn Mover.carve(
+  edit self,
+  edit gauges: List<Size>,
+  station: Size,
+  treatment: Size?,
+  share: Int,
+  edit meter: Meter,
+) {
   // Carving takes time in proportion to the branch, so a large one is tried less often.
   if @rng.below(@stations[station].end - station) >= usual_branch_size { return }
   goal = Goal { treatment, share, tolerance: @criteria.tolerance }
   wanted =
-    carving.carve(@stations, gauges, station, goal, @budget, @work_limit, edit @work) else return
+    carving.carve(@stations, gauges, station, goal, @budget, @work_limit, edit meter) else return
   @add(edit gauges, wanted)
 }
 

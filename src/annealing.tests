@@ -18,9 +18,9 @@ test "every change that annealing makes keeps the existing gauges and the budget
   existing = Scorer.new(all, 4, usual).existing_gauges()
   criteria = usual_with(model.tolerance_if(each(false, true), seed))
   var mover = Mover.new(all, budget, criteria, 1_000_000) else return
-  var gauges = copy existing
+  var gauges = copy existing, meter = Meter.new()
   for _ in 0..100 {
-    mover.change(edit gauges)
+    mover.change(edit gauges, edit meter)
     expect gauges.filter(gauge => all[gauge].cost is none) == existing
     expect gauges.sum(gauge => all[gauge].cost else 0) <= budget
     expect gauges.is_sorted() and Set.of(gauges).size == gauges.size

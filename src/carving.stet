@@ -1,6 +1,7 @@
 // Works out which gauges upstream would make one gauge useful. A treatment on a main stem may need
 // several at once, and a search that adds them one at a time sees no gain until the last.
 import ./criteria { Tolerance }
+import ./effort { Meter }
 import ./network { Amount, Area }
 import ./stations { Station }
 
@@ -11,7 +12,7 @@ pub data Goal { treatment: Size?, share: Int, tolerance: Tolerance? = none }
 // Returns `gauge` and the new gauges that cut enough other land out of its zone to meet the goal,
 // or none if it finds no such set within the budget. `gauges` are those that are there already.
 // It's greedy, so it may miss a set that exists. Each gauge takes a pass over the whole branch, so
-// it also gives up once those have added more than `work_limit` to `work`.
+// it also gives up once those have added more than `work_limit` to `meter`.
 pub fn carve(
   all: [Station],
   gauges: [Size],
@@ -19,26 +20,26 @@ pub fn carve(
   goal: Goal,
   budget: Amount,
   work_limit: Int,
-  edit work: Int,
+  edit meter: Meter,
 ) -> List<Size>? {
   // These lists, and positions from here on, only cover the gauge and the stations upstream of it.
   branch = all[gauge..all[gauge].end]
   surpluses = branch.map(station => surplus(station, goal))
-  work += branch.sum(station => 1 + station.treated.size / 8)
+  meter.add(branch.sum(station => 1 + station.treated.size / 8))
   var is_gauged = List.filled(branch.size, false)
   for other in gauges {
     if gauge < other < all[gauge].end { is_gauged[other - gauge] = true }
   }
 
   var wanted: List<Size> = [gauge], left = budget - (all[gauge].cost else 0)
-  last_step = work + work_limit
-  while left >= 0 and work <= last_step {
-    work += branch.size
+  start = meter.steps
+  while left >= 0 and meter.since(start) <= work_limit {
+    meter.add(branch.size)
     var own = own_surpluses(branch, gauge, surpluses, is_gauged)
 
     // Once the share is met, further gauges can keep poor ones out of the subtraction.
     if own[0] >= 0 and goal.tolerance is some(tolerance) {
-      work += branch.size
+      meter.add(branch.size)
       own = own_surpluses(branch, gauge, error_surpluses(branch, tolerance), is_gauged)
     }
 

@@ -24,8 +24,8 @@ fn carved(
     5,c,1,
     """
   all = stations.list(fixtures.forest(reaches, patches))
-  var work = 0
-  carve(all, gauges, gauge, goal, budget, work_limit, edit work)
+  var meter = Meter.new()
+  carve(all, gauges, gauge, goal, budget, work_limit, edit meter)
 }
 
 const burn = Goal { treatment: 0, share: 80 }

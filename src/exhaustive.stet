@@ -18,10 +18,10 @@ pub fn search(edit scorer: Scorer, budget: Cost, work_limit: Int, edit best: Can
   all = scorer.stations
   bound = Bound.new(scorer, budget)
   var gauges = scorer.existing_gauges(), added = List<Size>(), left: Amount = budget
-  var next = all.size, steps = 0
-  last_step = scorer.work + work_limit
+  var next = all.size
+  start = scorer.meter.steps
 
-  while scorer.work + steps <= last_step {
+  while scorer.meter.since(start) <= work_limit {
     invariant price(all, best.gauges) <= budget.units
     invariant left >= 0 and price(all, gauges) + left.units == budget.units
     invariant every gauge in added { gauge >= next and gauges.has(gauge) }
@@ -29,7 +29,7 @@ pub fn search(edit scorer: Scorer, budget: Cost, work_limit: Int, edit best: Can
       every earlier in 0..later { added[earlier] > gauge }
     }
 
-    steps += 1
+    scorer.meter.add(1)
     if next > 0 {
       next -= 1
       cost = all[next].cost else continue

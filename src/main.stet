@@ -4,6 +4,7 @@ import io
 import system
 import ./costs
 import ./criteria { Criteria, ErrorLimit, Ratio, Share, Tolerance }
+import ./effort
 import ./network { Forest, GaugeError }
 import ./patches_file
 import ./planner
@@ -12,8 +13,6 @@ import ./references
 import ./report
 import ./sheet
 
-// About a second of searching.
-const work_per_effort = 50_000_000
 const usual_max_error: ErrorLimit = 25
 
 type Effort = u16 where it >= 1, "has to be 1 or more"
@@ -78,7 +77,7 @@ fn main() -> u8 {
 
   tolerance = options.tolerance()
   criteria = Criteria { share: options.share, area_ratio: options.area_ratio, tolerance }
-  work_limit = Int(options.effort) * work_per_effort
+  work_limit = Int(options.effort) * effort.steps_per_second
   plan = planner.plan(forest, budget, criteria, work_limit, named)
   text = report.describe(forest, budget, criteria, plan)
   io.with_stdout(print => print(text)) catch e {

@@ -114,9 +114,9 @@ test "however many gauges the budget allows, dropping the idle ones is in propor
   var scorer = Scorer.new(all, forest.treatments.size, usual)
   var best = scorer.existing_only()
   annealing.search(edit scorer, 1000, work_limit, edit best)
-  searched = scorer.work
+  searched = scorer.meter.steps
   drop_idle_gauges(edit scorer, edit best)
-  expect scorer.work - searched <= 20 * work_limit
+  expect scorer.meter.since(searched) <= 20 * work_limit
 }
 
 test "the search can weigh the largest areas against the largest limit" {

@@ -1,6 +1,7 @@
 // Scores a set of gauges. The search does this millions of times, so it works by subtracting the
 // stations' totals, and never looks at a patch.
 import ./criteria { Criteria, is_control }
+import ./effort { Meter }
 import ./network { Amount, Area }
 import ./stations { Station, price }
 
@@ -23,10 +24,11 @@ pub data Isolating { station: Size, treatment: Size, part: Area, area: Area }
 pub data Control { station: Size, area: Area }
 
 // `isolating`, which is sorted by treatment, and `controls` describe the last set that was scored.
+// Every part of the search uses this scorer, so it holds their `meter`.
 pub type Scorer {
   pub readonly stations: [Station],
   pub readonly criteria: Criteria,
-  pub readonly work: Int = 0,  // This counts steps, so that a search's limit is the same anywhere.
+  pub meter: Meter = Meter.new(),
   pub readonly isolating: List<Isolating> = [],
   pub readonly controls: List<Control> = [],
   uphill: List<Size> = [],
@@ -65,7 +67,7 @@ pub fn Scorer.score(edit self, gauges: [Size]) -> Score {
   @isolating.clear()
   @controls.clear()
   @uphill.clear()
-  @work += 1 + gauges.size
+  @meter.add(1 + gauges.size)
 
   var score = Score { paired: 0, isolated: 0, cost: 0, new_gauges: 0 }
   for gauge in reverse gauges {
@@ -99,7 +101,7 @@ fn Scorer.classify(edit self, gauge: Size, first: Size) {
   if is_control(untreated, area) { @controls.push(Control { station: gauge, area }) }
   if not @criteria.is_required_share(area - untreated, area) { return }
 
-  @work += @stations[gauge].treated.size
+  @meter.add(@stations[gauge].treated.size)
   for (treatment, part) in @stations[gauge].treated { @own_treated[treatment] = part }
   for other in @uphill[first..] {
     for (treatment, part) in @stations[other].treated { @own_treated[treatment] -= part }
@@ -126,7 +128,7 @@ fn Scorer.is_too_uncertain(self, gauge: Size, first: Size, area: Area) -> Bool {
 
 // A treatment counts once, by its best gauge, however many isolate it.
 fn Scorer.count_treatments(edit self, edit score: Score) {
-  @work += @isolating.size * (1 + @controls.size)
+  @meter.add(@isolating.size * (1 + @controls.size))
   @isolating.sort_by(found => found.treatment)
   for same in @isolating.chunks_by(found => found.treatment) {
     var is_paired = false, least_blur = F64.infinity()
