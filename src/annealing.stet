@@ -3,8 +3,9 @@
 import random
 import ./carving { Goal }
 import ./criteria { Criteria }
-import ./effort { Meter }
+import ./effort { Limits, Meter }
 import ./network { Amount, Cost }
+import ./pruning
 import ./scoring { Candidate, Score, Scorer }
 import ./stations { Station, price }
 
@@ -14,39 +15,30 @@ const first_temperature = 0.4
 const last_temperature = 0.005
 const usual_branch_size = 16
 
-// Dropping the winner's idle gauges may take about this many times the work of the search.
-const max_pruning_ratio = 10
-
 // Replaces `best` with any better set that it finds. The same input always gives the same result.
-pub fn search(edit scorer: Scorer, budget: Cost, work_limit: Int, edit best: Candidate) {
+pub fn search(edit scorer: Scorer, budget: Cost, limits: Limits, edit best: Candidate) {
   proved require price(scorer.stations, best.gauges) <= budget.units
   claim identical(scorer.stations, old scorer.stations)
   claim price(scorer.stations, best.gauges) <= budget.units
 
-  var mover = Mover.new(scorer.stations, budget, scorer.criteria, work_limit) else return
-  round_work = work_limit / rounds
+  var mover = Mover.new(scorer.stations, budget, scorer.criteria, limits.one_carving()) else return
+  round_steps = limits.annealing / rounds
   for _ in 0..rounds {
     invariant price(scorer.stations, best.gauges) <= budget.units
 
     var current = copy best, gauges = List<Size>()
     start = scorer.meter.steps
-    while scorer.meter.since(start) < round_work {
+    while scorer.meter.since(start) < round_steps {
       // Every set that's visited is affordable, so whichever becomes `best` is too.
       invariant price(scorer.stations, current.gauges) <= budget.units
 
       gauges.clear()
       gauges.extend(current.gauges)
       mover.change(edit gauges, edit scorer.meter)
-      work_before = scorer.meter.steps
-      score = scorer.score(gauges)
-
-      // The winner is scored again without each new gauge, to drop the idle ones. One change can
-      // add thousands, so leave alone a set for which that would dwarf the search.
-      pruning_work = score.new_gauges * scorer.meter.since(work_before)
-      if pruning_work > max_pruning_ratio * work_limit { continue }
+      score = pruning.score_if_prunable(edit scorer, gauges, limits.pruning()) else continue
       if score.beats(best.score) { best = Candidate { gauges, score } }
 
-      progress = F64(scorer.meter.since(start)) / F64(round_work)
+      progress = F64(scorer.meter.since(start)) / F64(round_steps)
       temperature = first_temperature * (last_temperature / first_temperature).pow(progress)
       gain = mover.worth(score) - mover.worth(current.score)
       if gain >= 0.0 or mover.rng.chance((gain / temperature).exp()) {
@@ -58,7 +50,7 @@ pub fn search(edit scorer: Scorer, budget: Cost, work_limit: Int, edit best: Can
 }
 
 // `sites` has the stations where a new gauge is affordable, and is never empty.
-// `with_treatment` has those with treated ground of their own. `work_limit` is for one change.
+// `with_treatment` has those with treated ground of their own.
 type Mover {
   stations: [Station],
   budget: Cost,
@@ -67,11 +59,11 @@ type Mover {
   with_treatment: List<Size>,
   mean_cost: F64,
   rng: random.Rng,
-  work_limit: Int,
+  max_carving_steps: Int,
 }
 
 // Returns none if no site is affordable.
-fn Mover.new(all: [Station], budget: Cost, criteria: Criteria, work_limit: Int) -> Mover? {
+fn Mover.new(all: [Station], budget: Cost, criteria: Criteria, max_carving_steps: Int) -> Mover? {
   var sites = List<Size>(), with_treatment = List<Size>(), total = 0.0
   for at, station in all {
     if not station.local_treatments.is_empty() { with_treatment.push(at) }
@@ -84,7 +76,16 @@ fn Mover.new(all: [Station], budget: Cost, criteria: Criteria, work_limit: Int) 
   if sites.is_empty() { return none }
   mean_cost = total / F64(sites.size)
   rng = random.new(1)
-  Mover { stations: all, budget, criteria, sites, with_treatment, mean_cost, rng, work_limit }
+  Mover {
+    stations: all,
+    budget,
+    criteria,
+    sites,
+    with_treatment,
+    mean_cost,
+    rng,
+    max_carving_steps,
+  }
 }
 
 // A smooth stand-in for a score's rank. It only steers the search, and never picks the winner.
@@ -132,8 +133,8 @@ fn Mover.carve(
   // Carving takes time in proportion to the branch, so a large one is tried less often.
   if @rng.below(@stations[station].end - station) >= usual_branch_size { return }
   goal = Goal { treatment, share, tolerance: @criteria.tolerance }
-  wanted =
-    carving.carve(@stations, gauges, station, goal, @budget, @work_limit, edit meter) else return
+  wanted = carving.carve(@stations, gauges, station, goal, @budget, @max_carving_steps, edit meter)
+    else return
   @add(edit gauges, wanted)
 }
 

@@ -3,9 +3,9 @@ import ./fixtures { usual, usual_with }
 import ./model
 import ./stations
 
-fn annealed(edit scorer: Scorer, budget: Cost, work: Int) -> Candidate {
+fn annealed(edit scorer: Scorer, budget: Cost, steps: Int) -> Candidate {
   var best = scorer.existing_only()
-  search(edit scorer, budget, work, edit best)
+  search(edit scorer, budget, Limits { annealing: steps, exhaustive: 0 }, edit best)
   best
 }
 

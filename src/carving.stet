@@ -12,14 +12,14 @@ pub data Goal { treatment: Size?, share: Int, tolerance: Tolerance? = none }
 // Returns `gauge` and the new gauges that cut enough other land out of its zone to meet the goal,
 // or none if it finds no such set within the budget. `gauges` are those that are there already.
 // It's greedy, so it may miss a set that exists. Each gauge takes a pass over the whole branch, so
-// it also gives up once those have added more than `work_limit` to `meter`.
+// it also gives up once those have added more than `max_steps` to `meter`.
 pub fn carve(
   all: [Station],
   gauges: [Size],
   gauge: Size,
   goal: Goal,
   budget: Amount,
-  work_limit: Int,
+  max_steps: Int,
   edit meter: Meter,
 ) -> List<Size>? {
   // These lists, and positions from here on, only cover the gauge and the stations upstream of it.
@@ -33,7 +33,7 @@ pub fn carve(
 
   var wanted: List<Size> = [gauge], left = budget - (all[gauge].cost else 0)
   start = meter.steps
-  while left >= 0 and meter.since(start) <= work_limit {
+  while left >= 0 and meter.since(start) <= max_steps {
     meter.add(branch.size)
     var own = own_surpluses(branch, gauge, surpluses, is_gauged)
 

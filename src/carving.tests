@@ -7,7 +7,7 @@ fn carved(
   gauge: Size,
   goal: Goal,
   budget: Amount,
-  work_limit: Int = 1000,
+  max_steps: Int = 1000,
 ) -> List<Size>? {
   reaches = """
     main,,possible
@@ -25,7 +25,7 @@ fn carved(
     """
   all = stations.list(fixtures.forest(reaches, patches))
   var meter = Meter.new()
-  carve(all, gauges, gauge, goal, budget, work_limit, edit meter)
+  carve(all, gauges, gauge, goal, budget, max_steps, edit meter)
 }
 
 const burn = Goal { treatment: 0, share: 80 }
@@ -35,9 +35,9 @@ test "carving cuts off the large tributaries, and leaves the small one" {
   expect carved([], 0, burn, 2) is none
 }
 
-test "carving gives up when it has used its work, whatever is left of the budget" {
-  expect carved([], 0, burn, 1000, work_limit: 10) == [0, 1, 2]
-  expect carved([], 0, burn, 1000, work_limit: 9) is none
+test "carving gives up when it has used its steps, whatever is left of the budget" {
+  expect carved([], 0, burn, 1000, max_steps: 10) == [0, 1, 2]
+  expect carved([], 0, burn, 1000, max_steps: 9) is none
 }
 
 test "carving makes use of the gauges that are there" { expect carved([1], 0, burn, 2) == [0, 2] }

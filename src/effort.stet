@@ -12,3 +12,29 @@ pub fn Meter.add(edit self, steps: Int) { @steps += steps }
 
 // `start` is an earlier reading of `steps`.
 pub fn Meter.since(self, start: Int) -> Int { @steps - start }
+
+// How many steps each of the two searches may take.
+pub data Limits { annealing: Int, exhaustive: Int }
+
+// A small network has few sets of gauges, so annealing soon stops finding better ones. It gets no
+// more than this for each pair of stations, since the moves to try and the steps that each takes
+// both grow with their number. The figure is a rule of thumb. At the default effort it only matters
+// below about 120 stations, which is where the exhaustive search can use the steps to finish.
+const annealing_steps_per_pair = 5000
+
+// Annealing gets at most half of all the steps, and the exhaustive search gets the rest.
+pub fn divide(total_steps: Int, station_count: Size) -> Limits {
+  annealing = min(total_steps / 2, station_count * station_count * annealing_steps_per_pair)
+  Limits { annealing, exhaustive: total_steps - annealing }
+}
+
+// One carving may take as long as all of annealing, since it can be the only way to isolate a
+// treatment. This just stops one that would run on for as long as the budget lasts.
+pub fn Limits.one_carving(self) -> Int { @annealing }
+
+// Dropping the winner's idle gauges comes after both searches, and has this much besides. It's
+// generous, so that it only rules out sets with hundreds or thousands of new gauges.
+pub fn Limits.pruning(self) -> Int { 10 * @annealing }
+
+expect divide(150_000_000, 10) == Limits { annealing: 500_000, exhaustive: 149_500_000 }
+expect divide(150_000_000, 123) == Limits { annealing: 75_000_000, exhaustive: 75_000_000 }

@@ -9,8 +9,8 @@ import ./separable
 import ./stations { price }
 
 // Replaces `best` with any better set that it finds. Returns true if it got to the end, which
-// means that no set ranks higher, and false if it ran out of work first.
-pub fn search(edit scorer: Scorer, budget: Cost, work_limit: Int, edit best: Candidate) -> Bool {
+// means that no set ranks higher, and false if it ran out of steps first.
+pub fn search(edit scorer: Scorer, budget: Cost, max_steps: Int, edit best: Candidate) -> Bool {
   proved require price(scorer.stations, best.gauges) <= budget.units
   claim identical(scorer.stations, old scorer.stations)
   claim price(scorer.stations, best.gauges) <= budget.units
@@ -21,7 +21,7 @@ pub fn search(edit scorer: Scorer, budget: Cost, work_limit: Int, edit best: Can
   var next = all.size
   start = scorer.meter.steps
 
-  while scorer.meter.since(start) <= work_limit {
+  while scorer.meter.since(start) <= max_steps {
     invariant price(all, best.gauges) <= budget.units
     invariant left >= 0 and price(all, gauges) + left.units == budget.units
     invariant every gauge in added { gauge >= next and gauges.has(gauge) }

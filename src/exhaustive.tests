@@ -1,5 +1,6 @@
 import ./annealing
 import ./criteria { Criteria, Ratio }
+import ./effort { Limits }
 import ./fixtures { usual, with_any_share }
 import ./joined
 import ./model
@@ -33,7 +34,7 @@ test "with any budget and criteria, the bound never hides the best set" (
   expect_the_best(seed, budget, criteria)
 }
 
-test "a search that runs out of work says so" {
+test "a search that runs out of steps says so" {
   all = stations.list(model.random_forest(1, 40, 8))
   var scorer = Scorer.new(all, 8, usual)
   var best = scorer.existing_only()
@@ -102,7 +103,8 @@ test "among up to 90 sites, the bound never cuts off the way to a good set" {
     forest = model.random_forest(seed, 20 + seed % 101, treatments, [1, 2, 4, 12, 120][seed % 5])
     all = stations.list(forest)
     var scorer = Scorer.new(all, treatments, criteria), good = scorer.existing_only()
-    annealing.search(edit scorer, Amount.units(100 * (seed % 31)), 100_000, edit good)
+    limits = Limits { annealing: 100_000, exhaustive: 0 }
+    annealing.search(edit scorer, Amount.units(100 * (seed % 31)), limits, edit good)
     expect_a_way_to(good, edit scorer)
 
     // The bound and the search go by the scorer, so that has to be right at this size too.

@@ -77,8 +77,8 @@ fn main() -> u8 {
 
   tolerance = options.tolerance()
   criteria = Criteria { share: options.share, area_ratio: options.area_ratio, tolerance }
-  work_limit = Int(options.effort) * effort.steps_per_second
-  plan = planner.plan(forest, budget, criteria, work_limit, named)
+  total_steps = Int(options.effort) * effort.steps_per_second
+  plan = planner.plan(forest, budget, criteria, total_steps, named)
   text = report.describe(forest, budget, criteria, plan)
   io.with_stdout(print => print(text)) catch e {
     return io.report(3, "gauges: the report is incomplete: {e}")

@@ -1,30 +1,32 @@
 // Chooses the new gauges. The search only proposes sites, and proved code does the rest.
 import ./annealing
 import ./criteria { Criteria }
+import ./effort
 import ./exhaustive
 import ./findings { Findings }
 import ./network { Cost, Forest }
 import ./placement { Placement }
-import ./scoring { Candidate, Scorer }
-import ./stations { price }
+import ./pruning
+import ./scoring { Scorer }
+import ./stations
 
 // `is_best` is false if the search stopped before it had ruled out every other plan.
 pub data Plan { placement: Placement, findings: Findings, is_best: Bool }
 
-// `work_limit` is in the scorer's steps. `references` has the reaches whose gauges are preferred as
+// `total_steps` is for the whole search. `references` has the reaches whose gauges are preferred as
 // controls. The search never sees them, so they can't change where the new gauges go.
 pub fn plan(
   forest: Forest,
   budget: Cost,
   criteria: Criteria,
-  work_limit: Int,
+  total_steps: Int,
   references: Set<Size> = Set(),
 ) -> Plan {
   claim placement.is_allowed(forest.stream, budget, result.placement)
   claim findings.are_right(result.findings, forest, result.placement.gauged, criteria)
   claim findings.has_just_these_references(result.findings.zones, references)
 
-  (sites, is_best) = propose(forest, budget, criteria, work_limit)
+  (sites, is_best) = propose(forest, budget, criteria, total_steps)
   built = placement.build(forest.stream, sites, budget)
   prove built is not none  // This is what rules out the panic below.
   placed = built else panic("the search keeps within the budget")
@@ -33,7 +35,12 @@ pub fn plan(
 }
 
 // Returns the reaches to gauge, and whether they're known to be the best.
-fn propose(forest: Forest, budget: Cost, criteria: Criteria, work_limit: Int) -> (Set<Size>, Bool) {
+fn propose(
+  forest: Forest,
+  budget: Cost,
+  criteria: Criteria,
+  total_steps: Int,
+) -> (Set<Size>, Bool) {
   claim placement.is_affordable(forest.stream, result.0, budget)
 
   all = stations.list(forest)
@@ -41,33 +48,14 @@ fn propose(forest: Forest, budget: Cost, criteria: Criteria, work_limit: Int) ->
   var best = scorer.existing_only()
 
   // Annealing goes first, since the better the plan to beat, the more the bound rules out.
-  annealing_work = min(work_limit / 2, all.size * all.size * 5000)
-  annealing.search(edit scorer, budget, annealing_work, edit best)
-  is_best = exhaustive.search(edit scorer, budget, work_limit - annealing_work, edit best)
-  drop_idle_gauges(edit scorer, edit best)
+  limits = effort.divide(total_steps, all.size)
+  annealing.search(edit scorer, budget, limits, edit best)
+  is_best = exhaustive.search(edit scorer, budget, limits.exhaustive, edit best)
+  pruning.drop_idle_gauges(edit scorer, edit best)
   reaches = best.gauges.map(gauge => all[gauge].reach)
   sites = Set.of(reaches)
   proof placement.a_set_costs_no_more(forest.stream, reaches, sites, budget)
   (sites, is_best)
-}
-
-// A search that's cut short can leave new gauges that add nothing, and nobody should pay for those.
-fn drop_idle_gauges(edit scorer: Scorer, edit best: Candidate) {
-  claim identical(scorer.stations, old scorer.stations)
-  claim price(scorer.stations, best.gauges) <= price(scorer.stations, old best.gauges)
-
-  loop {
-    count = best.gauges.size
-    for at in reverse 0..count {
-      if scorer.stations[best.gauges[at]].cost is none { continue }
-      var gauges = best.gauges
-      _ = gauges.remove(at)
-      score = scorer.score(gauges)
-      if score.beats(best.score) { best = Candidate { gauges, score } }
-    }
-
-    if best.gauges.size == count { return }
-  }
 }
 
 // The harm: a gauge that's built, or left out, because of a reference.
@@ -75,11 +63,11 @@ pub proof fn references_never_move_a_gauge(
   forest: Forest,
   budget: Cost,
   criteria: Criteria,
-  work_limit: Int,
+  total_steps: Int,
   references: Set<Size>,
 ) {
-  claim if plan(forest, budget, criteria, work_limit, references) returns named
-      and plan(forest, budget, criteria, work_limit) returns usual {
+  claim if plan(forest, budget, criteria, total_steps, references) returns named
+      and plan(forest, budget, criteria, total_steps) returns usual {
     named.placement == usual.placement
   }
 }

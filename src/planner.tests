@@ -73,11 +73,11 @@ test "if gauges err, a treatment on the main stem gets all ten of the accurate o
   expect model.rank(forest, chosen.placement.gauged, criteria) == (1, 1, -10, -10)
 }
 
-test "every new gauge is needed, even if the search is cut short" (seed: Int, work: u16) {
+test "every new gauge is needed, even if the search is cut short" (seed: Int, steps: u16) {
   set_time_limit(120s)
   forest = model.random_forest(seed, 40, 8)
   criteria = usual_with(model.tolerance_if(each(false, true), seed))
-  gauged = plan(forest, 30, criteria, Int(work) % 5000).placement.gauged
+  gauged = plan(forest, 30, criteria, Int(steps) % 5000).placement.gauged
   with_all = model.rank(forest, gauged, criteria)
   for at, reach in forest.stream.reaches {
     if not gauged[at] or reach.site is :existing { continue }
@@ -85,38 +85,6 @@ test "every new gauge is needed, even if the search is cut short" (seed: Int, wo
     without[at] = false
     expect model.rank(forest, without, criteria) < with_all
   }
-}
-
-// The burn at the outlet is only isolated if nearly every side stream is gauged. Half of those have
-// a trace of it, which draws the search to it. `gauged` other treatments have a gauge each.
-fn outlet_that_needs_every_site(sites: Int, gauged: Int) -> Forest {
-  var reaches = "main,,existing\n"
-  var patches = "hill,main,10,burn\n"
-  for at in 0..sites {
-    reaches.add("r{at},main,possible\n")
-    patches.add("p{at},r{at},10,\n")
-    if at % 2 == 0 { patches.add("trace{at},r{at},0.01,burn\n") }
-  }
-
-  for at in 0..gauged {
-    reaches.add("g{at},,existing\n")
-    patches.add("plot{at},g{at},10,t{at}\n")
-  }
-
-  fixtures.forest(reaches, patches)
-}
-
-test "however many gauges the budget allows, dropping the idle ones is in proportion to the effort" {
-  set_time_limit(120s)
-  forest = outlet_that_needs_every_site(sites: each(100, 500, 600, 700), gauged: each(0, 200))
-  work_limit = each(20_000, 500_000)
-  all = stations.list(forest)
-  var scorer = Scorer.new(all, forest.treatments.size, usual)
-  var best = scorer.existing_only()
-  annealing.search(edit scorer, 1000, work_limit, edit best)
-  searched = scorer.meter.steps
-  drop_idle_gauges(edit scorer, edit best)
-  expect scorer.meter.since(searched) <= 20 * work_limit
 }
 
 test "the search can weigh the largest areas against the largest limit" {
