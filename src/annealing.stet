@@ -15,6 +15,15 @@ const first_temperature = 0.4
 const last_temperature = 0.005
 const usual_branch_size = 16
 
+// What the parts of a score are worth, next to 1 for a treatment's having a control. They're rules
+// of thumb that follow the order of the rank. Isolating a treatment pays for about six average
+// gauges, and a free gauge still costs a little, so that idle ones are shed. One treatment's blur
+// never outweighs an average gauge, and only draws the search to higher shares and closer controls.
+const isolated_weight = 0.3
+const cost_weight = 0.04  // This is for the cost of an average site.
+const gauge_weight = 0.01
+const blur_weight = 0.02
+
 // Replaces `best` with any better set that it finds. The same input always gives the same result.
 pub fn search(edit scorer: Scorer, budget: Cost, limits: Limits, edit best: Candidate) {
   proved require price(scorer.stations, best.gauges) <= budget.units
@@ -91,8 +100,8 @@ fn Mover.new(all: [Station], budget: Cost, criteria: Criteria, max_carving_steps
 // A smooth stand-in for a score's rank. It only steers the search, and never picks the winner.
 fn Mover.worth(self, score: Score) -> F64 {
   spent = if @mean_cost > 0.0 { F64(score.cost.units) / @mean_cost } else { 0.0 }
-  benefit = F64(score.paired) + 0.3 * F64(score.isolated)
-  benefit - 0.04 * spent - 0.01 * F64(score.new_gauges) - 0.02 * score.blur
+  benefit = F64(score.paired) + isolated_weight * F64(score.isolated)
+  benefit - cost_weight * spent - gauge_weight * F64(score.new_gauges) - blur_weight * score.blur
 }
 
 // Makes one random change, which leaves the existing gauges alone and keeps within the budget.

@@ -5,6 +5,14 @@ import ./effort { Meter }
 import ./network { Amount, Area }
 import ./stations { Station }
 
+// Finding the goal's treatment at a station scans a list, and an entry there takes only a
+// comparison. So about this many of them count as one step.
+const treatments_per_step = 8
+
+// This is twice the largest error, in tenths of a percent. So the worst gauge still weighs half as
+// much as a perfect one, and the land that a site cuts off counts for more than its accuracy.
+const perfect_gauge_weight = 2000
+
 // What a gauge's zone should hold: this percentage of a treatment, or of untreated ground. With
 // a `tolerance`, its error should be within the limit too.
 pub data Goal { treatment: Size?, share: Int, tolerance: Tolerance? = none }
@@ -24,8 +32,8 @@ pub fn carve(
 ) -> List<Size>? {
   // These lists, and positions from here on, only cover the gauge and the stations upstream of it.
   branch = all[gauge..all[gauge].end]
-  surpluses = branch.map(station => surplus(station, goal))
-  meter.add(branch.sum(station => 1 + station.treated.size / 8))
+  share_surpluses = branch.map(station => share_surplus(station, goal))
+  meter.add(branch.sum(station => 1 + station.treated.size / treatments_per_step))
   var is_gauged = List.filled(branch.size, false)
   for other in gauges {
     if gauge < other < all[gauge].end { is_gauged[other - gauge] = true }
@@ -34,16 +42,8 @@ pub fn carve(
   var wanted: List<Size> = [gauge], left = budget - (all[gauge].cost else 0)
   start = meter.steps
   while left >= 0 and meter.since(start) <= max_steps {
-    meter.add(branch.size)
-    var own = own_surpluses(branch, gauge, surpluses, is_gauged)
-
-    // Once the share is met, further gauges can keep poor ones out of the subtraction.
-    if own[0] >= 0 and goal.tolerance is some(tolerance) {
-      meter.add(branch.size)
-      own = own_surpluses(branch, gauge, error_surpluses(branch, tolerance), is_gauged)
-    }
-
-    if own[0] >= 0 { return wanted }
+    unmet =
+      first_unmet(branch, gauge, share_surpluses, is_gauged, goal, edit meter) else return wanted
 
     // Cut off the part of the zone that holds the goal back the most.
     var worst = 0, most: i128 = 0, at = 1
@@ -54,8 +54,8 @@ pub fn carve(
       }
 
       is_affordable = branch[at].cost is some(cost) and cost <= left
-      if is_affordable and own[at] < 0 {
-        gain = -own[at] * accuracy(branch[at], goal)
+      if is_affordable and unmet[at] < 0 {
+        gain = -unmet[at] * accuracy(branch[at], goal)
         if gain > most {
           worst = at
           most = gain
@@ -74,8 +74,29 @@ pub fn carve(
   none
 }
 
+// The goal asks for the share, and then for an error within the limit. This returns each station's
+// own surplus for the first of those that the gauge's zone doesn't meet, or none if it meets both.
+fn first_unmet(
+  branch: [Station],
+  gauge: Size,
+  share_surpluses: [i128],
+  is_gauged: [Bool],
+  goal: Goal,
+  edit meter: Meter,
+) -> List<i128>? {
+  meter.add(branch.size)
+  shares = own_surpluses(branch, gauge, share_surpluses, is_gauged)
+  if shares[0] < 0 { return shares }
+
+  // Once the share is met, further gauges can keep poor ones out of the subtraction.
+  tolerance = try goal.tolerance
+  meter.add(branch.size)
+  errors = own_surpluses(branch, gauge, error_surpluses(branch, tolerance), is_gauged)
+  if errors[0] < 0 { errors } else { none }
+}
+
 // By how much the land uphill of a station exceeds the goal's share. These add up as areas do.
-fn surplus(station: Station, goal: Goal) -> i128 {
+fn share_surplus(station: Station, goal: Goal) -> i128 {
   part: Area = match goal.treatment {
     some(treatment) => station.treated.first_where(entry => entry.0 == treatment)?.1 else 0
     none => station.untreated
@@ -97,7 +118,7 @@ fn error_surpluses(branch: [Station], tolerance: Tolerance) -> List<i128> {
 // A weight that favors the more accurate of two sites which cut off much the same land.
 fn accuracy(station: Station, goal: Goal) -> Int {
   tolerance = goal.tolerance else return 1
-  2000 - (station.error else tolerance.gauge_error).units
+  perfect_gauge_weight - (station.error else tolerance.gauge_error).units
 }
 
 // The surplus of each station's zone, if it had a gauge. `first` is where `branch` starts.

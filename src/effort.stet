@@ -19,7 +19,7 @@ pub data Limits { annealing: Int, exhaustive: Int }
 // A small network has few sets of gauges, so annealing soon stops finding better ones. It gets no
 // more than this for each pair of stations, since the moves to try and the steps that each takes
 // both grow with their number. The figure is a rule of thumb. At the default effort it only matters
-// below about 120 stations, which is where the exhaustive search can use the steps to finish.
+// below about 120 stations, and the steps that it saves go to the exhaustive search.
 const annealing_steps_per_pair = 5000
 
 // Annealing gets at most half of all the steps, and the exhaustive search gets the rest.
