@@ -33,7 +33,8 @@ pub fn Criteria.is_required_share(self, part: Area, whole: Area) -> Bool {
   whole > 0 and i128(part.units) * 100 >= i128(whole.units) * @share
 }
 
-pub fn is_control(untreated: Area, whole: Area) -> Bool { whole > 0 and untreated == whole }
+// Whether an area has some land, and none of it is treated.
+pub fn is_untreated(untreated: Area, whole: Area) -> Bool { whole > 0 and untreated == whole }
 
 pub fn Criteria.are_similar(self, a: Area, b: Area) -> Bool {
   i128(max(a, b).units) * 100 <= i128(min(a, b).units) * @area_ratio.units

@@ -1,22 +1,15 @@
 // What a placement lets the researchers tell apart. All that's reported comes from here, and none
 // of it from the search's own arithmetic.
-import ./criteria { Criteria, Tolerance, is_closer, is_control }
+import ./controls
+import ./criteria { Criteria, Tolerance }
 import ./network { Forest }
 import ./outcomes { Outcome }
 import ./subtractions
-import ./uncertainty
+import ./uncertainty { is_within_limit }
 import ./zones { Zone }
 
 // `control` is a position in the list of zones.
 pub data Isolation { treatment: Size, control: Size? }
-
-// What can keep a gauge from being a treatment's control.
-pub table Fault | label: Str {
-  empty         | "no own area"
-  treated       | "treated ground"
-  too_uncertain | "error over the limit"
-  dissimilar    | "not similar in size"
-}
 
 // `nearest` and `subtracted` have an item for each reach, `zones`, `dominant` and `isolations` one
 // for each gauge, and `outcomes` one for each treatment. A zone's dominant treatment is the one
@@ -40,20 +33,6 @@ spec fn has_share(
   part = zones.area_under(forest, nearest, gauge, treatment)
   whole = zones.own_area(forest, nearest, gauge)
   whole > 0 and part * 100 >= whole * share
-}
-
-spec fn is_within_limit(zone: Zone, criteria: Criteria) -> Bool {
-  if criteria.tolerance is some(tolerance) and zone.error is some(tenths) {
-    tenths <= tolerance.max_error.units
-  }
-}
-
-spec fn can_be_paired(zone: Zone, control: Zone, criteria: Criteria) -> Bool {
-  control.area > 0
-    and is_within_limit(control, criteria)
-    and control.untreated == control.area
-    and control.area.units * 100 <= zone.area.units * criteria.area_ratio.units
-    and zone.area.units * 100 <= control.area.units * criteria.area_ratio.units
 }
 
 // Each gauge has exactly one zone, in the order of the reaches, and nothing else has one.
@@ -111,38 +90,6 @@ spec fn is_isolated_rightly(found: Findings, forest: Forest, criteria: Criteria)
   }
 }
 
-// Whether `a` is off from the zone's size by a smaller factor than `b` is.
-spec fn is_better_match(zone: Zone, a: Zone, b: Zone) -> Bool {
-  size = zone.area.units
-  max(a.area.units, size) * min(b.area.units, size)
-    < max(b.area.units, size) * min(a.area.units, size)
-}
-
-// A reference outranks any other gauge. Between two of a kind, the closer in size does.
-spec fn outranks(zone: Zone, a: Zone, b: Zone) -> Bool {
-  (a.is_reference and not b.is_reference)
-    or (a.is_reference == b.is_reference and is_better_match(zone, a, b))
-}
-
-// A zone has a control if any is untreated, similar and within the limit on error. Its control is
-// the one of those that ranks highest, and the first if several rank as high.
-spec fn is_paired_rightly(zone: Zone, control: Size?, all: [Zone], criteria: Criteria) -> Bool {
-  match control {
-    some(at) => at < all.size
-      and can_be_paired(zone, all[at], criteria)
-      and every rival, other in all {
-        if can_be_paired(zone, other, criteria) {
-          if rival < at {
-            outranks(zone, all[at], other)
-          } else {
-            not outranks(zone, other, all[at])
-          }
-        }
-      }
-    none => every other in all { not can_be_paired(zone, other, criteria) }
-  }
-}
-
 spec fn has_measured_patch(forest: Forest, gauged: [Bool], treatment: Size) -> Bool {
   any patch in forest.patches {
     patch.treatment == treatment
@@ -173,7 +120,7 @@ pub spec fn are_right(found: Findings, forest: Forest, gauged: [Bool], criteria:
     and is_accounted_for(found, forest, gauged)
     and every at, zone in found.zones {
       if found.isolations[at] is some(isolated) {
-        is_paired_rightly(zone, isolated.control, found.zones, criteria)
+        controls.is_paired_rightly(zone, isolated.control, found.zones, criteria)
       }
     }
 }
@@ -253,40 +200,7 @@ fn dominant_treatment(zone: Zone, criteria: Criteria) -> Size? {
 fn isolation(zone: Zone, all: [Zone], criteria: Criteria) -> Isolation? {
   if criteria.is_too_uncertain(zone.error) { return none }
   treatment = try dominant_treatment(zone, criteria)
-  Isolation { treatment, control: best_control(zone, all, criteria) }
-}
-
-fn best_control(zone: Zone, all: [Zone], criteria: Criteria) -> Size? {
-  claim is_paired_rightly(zone, result, all, criteria)
-
-  var best: Size? = none
-  for at, other in all {
-    invariant is_paired_rightly(zone, best, all[..at], criteria)
-
-    if first_fault(zone, other, criteria) is not none { continue }
-    if best is some(held) and not is_preferred(zone, other, all[held]) { continue }
-
-    best = at
-  }
-
-  best
-}
-
-// Returns why `other` can't be the zone's control, or none if it qualifies.
-pub fn first_fault(zone: Zone, other: Zone, criteria: Criteria) -> Fault? {
-  claim (result is none) == can_be_paired(zone, other, criteria)
-
-  if other.area <= 0 { return :empty }
-  if not is_control(other.untreated, other.area) { return :treated }
-  if criteria.is_too_uncertain(other.error) { return :too_uncertain }
-  if not criteria.are_similar(zone.area, other.area) { return :dissimilar }
-  none
-}
-
-// Whether `a` makes a better control for the zone than `b` does, if both qualify.
-fn is_preferred(zone: Zone, a: Zone, b: Zone) -> Bool {
-  if a.is_reference != b.is_reference { return a.is_reference }
-  is_closer(zone.area, a.area, b.area)
+  Isolation { treatment, control: controls.best_control(zone, all, criteria) }
 }
 
 // The harms that the rules above are there to prevent.
@@ -303,19 +217,6 @@ pub proof fn no_gauge_isolates_two(
   claim a == b
 
   if a != b { treatments_do_not_overlap(forest, nearest, gauge, a, b) }
-}
-
-pub proof fn a_control_has_no_treated_patch(
-  forest: Forest,
-  nearest: [Size?],
-  zone: Zone,
-  control: Zone,
-  criteria: Criteria,
-) {
-  require zones.is_accurate(control, forest, nearest) and can_be_paired(zone, control, criteria)
-  claim every patch in forest.patches {
-    if zones.belongs(nearest, patch.reach, control.gauge) { patch.treatment is none }
-  }
 }
 
 pub proof fn nothing_rests_on_an_error_over_the_limit(
@@ -353,7 +254,7 @@ pub proof fn a_reference_is_passed_over_for_a_true_reason(
   spec gauge = reference.gauge
   spec area = zones.own_area(forest, found.nearest, gauge)
   spec wanted = zones.own_area(forest, found.nearest, found.zones[at].gauge)
-  claim match first_fault(found.zones[at], reference, criteria) {
+  claim match controls.first_control_fault(found.zones[at], reference, criteria) {
     some(:empty) => every patch in forest.patches {
       not zones.belongs(found.nearest, patch.reach, gauge)
     }

@@ -1,6 +1,7 @@
 // Writes the findings for a person to read.
 import unicode
-import ./criteria { Criteria, is_control }
+import ./controls
+import ./criteria { Criteria, is_untreated }
 import ./findings { Findings }
 import ./network { Amount, Area, Cost, Forest, Percent }
 import ./outcomes { Outcome }
@@ -101,7 +102,7 @@ fn passed_over_section(forest: Forest, found: Findings, criteria: Criteria) -> T
     isolation = found.isolations[at] else continue
     if isolation.control is some(other) and found.zones[other].is_reference { continue }
     for reference in references {
-      fault = findings.first_fault(zone, reference, criteria)
+      fault = controls.first_control_fault(zone, reference, criteria)
         else panic("a reference that qualifies is preferred")
       rows.push([
         forest.treatments[isolation.treatment],
@@ -125,7 +126,7 @@ fn uncertain_section(forest: Forest, found: Findings, criteria: Criteria) -> Tex
     if not criteria.is_too_uncertain(zone.error) { continue }
     measured: Str = match found.dominant[at] {
       some(treatment) => forest.treatments[treatment]
-      none if is_control(zone.untreated, zone.area) => "untreated"
+      none if is_untreated(zone.untreated, zone.area) => "untreated"
       none => continue
     }
 

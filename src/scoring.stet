@@ -1,6 +1,6 @@
 // Scores a set of gauges. The search does this millions of times, so it works by subtracting the
 // stations' totals, and never looks at a patch.
-import ./criteria { Criteria, is_control }
+import ./criteria { Criteria, is_untreated }
 import ./effort { Meter }
 import ./network { Amount, Area }
 import ./stations { Station, price }
@@ -98,7 +98,7 @@ fn Scorer.classify(edit self, gauge: Size, first: Size) {
   }
 
   if @is_too_uncertain(gauge, first, area) { return }
-  if is_control(untreated, area) { @controls.push(Control { station: gauge, area }) }
+  if is_untreated(untreated, area) { @controls.push(Control { station: gauge, area }) }
   if not @criteria.is_required_share(area - untreated, area) { return }
 
   @meter.add(@stations[gauge].treated.size)

@@ -1,6 +1,6 @@
 // No gauge reads exactly, and a subtraction carries the error of every reading in it. This works
 // out the worst case for each own area, taking flow to be proportional to area.
-import ./criteria { Tolerance }
+import ./criteria { Criteria, Tolerance }
 import ./network { Area, Forest }
 import ./subtractions
 import ./zones { Zone }
@@ -39,6 +39,12 @@ pub spec fn has_right_error(
         < worst_case(forest, zone.gauge, subtracted[zone.gauge], tolerance)
         <= tenths * zone.area.units
     none => zone.area <= 0
+  }
+}
+
+pub spec fn is_within_limit(zone: Zone, criteria: Criteria) -> Bool {
+  if criteria.tolerance is some(tolerance) and zone.error is some(tenths) {
+    tenths <= tolerance.max_error.units
   }
 }
 
