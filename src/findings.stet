@@ -35,25 +35,12 @@ spec fn has_share(
   whole > 0 and part * 100 >= whole * share
 }
 
-// Each gauge has exactly one zone, in the order of the reaches, and nothing else has one.
-spec fn is_one_for_each_gauge(all: [Zone], gauged: [Bool]) -> Bool {
-  every zone in all { gauged.get(zone.gauge) == true }
-    and every at, is_gauged in gauged {
-      if is_gauged {
-        any zone in all { zone.gauge == at }
-      }
-    }
-    and every later, zone in all {
-      every earlier in 0..later { all[earlier].gauge < zone.gauge }
-    }
-}
-
 // Land belongs to the first gauge downstream, and each gauge's areas are those of its land.
 spec fn is_measured_rightly(found: Findings, forest: Forest, gauged: [Bool]) -> Bool {
   found.nearest.size == gauged.size
     and every at, gauge in found.nearest { gauge == zones.first_gauge(forest.stream, gauged, at) }
     and every zone in found.zones { zones.is_accurate(zone, forest, found.nearest) }
-    and is_one_for_each_gauge(found.zones, gauged)
+    and zones.is_one_for_each_gauge(found.zones, gauged)
 }
 
 spec fn has_right_errors(found: Findings, forest: Forest, criteria: Criteria) -> Bool {
@@ -125,10 +112,6 @@ pub spec fn are_right(found: Findings, forest: Forest, gauged: [Bool], criteria:
     }
 }
 
-pub spec fn has_just_these_references(all: [Zone], references: Set<Size>) -> Bool {
-  every zone in all { zone.is_reference == references.has(zone.gauge) }
-}
-
 // `references` has the reaches whose gauges are preferred as controls.
 pub fn assess(
   forest: Forest,
@@ -138,13 +121,13 @@ pub fn assess(
 ) -> Findings {
   require gauged.size == forest.stream.reaches.size
   claim are_right(result, forest, gauged, criteria)
-  claim has_just_these_references(result.zones, references)
+  claim zones.has_just_these_references(result.zones, references)
 
   nearest = zones.nearest_gauges(forest.stream, gauged)
   subtracted = subtractions.list(forest.stream, gauged)
-  var measured = measure_each(forest, gauged, nearest, references)
+  var measured = zones.measure_each(forest, gauged, nearest, references)
   if criteria.tolerance is some(tolerance) {
-    proof zones_add_up(measured, forest, gauged, nearest, subtracted)
+    proof uncertainty.zones_add_up(measured, forest, gauged, nearest, subtracted)
     uncertainty.set_errors(edit measured, forest, subtracted, tolerance)
   }
 
@@ -166,27 +149,6 @@ pub fn assess(
   }
 
   found
-}
-
-fn measure_each(
-  forest: Forest,
-  gauged: [Bool],
-  nearest: [Size?],
-  references: Set<Size>,
-) -> List<Zone> {
-  require nearest.size == forest.stream.reaches.size
-  claim is_one_for_each_gauge(result, gauged) and has_just_these_references(result, references)
-  claim every zone in result {
-    zones.is_accurate(zone, forest, nearest) and zone.error is none
-  }
-
-  var measured = List<Zone>()
-  for at, is_gauged in gauged {
-    if not is_gauged { continue }
-    measured.push(Zone { ..zones.measure(forest, nearest, at), is_reference: references.has(at) })
-  }
-
-  measured
 }
 
 fn dominant_treatment(zone: Zone, criteria: Criteria) -> Size? {
@@ -266,36 +228,6 @@ pub proof fn a_reference_is_passed_over_for_a_true_reason(
         > tolerance.max_error.units * area
     some(:dissimilar) => max(area, wanted) * 100 > min(area, wanted) * criteria.area_ratio.units
     none => false
-  }
-}
-
-proof fn zones_add_up(
-  all: [Zone],
-  forest: Forest,
-  gauged: [Bool],
-  nearest: [Size?],
-  subtracted: [List<Size>],
-) {
-  require gauged.size == forest.stream.reaches.size, nearest.size == gauged.size
-  require every at, gauge in nearest { gauge == zones.first_gauge(forest.stream, gauged, at) }
-  require is_one_for_each_gauge(all, gauged)
-  require every zone in all { zones.is_accurate(zone, forest, nearest) }
-  require subtractions.are_exact(forest.stream, gauged, subtracted)
-  require subtractions.are_upstream(subtracted)
-  claim uncertainty.add_up(all, forest, subtracted)
-
-  prove every zone in all {
-    uncertainty.area_uphill(forest, zone.gauge)
-      == zone.area.units
-        + subtracted[zone.gauge].sum(other => uncertainty.area_uphill(forest, other))
-  } by {
-    subtractions.leaves_the_own_area(
-      forest,
-      gauged,
-      zone.gauge,
-      subtracted[zone.gauge],
-      patch => patch.area.units,
-    )
   }
 }
 

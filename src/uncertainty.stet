@@ -62,6 +62,36 @@ pub spec fn add_up(all: [Zone], forest: Forest, subtracted: [List<Size>]) -> Boo
   }
 }
 
+// Zones that are rightly measured meet what `set_errors` requires.
+pub proof fn zones_add_up(
+  all: [Zone],
+  forest: Forest,
+  gauged: [Bool],
+  nearest: [Size?],
+  subtracted: [List<Size>],
+) {
+  require gauged.size == forest.stream.reaches.size, nearest.size == gauged.size
+  require every at, gauge in nearest { gauge == zones.first_gauge(forest.stream, gauged, at) }
+  require zones.is_one_for_each_gauge(all, gauged)
+  require every zone in all { zones.is_accurate(zone, forest, nearest) }
+  require subtractions.are_exact(forest.stream, gauged, subtracted)
+  require subtractions.are_upstream(subtracted)
+  claim add_up(all, forest, subtracted)
+
+  prove every zone in all {
+    area_uphill(forest, zone.gauge)
+      == zone.area.units + subtracted[zone.gauge].sum(other => area_uphill(forest, other))
+  } by {
+    subtractions.leaves_the_own_area(
+      forest,
+      gauged,
+      zone.gauge,
+      subtracted[zone.gauge],
+      patch => patch.area.units,
+    )
+  }
+}
+
 // `all` has each gauge's zone in the order of the reaches, and `subtracted` an item for each reach.
 pub fn set_errors(
   edit all: List<Zone>,

@@ -98,6 +98,43 @@ pub fn measure(forest: Forest, nearest: [Size?], gauge: Size) -> Zone {
   zone
 }
 
+// Each gauge has exactly one zone, in the order of the reaches, and nothing else has one.
+pub spec fn is_one_for_each_gauge(all: [Zone], gauged: [Bool]) -> Bool {
+  every zone in all { gauged.get(zone.gauge) == true }
+    and every at, is_gauged in gauged {
+      if is_gauged {
+        any zone in all { zone.gauge == at }
+      }
+    }
+    and every later, zone in all {
+      every earlier in 0..later { all[earlier].gauge < zone.gauge }
+    }
+}
+
+pub spec fn has_just_these_references(all: [Zone], references: Set<Size>) -> Bool {
+  every zone in all { zone.is_reference == references.has(zone.gauge) }
+}
+
+// `references` has the reaches whose gauges the researchers named.
+pub fn measure_each(
+  forest: Forest,
+  gauged: [Bool],
+  nearest: [Size?],
+  references: Set<Size>,
+) -> List<Zone> {
+  require nearest.size == forest.stream.reaches.size
+  claim is_one_for_each_gauge(result, gauged) and has_just_these_references(result, references)
+  claim every zone in result { is_accurate(zone, forest, nearest) and zone.error is none }
+
+  var measured = List<Zone>()
+  for at, is_gauged in gauged {
+    if not is_gauged { continue }
+    measured.push(Zone { ..measure(forest, nearest, at), is_reference: references.has(at) })
+  }
+
+  measured
+}
+
 // So a treatment that no gauge measures can't be taken for one that's mixed.
 pub proof fn lists_just_its_treatments(
   zone: Zone,
