@@ -5,46 +5,29 @@ import ./criteria { Criteria, Tolerance }
 import ./network { Forest }
 import ./outcomes { Outcome }
 import ./subtractions
-import ./uncertainty { is_within_limit }
+import ./uncertainty
+import ./verdicts { Assessment, zones_of }
 import ./zones { Zone }
 
-// `control` is a position in the list of zones.
-pub data Isolation { treatment: Size, control: Size? }
-
-// `nearest` and `subtracted` have an item for each reach, `zones`, `dominant` and `isolations` one
-// for each gauge, and `outcomes` one for each treatment. A zone's dominant treatment is the one
-// with the required share, whatever the error.
+// `nearest` and `subtracted` have an item for each reach, `assessments` one for each gauge, and
+// `outcomes` one for each treatment.
 pub data Findings {
   nearest: List<Size?>,
   subtracted: List<List<Size>>,
-  zones: List<Zone>,
-  dominant: List<Size?>,
-  isolations: List<Isolation?>,
+  assessments: List<Assessment>,
   outcomes: List<Outcome>,
-}
-
-spec fn has_share(
-  forest: Forest,
-  nearest: [Size?],
-  gauge: Size,
-  treatment: Size,
-  share: Int,
-) -> Bool {
-  part = zones.area_under(forest, nearest, gauge, treatment)
-  whole = zones.own_area(forest, nearest, gauge)
-  whole > 0 and part * 100 >= whole * share
 }
 
 // Land belongs to the first gauge downstream, and each gauge's areas are those of its land.
 spec fn is_measured_rightly(found: Findings, forest: Forest, gauged: [Bool]) -> Bool {
   found.nearest.size == gauged.size
     and every at, gauge in found.nearest { gauge == zones.first_gauge(forest.stream, gauged, at) }
-    and every zone in found.zones { zones.is_accurate(zone, forest, found.nearest) }
-    and zones.is_one_for_each_gauge(found.zones, gauged)
+    and every zone in zones_of(found.assessments) { zones.is_accurate(zone, forest, found.nearest) }
+    and zones.is_one_for_each_gauge(zones_of(found.assessments), gauged)
 }
 
 spec fn has_right_errors(found: Findings, forest: Forest, criteria: Criteria) -> Bool {
-  every zone in found.zones {
+  every zone in zones_of(found.assessments) {
     match criteria.tolerance {
       some(tolerance) => uncertainty.has_right_error(zone, forest, found.subtracted, tolerance)
       none => zone.error is none
@@ -52,28 +35,10 @@ spec fn has_right_errors(found: Findings, forest: Forest, criteria: Criteria) ->
   }
 }
 
-spec fn is_dominated_rightly(found: Findings, forest: Forest, share: Int) -> Bool {
-  found.dominant.size == found.zones.size and every at, zone in found.zones {
-    match found.dominant[at] {
-      some(treatment) => has_share(forest, found.nearest, zone.gauge, treatment, share)
-      none => every treatment: Size {
-        not has_share(forest, found.nearest, zone.gauge, treatment, share)
-      }
-    }
-  }
-}
-
-// A gauge isolates a treatment if one has the required share and the error is within the limit, and
-// only then.
-spec fn is_isolated_rightly(found: Findings, forest: Forest, criteria: Criteria) -> Bool {
-  found.isolations.size == found.zones.size and every at, zone in found.zones {
-    match found.isolations[at] {
-      some(isolated) => is_within_limit(zone, criteria)
-        and has_share(forest, found.nearest, zone.gauge, isolated.treatment, criteria.share)
-      none => not is_within_limit(zone, criteria) or every treatment: Size {
-        not has_share(forest, found.nearest, zone.gauge, treatment, criteria.share)
-      }
-    }
+spec fn has_right_verdicts(found: Findings, forest: Forest, criteria: Criteria) -> Bool {
+  all = zones_of(found.assessments)
+  every assessed in found.assessments {
+    verdicts.is_right(assessed.verdict, assessed.zone, all, forest, found.nearest, criteria)
   }
 }
 
@@ -92,8 +57,7 @@ spec fn is_accounted_for(found: Findings, forest: Forest, gauged: [Bool]) -> Boo
     outcome == outcomes.expected(
       treatment,
       has_measured_patch(forest, gauged, treatment),
-      found.dominant,
-      found.isolations,
+      found.assessments,
     )
   }
 }
@@ -102,14 +66,8 @@ pub spec fn are_right(found: Findings, forest: Forest, gauged: [Bool], criteria:
   is_measured_rightly(found, forest, gauged)
     and subtractions.are_exact(forest.stream, gauged, found.subtracted)
     and has_right_errors(found, forest, criteria)
-    and is_dominated_rightly(found, forest, criteria.share)
-    and is_isolated_rightly(found, forest, criteria)
+    and has_right_verdicts(found, forest, criteria)
     and is_accounted_for(found, forest, gauged)
-    and every at, zone in found.zones {
-      if found.isolations[at] is some(isolated) {
-        controls.is_paired_rightly(zone, isolated.control, found.zones, criteria)
-      }
-    }
 }
 
 // `references` has the reaches whose gauges are preferred as controls.
@@ -121,7 +79,7 @@ pub fn assess(
 ) -> Findings {
   require gauged.size == forest.stream.reaches.size
   claim are_right(result, forest, gauged, criteria)
-  claim zones.has_just_these_references(result.zones, references)
+  claim zones.has_just_these_references(zones_of(result.assessments), references)
 
   nearest = zones.nearest_gauges(forest.stream, gauged)
   subtracted = subtractions.list(forest.stream, gauged)
@@ -131,19 +89,17 @@ pub fn assess(
     uncertainty.set_errors(edit measured, forest, subtracted, tolerance)
   }
 
-  dominant = measured.map(zone => dominant_treatment(zone, criteria))
-  isolations = measured.map(zone => isolation(zone, measured, criteria))
+  assessments = measured.map(zone => verdicts.assess(zone, measured, criteria))
   found = Findings {
     nearest,
     subtracted,
-    zones: measured,
-    dominant,
-    isolations,
-    outcomes: outcomes.list(forest.treatments.size, measured, dominant, isolations),
+    assessments,
+    outcomes: outcomes.list(forest.treatments.size, assessments),
   }
 
   prove every treatment in 0..forest.treatments.size {
-    outcomes.is_in_a_zone(found.zones, treatment) == has_measured_patch(forest, gauged, treatment)
+    outcomes.is_in_a_zone(found.assessments, treatment)
+      == has_measured_patch(forest, gauged, treatment)
   } by {
     zones_have_the_measured_treatments(found, forest, gauged, treatment)
   }
@@ -151,36 +107,7 @@ pub fn assess(
   found
 }
 
-fn dominant_treatment(zone: Zone, criteria: Criteria) -> Size? {
-  for treatment, area in zone.treated {
-    if criteria.is_required_share(area, zone.area) { return treatment }
-  }
-
-  none
-}
-
-fn isolation(zone: Zone, all: [Zone], criteria: Criteria) -> Isolation? {
-  if criteria.is_too_uncertain(zone.error) { return none }
-  treatment = try dominant_treatment(zone, criteria)
-  Isolation { treatment, control: controls.best_control(zone, all, criteria) }
-}
-
-// The harms that the rules above are there to prevent.
-pub proof fn no_gauge_isolates_two(
-  forest: Forest,
-  nearest: [Size?],
-  gauge: Size,
-  a: Size,
-  b: Size,
-  criteria: Criteria,
-) {
-  require has_share(forest, nearest, gauge, a, criteria.share)
-  require has_share(forest, nearest, gauge, b, criteria.share)
-  claim a == b
-
-  if a != b { treatments_do_not_overlap(forest, nearest, gauge, a, b) }
-}
-
+// The harm: a treatment or a control that's measured by a subtraction which can't be trusted.
 pub proof fn nothing_rests_on_an_error_over_the_limit(
   found: Findings,
   forest: Forest,
@@ -190,11 +117,11 @@ pub proof fn nothing_rests_on_an_error_over_the_limit(
   at: Size,
 ) {
   require are_right(found, forest, gauged, criteria), criteria.tolerance == tolerance
-  require at < found.zones.size
-  require found.isolations[at] is not none
-    or any isolation in found.isolations { isolation?.control == at }
+  require at < found.assessments.size
+  require found.assessments[at].isolation() is not none
+    or any other in found.assessments { other.isolation()?.control == at }
 
-  spec gauge = found.zones[at].gauge
+  spec gauge = found.assessments[at].zone.gauge
   claim uncertainty.worst_case(forest, gauge, found.subtracted[gauge], tolerance)
     <= tolerance.max_error.units * zones.own_area(forest, found.nearest, gauge)
 }
@@ -209,14 +136,16 @@ pub proof fn a_reference_is_passed_over_for_a_true_reason(
   reference: Zone,
 ) {
   require are_right(found, forest, gauged, criteria)
-  require found.zones.has(reference), reference.is_reference
-  require at < found.zones.size, found.isolations[at] is not none
-  require if found.isolations[at]?.control is some(other) { not found.zones[other].is_reference }
+  require zones_of(found.assessments).has(reference), reference.is_reference
+  require at < found.assessments.size, found.assessments[at].isolation() is not none
+  require if found.assessments[at].isolation()?.control is some(other) {
+    not found.assessments[other].zone.is_reference
+  }
 
   spec gauge = reference.gauge
   spec area = zones.own_area(forest, found.nearest, gauge)
-  spec wanted = zones.own_area(forest, found.nearest, found.zones[at].gauge)
-  claim match controls.first_control_fault(found.zones[at], reference, criteria) {
+  spec wanted = zones.own_area(forest, found.nearest, found.assessments[at].zone.gauge)
+  claim match controls.first_control_fault(found.assessments[at].zone, reference, criteria) {
     some(:empty) => every patch in forest.patches {
       not zones.belongs(found.nearest, patch.reach, gauge)
     }
@@ -231,18 +160,6 @@ pub proof fn a_reference_is_passed_over_for_a_true_reason(
   }
 }
 
-proof fn treatments_do_not_overlap(
-  forest: Forest,
-  nearest: [Size?],
-  gauge: Size,
-  a: Size,
-  b: Size,
-) {
-  require a != b
-  claim zones.area_under(forest, nearest, gauge, a) + zones.area_under(forest, nearest, gauge, b)
-    <= zones.own_area(forest, nearest, gauge)
-}
-
 proof fn zones_have_the_measured_treatments(
   found: Findings,
   forest: Forest,
@@ -250,6 +167,6 @@ proof fn zones_have_the_measured_treatments(
   treatment: Size,
 ) {
   require gauged.size == forest.stream.reaches.size, is_measured_rightly(found, forest, gauged)
-  claim outcomes.is_in_a_zone(found.zones, treatment)
+  claim outcomes.is_in_a_zone(found.assessments, treatment)
     == has_measured_patch(forest, gauged, treatment)
 }

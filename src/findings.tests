@@ -1,5 +1,6 @@
 import ./criteria { Tolerance }
 import ./fixtures { five_percent, usual_with }
+import ./verdicts { Isolation }
 
 // Three tributaries, a, b and c, join at the mouth, and all four have a gauge.
 fn isolations(
@@ -8,7 +9,8 @@ fn isolations(
   references: [Size] = [],
 ) -> List<Isolation?> {
   forest = fixtures.forest("mouth,,\na,mouth,\nb,mouth,\nc,mouth,\n", patches)
-  assess(forest, [true; 4], usual_with(tolerance), Set.of(references)).isolations
+  assess(forest, [true; 4], usual_with(tolerance), Set.of(references)).assessments
+    .map(assessed => assessed.isolation())
 }
 
 test "a treatment is isolated at the required share, and not just under it" {

@@ -1,8 +1,7 @@
 // Sums up what the gauges do for each treatment.
-import ./findings { Isolation }
-import ./zones { Zone }
+import ./verdicts { Assessment }
 
-// The best that any gauge does for a treatment.
+// The best that any gauge does for a treatment. These are in order, from the best to the worst.
 pub table Outcome | label: Str {
   paired          | "isolated with a control"
   unpaired        | "isolated without one"
@@ -11,78 +10,74 @@ pub table Outcome | label: Str {
   unmeasured      | "unmeasured"
 }
 
-spec fn is_isolated(isolations: [Isolation?], treatment: Int) -> Bool {
-  any isolation in isolations {
-    isolation is some(isolated) and isolated.treatment == treatment
+spec fn is_paired(all: [Assessment], treatment: Int) -> Bool {
+  any assessed in all {
+    assessed.verdict is :isolated(found)
+      and found.treatment == treatment
+      and found.control is not none
   }
 }
 
-spec fn is_paired(isolations: [Isolation?], treatment: Int) -> Bool {
-  any isolation in isolations {
-    isolation is some(isolated) and isolated.treatment == treatment and isolated.control is not none
+spec fn is_isolated(all: [Assessment], treatment: Int) -> Bool {
+  any assessed in all {
+    assessed.verdict is :isolated(found) and found.treatment == treatment
   }
 }
 
-pub spec fn is_in_a_zone(all: [Zone], treatment: Size) -> Bool {
-  any zone in all { zone.treated.has(treatment) }
+spec fn is_too_uncertain(all: [Assessment], treatment: Int) -> Bool {
+  any assessed in all {
+    assessed.verdict is :too_uncertain(found) and found == treatment
+  }
 }
 
-spec fn is_dominant(dominant: [Size?], treatment: Int) -> Bool {
-  any found in dominant { found == treatment }
+pub spec fn is_in_a_zone(all: [Assessment], treatment: Size) -> Bool {
+  any assessed in all { assessed.zone.treated.has(treatment) }
 }
 
-pub spec fn expected(
-  treatment: Size,
-  is_measured: Bool,
-  dominant: [Size?],
-  isolations: [Isolation?],
-) -> Outcome {
-  if is_paired(isolations, treatment) { return :paired }
-  if is_isolated(isolations, treatment) { return :unpaired }
-  if is_dominant(dominant, treatment) { return :too_uncertain }
+pub spec fn expected(treatment: Size, is_measured: Bool, all: [Assessment]) -> Outcome {
+  if is_paired(all, treatment) { return :paired }
+  if is_isolated(all, treatment) { return :unpaired }
+  if is_too_uncertain(all, treatment) { return :too_uncertain }
   if is_measured { :mixed } else { :unmeasured }
 }
 
 // Returns an outcome for each of `count` treatments.
-pub fn list(
-  count: Size,
-  all: [Zone],
-  dominant: [Size?],
-  isolations: [Isolation?],
-) -> List<Outcome> {
+pub fn list(count: Size, all: [Assessment]) -> List<Outcome> {
   claim result.size == count
   claim every treatment, outcome in result {
-    outcome == expected(treatment, is_in_a_zone(all, treatment), dominant, isolations)
+    outcome == expected(treatment, is_in_a_zone(all, treatment), all)
   }
 
   var outcomes = List.filled(count, Outcome.unmeasured)
-  for at, zone in all {
+  for at, assessed in all {
     invariant outcomes.size == count
     invariant every treatment, outcome in outcomes {
       outcome == if is_in_a_zone(all[..at], treatment) { :mixed } else { :unmeasured }
     }
 
-    for treatment, _ in zone.treated { outcomes[treatment] = :mixed }
+    for treatment, _ in assessed.zone.treated { outcomes[treatment] = :mixed }
   }
 
-  // A treatment with the required share stays too uncertain, unless it's isolated below.
-  for at, found in dominant {
+  for at, assessed in all {
     invariant every treatment, outcome in outcomes {
-      outcome == expected(treatment, is_in_a_zone(all, treatment), dominant[..at], [])
+      outcome == expected(treatment, is_in_a_zone(all, treatment), all[..at])
     }
 
-    if found is some(treatment) { outcomes[treatment] = :too_uncertain }
-  }
-
-  for at, isolation in isolations {
-    invariant every treatment, outcome in outcomes {
-      outcome == expected(treatment, is_in_a_zone(all, treatment), dominant, isolations[..at])
+    match assessed.verdict {
+      :no_share => {}
+      :too_uncertain(treatment) => improve(edit outcomes[treatment], :too_uncertain)
+      :isolated(found) => {
+        improve(
+          edit outcomes[found.treatment],
+          if found.control is none { :unpaired } else { :paired },
+        )
+      }
     }
-
-    isolated = isolation else continue
-    edit outcome = outcomes[isolated.treatment]
-    outcome = if isolated.control is not none or outcome is :paired { :paired } else { :unpaired }
   }
 
   outcomes
+}
+
+fn improve(edit outcome: Outcome, other: Outcome) {
+  if Int(other) < Int(outcome) { outcome = other }
 }

@@ -9,6 +9,7 @@ import ./placement { Placement }
 import ./pruning
 import ./scoring { Scorer }
 import ./stations
+import ./verdicts
 import ./zones
 
 // `is_best` is false if the search stopped before it had ruled out every other plan.
@@ -25,7 +26,7 @@ pub fn plan(
 ) -> Plan {
   claim placement.is_allowed(forest.stream, budget, result.placement)
   claim findings.are_right(result.findings, forest, result.placement.gauged, criteria)
-  claim zones.has_just_these_references(result.findings.zones, references)
+  claim zones.has_just_these_references(verdicts.zones_of(result.findings.assessments), references)
 
   (sites, is_best) = propose(forest, budget, criteria, total_steps)
   built = placement.build(forest.stream, sites, budget)

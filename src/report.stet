@@ -52,7 +52,8 @@ fn summary(forest: Forest, plan: Plan, budget: Cost, criteria: Criteria) -> Text
 
 fn sites_section(forest: Forest, found: Findings) -> Text {
   var rows = Table()
-  for zone in found.zones {
+  for assessed in found.assessments {
+    zone = assessed.zone
     reach = forest.stream.reaches[zone.gauge]
     if reach.site is :possible(cost) { rows.push([reach.name, number<Amount>(cost)]) }
   }
@@ -63,12 +64,13 @@ fn sites_section(forest: Forest, found: Findings) -> Text {
 fn isolated_section(forest: Forest, found: Findings) -> Text {
   totals = area_by_treatment(forest, _ => true)
   var rows = Table()
-  for at, zone in found.zones {
-    isolation = found.isolations[at] else continue
+  for assessed in found.assessments {
+    zone = assessed.zone
+    isolation = assessed.isolation() else continue
     treatment = isolation.treatment
     area = zone.treated.get(treatment) else panic("an isolated treatment is in its zone")
     control: Text = match isolation.control {
-      some(other) => control_label(forest, found.zones[other])
+      some(other) => control_label(forest, found.assessments[other].zone)
       none => "(none)"
     }
 
@@ -96,11 +98,13 @@ fn zone_label(forest: Forest, zone: Zone, note: Str = "") -> Text {
 // Says why each reference won't do, wherever a treatment is isolated without one as its control.
 // There is no such section if there's nothing to say.
 fn passed_over_section(forest: Forest, found: Findings, criteria: Criteria) -> Text? {
-  references = found.zones.filter(zone => zone.is_reference)
+  references =
+    found.assessments.filter(assessed => assessed.zone.is_reference).map(assessed => assessed.zone)
   var rows = Table()
-  for at, zone in found.zones {
-    isolation = found.isolations[at] else continue
-    if isolation.control is some(other) and found.zones[other].is_reference { continue }
+  for assessed in found.assessments {
+    zone = assessed.zone
+    isolation = assessed.isolation() else continue
+    if isolation.control is some(other) and found.assessments[other].zone.is_reference { continue }
     for reference in references {
       fault = controls.first_control_fault(zone, reference, criteria)
         else panic("a reference that qualifies is preferred")
@@ -122,12 +126,13 @@ fn passed_over_section(forest: Forest, found: Findings, criteria: Criteria) -> T
 fn uncertain_section(forest: Forest, found: Findings, criteria: Criteria) -> Text? {
   tolerance = try criteria.tolerance
   var rows = Table()
-  for at, zone in found.zones {
+  for assessed in found.assessments {
+    zone = assessed.zone
     if not criteria.is_too_uncertain(zone.error) { continue }
-    measured: Str = match found.dominant[at] {
-      some(treatment) => forest.treatments[treatment]
-      none if is_untreated(zone.untreated, zone.area) => "untreated"
-      none => continue
+    measured: Str = match assessed.verdict {
+      :too_uncertain(treatment) => forest.treatments[treatment]
+      :no_share if is_untreated(zone.untreated, zone.area) => "untreated"
+      else => continue
     }
 
     rows.push([reach_name(forest, zone.gauge), measured, error_text(zone)])
@@ -142,9 +147,10 @@ fn uncertain_section(forest: Forest, found: Findings, criteria: Criteria) -> Tex
 fn mixed_section(forest: Forest, found: Findings) -> Text {
   is_isolated = found.outcomes.map(outcome => outcome is :paired | :unpaired)
   var rows = Table()
-  for at, zone in found.zones {
-    if zone.treated.size == 1 and found.dominant[at] is not none { continue }
-    is_blend = zone.treated.size >= 2 and found.isolations[at] is none
+  for assessed in found.assessments {
+    zone = assessed.zone
+    if zone.treated.size == 1 and assessed.verdict is not :no_share { continue }
+    is_blend = zone.treated.size >= 2 and assessed.isolation() is none
     if not is_blend and zone.treated.all((treatment, _) => is_isolated[treatment]) { continue }
     var parts = List<Text>()
     for entry in zone.treated.entry_list().sorted_by(entry => -entry.value) {
@@ -177,7 +183,8 @@ fn unmeasured_section(forest: Forest, found: Findings) -> Text {
 fn gauges_section(forest: Forest, found: Findings, criteria: Criteria) -> Text {
   has_errors = criteria.tolerance is not none
   var rows = Table()
-  for zone in found.zones {
+  for assessed in found.assessments {
+    zone = assessed.zone
     reach = forest.stream.reaches[zone.gauge]
     status = if reach.site is :existing { "existing" } else { "new" }
     var row: List<Text> = [reach.name, status, number(zone.area)]

@@ -25,7 +25,8 @@ test "the scorer, the findings and the model agree" (
   expected = model.rank(forest, gauged, criteria)
   expect scorer.score(gauges).rank() == expected
 
-  isolations = findings.assess(forest, gauged, criteria).isolations.filter_map(found => found)
+  isolations = findings.assess(forest, gauged, criteria).assessments
+    .filter_map(assessed => assessed.isolation())
   paired = isolations.filter(found => found.control is not none)
   expect Set.of(paired.map(found => found.treatment)).size == expected.0
   expect Set.of(isolations.map(found => found.treatment)).size == expected.1

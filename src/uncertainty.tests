@@ -8,7 +8,8 @@ import ./model
 fn errors(patches: Str, low: Str = "", high: Str = "") -> List<i128?> {
   reaches = "low,,existing,{low}\nhigh,low,existing,{high}\n"
   forest = fixtures.forest(reaches, patches, extra: "error")
-  findings.assess(forest, [true; 2], usual_with(five_percent)).zones.map(zone => zone.error)
+  findings.assess(forest, [true; 2], usual_with(five_percent)).assessments
+    .map(assessed => assessed.zone.error)
 }
 
 test "200 subtracted from 210 can be off by 205%" {
@@ -41,7 +42,8 @@ test "each zone's error is the model's" (seed: Int) {
   tolerance = model.random_tolerance(seed)
   land = model.own_land(forest, gauged)
   found = findings.assess(forest, gauged, usual_with(tolerance))
-  for zone in found.zones {
+  for assessed in found.assessments {
+    zone = assessed.zone
     area = model.size_of(land[zone.gauge])
     worst = model.worst_case(forest, gauged, zone.gauge, tolerance)
     expect zone.error == if area > 0 { i128(worst.ceil_div(area)) } else { none }
