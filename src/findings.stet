@@ -1,5 +1,6 @@
 // What a placement lets the researchers tell apart. All that's reported comes from here, and none
 // of it from the search's own arithmetic.
+import ./caveats { Caveats }
 import ./controls
 import ./criteria { Criteria, Tolerance }
 import ./network { Forest }
@@ -16,6 +17,7 @@ pub data Findings {
   subtracted: List<List<Size>>,
   assessments: List<Assessment>,
   outcomes: List<Outcome>,
+  caveats: Caveats,
 }
 
 // Land belongs to the first gauge downstream, and each gauge's areas are those of its land.
@@ -90,11 +92,13 @@ pub fn assess(
   }
 
   assessments = measured.map(zone => verdicts.assess(zone, measured, criteria))
+  by_treatment = outcomes.list(forest.treatments.size, assessments)
   found = Findings {
     nearest,
     subtracted,
     assessments,
-    outcomes: outcomes.list(forest.treatments.size, assessments),
+    outcomes: by_treatment,
+    caveats: caveats.list(forest, nearest, assessments, by_treatment, criteria),
   }
 
   prove every treatment in 0..forest.treatments.size {

@@ -36,6 +36,16 @@ pub data Forest { stream: Stream, patches: List<Patch>, treatments: List<Text> }
       and if patch.treatment is some(treatment) { treatment < treatments.size }
   }
 
+// The area of each treatment, on just the reaches that are counted.
+pub fn Forest.area_by_treatment(self, is_counted: fn(Size) -> Bool) -> List<Area> {
+  var totals = List<Area>.filled(@treatments.size, 0)
+  for patch in @patches {
+    if patch.treatment is some(at) and is_counted(patch.reach) { totals[at] += patch.area }
+  }
+
+  totals
+}
+
 // No position is listed twice, and each comes after the one that it flows into.
 pub spec fn is_outlets_first(order: [Size], downstream: [Size?]) -> Bool {
   order.all_distinct(at => at) and every place, at in order {

@@ -10,6 +10,8 @@ pub table Outcome | label: Str {
   unmeasured      | "unmeasured"
 }
 
+pub fn Outcome.is_isolated(self) -> Bool { self is :paired | :unpaired }
+
 spec fn is_paired(all: [Assessment], treatment: Int) -> Bool {
   any assessed in all {
     assessed.verdict is :isolated(found)

@@ -1,7 +1,6 @@
-// Writes the findings for a person to read.
+// Writes the findings for a person to read. It only words them, and decides nothing about the plan.
 import unicode
-import ./controls
-import ./criteria { Criteria, is_untreated }
+import ./criteria { Criteria }
 import ./findings { Findings }
 import ./network { Amount, Area, Cost, Forest, Percent }
 import ./outcomes { Outcome }
@@ -16,7 +15,7 @@ pub fn describe(forest: Forest, budget: Cost, criteria: Criteria, plan: Plan) ->
     summary(forest, plan, budget, criteria),
     sites_section(forest, found),
     isolated_section(forest, found),
-    passed_over_section(forest, found, criteria),
+    passed_over_section(forest, found),
     uncertain_section(forest, found, criteria),
     mixed_section(forest, found),
     unmeasured_section(forest, found),
@@ -62,7 +61,7 @@ fn sites_section(forest: Forest, found: Findings) -> Text {
 }
 
 fn isolated_section(forest: Forest, found: Findings) -> Text {
-  totals = area_by_treatment(forest, _ => true)
+  totals = forest.area_by_treatment(_ => true)
   var rows = Table()
   for assessed in found.assessments {
     zone = assessed.zone
@@ -95,46 +94,29 @@ fn zone_label(forest: Forest, zone: Zone, note: Str = "") -> Text {
   "{reach_name(forest, zone.gauge)} ({note}area {number(zone.area)}{error})"
 }
 
-// Says why each reference won't do, wherever a treatment is isolated without one as its control.
 // There is no such section if there's nothing to say.
-fn passed_over_section(forest: Forest, found: Findings, criteria: Criteria) -> Text? {
-  references =
-    found.assessments.filter(assessed => assessed.zone.is_reference).map(assessed => assessed.zone)
+fn passed_over_section(forest: Forest, found: Findings) -> Text? {
   var rows = Table()
-  for assessed in found.assessments {
-    zone = assessed.zone
-    isolation = assessed.isolation() else continue
-    if isolation.control is some(other) and found.assessments[other].zone.is_reference { continue }
-    for reference in references {
-      fault = controls.first_control_fault(zone, reference, criteria)
-        else panic("a reference that qualifies is preferred")
-      rows.push([
-        forest.treatments[isolation.treatment],
-        reach_name(forest, zone.gauge),
-        reach_name(forest, reference.gauge),
-        fault.label,
-      ])
-    }
+  for passed in found.caveats.passed_over {
+    rows.push([
+      forest.treatments[passed.treatment],
+      reach_name(forest, passed.gauge),
+      reach_name(forest, passed.reference),
+      passed.fault.label,
+    ])
   }
 
   if rows.is_empty() { return none }
   section("References passed over", ["treatment", "gauge", "reference", "reason"], rows)
 }
 
-// Lists each gauge that would isolate a treatment or qualify as a control, but for its error. There
-// is no such section if the gauges are taken to read exactly.
+// There is no such section if the gauges are taken to read exactly.
 fn uncertain_section(forest: Forest, found: Findings, criteria: Criteria) -> Text? {
   tolerance = try criteria.tolerance
   var rows = Table()
-  for assessed in found.assessments {
-    zone = assessed.zone
-    if not criteria.is_too_uncertain(zone.error) { continue }
-    measured: Str = match assessed.verdict {
-      :too_uncertain(treatment) => forest.treatments[treatment]
-      :no_share if is_untreated(zone.untreated, zone.area) => "untreated"
-      else => continue
-    }
-
+  for uncertain in found.caveats.too_uncertain {
+    zone = found.assessments[uncertain.at].zone
+    measured = treatment_name(forest, uncertain.treatment)
     rows.push([reach_name(forest, zone.gauge), measured, error_text(zone)])
   }
 
@@ -142,19 +124,13 @@ fn uncertain_section(forest: Forest, found: Findings, criteria: Criteria) -> Tex
   section(title, ["gauge", "would measure", "error"], rows)
 }
 
-// Lists each gauge that measures a treatment which no gauge isolates, or that measures several and
-// isolates none of them itself. One whose only treatment has the required share isn't mixed.
 fn mixed_section(forest: Forest, found: Findings) -> Text {
-  is_isolated = found.outcomes.map(outcome => outcome is :paired | :unpaired)
   var rows = Table()
-  for assessed in found.assessments {
-    zone = assessed.zone
-    if zone.treated.size == 1 and assessed.verdict is not :no_share { continue }
-    is_blend = zone.treated.size >= 2 and assessed.isolation() is none
-    if not is_blend and zone.treated.all((treatment, _) => is_isolated[treatment]) { continue }
+  for at in found.caveats.still_mixed {
+    zone = found.assessments[at].zone
     var parts = List<Text>()
     for entry in zone.treated.entry_list().sorted_by(entry => -entry.value) {
-      note = if is_isolated[entry.key] { " (isolated)" } else { "" }
+      note = if found.outcomes[entry.key].is_isolated() { " (isolated)" } else { "" }
       parts.push("{forest.treatments[entry.key]} {percentage(entry.value, zone.area)}{note}")
     }
 
@@ -169,12 +145,11 @@ fn mixed_section(forest: Forest, found: Findings) -> Text {
 }
 
 fn unmeasured_section(forest: Forest, found: Findings) -> Text {
-  totals = area_by_treatment(forest, _ => true)
+  totals = forest.area_by_treatment(_ => true)
   var rows = Table()
-  for at, area in area_by_treatment(forest, reach => found.nearest[reach] is none) {
-    if area > 0 {
-      rows.push([forest.treatments[at], "{number(area)} of {number(totals[at])}"])
-    }
+  for missed in found.caveats.unmeasured {
+    total = totals[missed.treatment]
+    rows.push([forest.treatments[missed.treatment], "{number(missed.area)} of {number(total)}"])
   }
 
   section("Treated ground that no gauge measures", ["treatment", "area"], rows)
@@ -223,21 +198,12 @@ fn patches_section(forest: Forest, found: Findings) -> Text {
     rows.push([
       patch.name,
       number(patch.area),
-      if patch.treatment is some(at) { forest.treatments[at] } else { "untreated" },
+      treatment_name(forest, patch.treatment),
       if found.nearest[patch.reach] is some(at) { reach_name(forest, at) } else { "(unmeasured)" },
     ])
   }
 
   section("Patches", ["patch", "area", "treatment", "gauge"], rows)
-}
-
-fn area_by_treatment(forest: Forest, is_counted: fn(Size) -> Bool) -> List<Area> {
-  var totals = List<Area>.filled(forest.treatments.size, 0)
-  for patch in forest.patches {
-    if patch.treatment is some(at) and is_counted(patch.reach) { totals[at] += patch.area }
-  }
-
-  totals
 }
 
 // `format_table` also makes the names, which come from a file, safe to show in a terminal.
@@ -250,6 +216,10 @@ fn section(title: Str, take headings: List<Text>, take rows: Table) -> Text {
 }
 
 fn reach_name(forest: Forest, reach: Size) -> Str { forest.stream.reaches[reach].name }
+
+fn treatment_name(forest: Forest, treatment: Size?) -> Str {
+  if treatment is some(at) { forest.treatments[at] } else { "untreated" }
+}
 
 fn number<D: Decimal>(value: D) -> Text { value.text().without_trailing_zeros() }
 
