@@ -76,8 +76,8 @@ fn isolated_section(forest: Forest, found: Findings) -> Text {
     rows.push([
       forest.treatments[treatment],
       "{number(area)} of {number(totals[treatment])}",
-      zone_label(forest, zone),
-      percentage(area, zone.area),
+      gauge_label(forest, zone),
+      share_text(area, zone.area),
       control,
     ])
   }
@@ -85,13 +85,19 @@ fn isolated_section(forest: Forest, found: Findings) -> Text {
   section("Isolated treatments", ["treatment", "treated area", "gauge", "share", "control"], rows)
 }
 
-fn control_label(forest: Forest, zone: Zone) -> Text {
-  zone_label(forest, zone, note: if zone.is_reference { "reference, " } else { "" })
+fn gauge_label(forest: Forest, zone: Zone) -> Text {
+  "{reach_name(forest, zone.gauge)} ({area_and_error(zone)})"
 }
 
-fn zone_label(forest: Forest, zone: Zone, note: Str = "") -> Text {
-  error: Text = if zone.error is none { "" } else { ", error {error_text(zone)}" }
-  "{reach_name(forest, zone.gauge)} ({note}area {number(zone.area)}{error})"
+// A reference is only marked where it's a control.
+fn control_label(forest: Forest, zone: Zone) -> Text {
+  if not zone.is_reference { return gauge_label(forest, zone) }
+  "{reach_name(forest, zone.gauge)} (reference, {area_and_error(zone)})"
+}
+
+fn area_and_error(zone: Zone) -> Text {
+  area = "area {number(zone.area)}"
+  if zone.error is some(tenths) { "{area}, error {percent(tenths)}" } else { area }
 }
 
 // There is no such section if there's nothing to say.
@@ -131,11 +137,11 @@ fn mixed_section(forest: Forest, found: Findings) -> Text {
     var parts = List<Text>()
     for entry in zone.treated.entry_list().sorted_by(entry => -entry.value) {
       note = if found.outcomes[entry.key].is_isolated() { " (isolated)" } else { "" }
-      parts.push("{forest.treatments[entry.key]} {percentage(entry.value, zone.area)}{note}")
+      parts.push("{forest.treatments[entry.key]} {share_text(entry.value, zone.area)}{note}")
     }
 
     if zone.untreated > 0 {
-      parts.push("untreated {percentage(zone.untreated, zone.area)}")
+      parts.push("untreated {share_text(zone.untreated, zone.area)}")
     }
 
     rows.push([reach_name(forest, zone.gauge), parts.join(", ")])
@@ -224,18 +230,20 @@ fn treatment_name(forest: Forest, treatment: Size?) -> Str {
 fn number<D: Decimal>(value: D) -> Text { value.text().without_trailing_zeros() }
 
 // Rounds down, so that a share which falls just short never looks like enough.
-fn percentage(part: Area, whole: Area) -> Text {
+fn share_text(part: Area, whole: Area) -> Text {
   tenths = i128(part.units) * 1000 / whole.units
-  if tenths == 0 { "<0.1%" } else { "{tenths / 10}.{tenths % 10}%" }
+  if tenths == 0 { "<0.1%" } else { percent(tenths) }
 }
 
 fn error_text(zone: Zone) -> Text {
   tenths = zone.error else return "(none)"
-  "{tenths / 10}.{tenths % 10}%"
+  percent(tenths)
 }
 
-expect percentage(79.999, 100) == "79.9%" and percentage(3, 3) == "100.0%"
-expect percentage(0.000001, 100) == "<0.1%"
+fn percent(tenths: i128) -> Text { "{tenths / 10}.{tenths % 10}%" }
+
+expect share_text(79.999, 100) == "79.9%" and share_text(3, 3) == "100.0%"
+expect share_text(0.000001, 100) == "<0.1%"
 expect number(Area.units(100_000_000)) == "100" and number(Area.units(2_500_000)) == "2.5"
 expect term("W-3") == "W-3" and term("north fork") == "north fork"
 expect term("- a") == `"- a"` and term(`6" pipe`) == `"6"" pipe"`
