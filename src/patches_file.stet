@@ -76,18 +76,8 @@ fn from_rows(rows: [Row], take stream: Stream) -> Forest {
     // Every later sum is a part of this one, so none of them can overflow.
     total = total.checked_add(area) else fail row.mistake("the total area is too large to add up")
 
-    name = row.cell("treatment")
-    advice = "leave the cell blank for untreated ground, or give the treatment another name"
-    if marks_missing_value(name) {
-      fail row.mistake("\"{name}\" marks a missing value: {advice}")
-    }
-
-    if names_a_control(name) {
-      fail row.mistake("\"{name}\" looks like untreated ground: {advice}")
-    }
-
     var treatment: Size? = none
-    if not means_untreated(name) {
+    if read_treatment(row) is some(name) {
       next = treatments.size
       treatment = treatments.get_or_insert(name, next)
     }
@@ -104,6 +94,21 @@ fn read_area(row: Row) -> PatchArea {
   }
 
   fail row.mistake("the area has to be a number above 0, with at most 6 decimal places")
+}
+
+// Returns the treatment's name, or none for untreated ground.
+fn read_treatment(row: Row) -> Str? {
+  name = row.cell("treatment")
+  advice = "leave the cell blank for untreated ground, or give the treatment another name"
+  if marks_missing_value(name) {
+    fail row.mistake("\"{name}\" marks a missing value: {advice}")
+  }
+
+  if names_a_control(name) {
+    fail row.mistake("\"{name}\" looks like untreated ground: {advice}")
+  }
+
+  if means_untreated(name) { none } else { name }
 }
 
 fn means_untreated(treatment: Str) -> Bool {

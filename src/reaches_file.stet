@@ -79,11 +79,12 @@ fn from_rows(rows: [Row], has_costs: Bool) -> Stream {
     invariant every place, reach in reaches { is_read_from(reach, rows[order[place]], reaches) }
 
     moved_to[at] = reaches.size
+    site = read_site(rows[at])
     reaches.push(Reach {
       name: rows[at].cell("reach"),
       downstream: if downstream[at] is some(below) { moved_to[below] } else { none },
-      site: read_site(rows[at]),
-      error: read_error(rows[at]),
+      site,
+      error: read_error(rows[at], site),
     })
   }
 
@@ -129,18 +130,27 @@ fn read_site(row: Row) -> Site {
 // With no column of costs, each site costs 1, which makes the budget a number of gauges.
 fn read_cost(row: Row) -> Cost {
   cell = row.optional_cell("cost") else return 1
-  costs.read(cell) catch problem {
-    if problem is :thousands { fail row.mistake("the cost {problem.message}") }
-    fail row.mistake("a possible site needs a cost of 0 or more, with at most 2 decimal places")
+  costs.read(cell) catch problem { fail row.mistake(cost_advice(problem)) }
+}
+
+fn cost_advice(problem: costs.Problem) -> Text {
+  match problem {
+    // The cell may just be blank, as other reaches' are. So this says which reaches need a cost,
+    // and gives the whole rule, where a problem's own message only has the part that was broken.
+    :malformed | :negative =>
+      "a possible site needs a cost of 0 or more, with at most 2 decimal places"
+    // A cost such as 9.000 seems to meet that rule, so it needs its own message.
+    :thousands => "the cost {problem.message}"
   }
 }
 
 // Returns none if the cell is blank, or if the reach can't have a gauge.
-fn read_error(row: Row) -> GaugeError? {
+fn read_error(row: Row, site: Site) -> GaugeError? {
+  proved require is_site_of(site, row)
   claim if succeeds { is_error_of(result, row) }
 
   cell = try row.optional_cell("error")
-  if cell.is_empty() or read_site(row) is :unsuitable { return none }
+  if cell.is_empty() or site is :unsuitable { return none }
   if Percent.read(cell) is some(number) and GaugeError.of(number) is some(error) { return error }
   form = "with at most 1 decimal place and no % sign"
   fail row.mistake("the error has to be blank or a number from 0 to 100, {form}")
