@@ -37,13 +37,6 @@ spec fn has_right_errors(found: Findings, forest: Forest, criteria: Criteria) ->
   }
 }
 
-spec fn has_right_verdicts(found: Findings, forest: Forest, criteria: Criteria) -> Bool {
-  all = zones_of(found.assessments)
-  every assessed in found.assessments {
-    verdicts.is_right(assessed.verdict, assessed.zone, all, forest, found.nearest, criteria)
-  }
-}
-
 spec fn has_measured_patch(forest: Forest, gauged: [Bool], treatment: Size) -> Bool {
   any patch in forest.patches {
     patch.treatment == treatment
@@ -68,7 +61,7 @@ pub spec fn are_right(found: Findings, forest: Forest, gauged: [Bool], criteria:
   is_measured_rightly(found, forest, gauged)
     and subtractions.are_exact(forest.stream, gauged, found.subtracted)
     and has_right_errors(found, forest, criteria)
-    and has_right_verdicts(found, forest, criteria)
+    and verdicts.are_right(found.assessments, forest, found.nearest, criteria)
     and is_accounted_for(found, forest, gauged)
 }
 
@@ -91,7 +84,7 @@ pub fn assess(
     uncertainty.set_errors(edit measured, forest, subtracted, tolerance)
   }
 
-  assessments = measured.map(zone => verdicts.assess(zone, measured, criteria))
+  assessments = verdicts.assess_each(measured, criteria)
   by_treatment = outcomes.list(forest.treatments.size, assessments)
   found = Findings {
     nearest,

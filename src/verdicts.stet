@@ -35,7 +35,7 @@ spec fn has_share(
 
 // A gauge isolates a treatment if one has the required share and the error is within the limit, and
 // only then. `all` has the zones that could be its control.
-pub spec fn is_right(
+spec fn is_right(
   verdict: Verdict,
   zone: Zone,
   all: [Zone],
@@ -57,9 +57,27 @@ pub spec fn is_right(
   }
 }
 
+pub spec fn are_right(
+  all: [Assessment],
+  forest: Forest,
+  nearest: [Size?],
+  criteria: Criteria,
+) -> Bool {
+  every assessed in all {
+    is_right(assessed.verdict, assessed.zone, zones_of(all), forest, nearest, criteria)
+  }
+}
+
 // `all` has every gauge's zone.
-pub fn assess(zone: Zone, all: [Zone], criteria: Criteria) -> Assessment {
-  Assessment { zone, verdict: judge(zone, all, criteria) }
+pub fn assess_each(all: [Zone], criteria: Criteria) -> List<Assessment> {
+  claim identical(zones_of(result), all)
+  claim every forest: Forest, nearest: List<Size?> {
+    if every zone in all { zones.is_accurate(zone, forest, nearest) } {
+      are_right(result, forest, nearest, criteria)
+    }
+  }
+
+  all.map(zone => Assessment { zone, verdict: judge(zone, all, criteria) })
 }
 
 fn judge(zone: Zone, all: [Zone], criteria: Criteria) -> Verdict {
