@@ -19,9 +19,9 @@ pub fn search(edit scorer: Scorer, budget: Cost, max_steps: Int, edit best: Cand
   bound = Bound.new(scorer, budget)
   var gauges = scorer.existing_gauges(), added = List<Size>(), left: Amount = budget
   var next = all.size
-  start = scorer.meter.steps
+  last_step = scorer.meter.steps + max_steps
 
-  while scorer.meter.since(start) <= max_steps {
+  while scorer.meter.steps <= last_step {
     invariant price(all, best.gauges) <= budget.units
     invariant left >= 0 and price(all, gauges) + left.units == budget.units
     invariant every gauge in added { gauge >= next and gauges.has(gauge) }
