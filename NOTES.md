@@ -30,7 +30,6 @@ None.
 - A "similar" area is one that's similar in size. Soil, slope and aspect aren't considered.
 - One gauge that isolates a treatment is enough, however small the plot, and however much of the
   treatment lies elsewhere.
-- Several treatments can share a control. The closest in size is the closest by ratio.
 - A new gauge may be built uphill of a reference, which makes its own area smaller.
 - A reference isn't marked in the `gauge` column where it isolates a treatment itself. It's passed
   over as its own control, for its treated ground.

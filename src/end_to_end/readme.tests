@@ -2,7 +2,30 @@
 import server/scenarios { run_command, write_file }
 import ../main { example_patches, example_reaches, run_on, with_tool }
 
-const readme: [u8] = embed "../../README.md"
+const readme: Str = embed "../../README.md"
+const examples: [(Str, Str)] = embed "../../example/"
+
+test "every command in the README runs as shown, and prints the block that follows it"
+    with scenarios {
+  blocks = readme.split_text("```")
+  with_tool(() => {
+    for (name, contents) in examples { write_file("example/{name}", contents) }
+    var commands = 0
+    for at, block in blocks {
+      arguments = block.strip_prefix("sh\ntmp/main ") else continue
+      shown = blocks[at + 2].strip_prefix("text\n") else panic("no output follows {arguments}")
+      ended = run_command(arguments.replace("\\\n", "").trim())
+      expect ended.exit_code == 0 and ended.stdout.contains(shown)
+      commands += 1
+    }
+
+    expect commands == readme.count("tmp/main")
+  })
+}
+
+test "the README shows the example's files as they are" {
+  expect readme.contains("```csv\n{each(example_reaches, example_patches)}```")
+}
 
 test "the example prints what the README shows" with scenarios {
   options = each("", "--gauge-error 5")
@@ -16,8 +39,7 @@ test "the example prints what the README shows" with scenarios {
 }
 
 test "with poorer gauges, the example does without north_fork, as the README says" with scenarios {
-  stream = example_reaches
-  land = example_patches
+  (stream, land) = (example_reaches, example_patches)
   with_tool(() => {
     expect run_on(stream, land, budget: 21000, options: "--gauge-error 7.5 --max-error 33.9").stdout
       .contains("north_fork (area 25, error 33.9%)")

@@ -3,19 +3,8 @@ import server/scenarios { CommandResult, run_command }
 import ../main { refusal, run_on, whole_report, with_tool }
 import ../tables { column, rows }
 
-const reference_reaches = """
-  reach,flows_into,gauge,cost
-  main_weir,,existing,
-  east,main_weir,existing,
-  west,main_weir,possible,4000
-  """
-
-const reference_patches = """
-  patch,reach,area,treatment
-  valley,main_weir,21,
-  east_hill,east,26,
-  west_hill,west,20,burn
-  """
+const reference_reaches: Str = embed "../../example/reference/reaches.csv"
+const reference_patches: Str = embed "../../example/reference/patches.csv"
 
 fn controls(ended: CommandResult) -> List<Text> {
   column(ended.stdout, "Isolated treatments", "control")
