@@ -28,9 +28,6 @@ None.
 
 ## Other rules
 - A "similar" area is one that's similar in size. Soil, slope and aspect aren't considered.
-- One gauge that isolates a treatment is enough, however small the plot, and however much of the
-  treatment lies elsewhere.
-- A new gauge may be built uphill of a reference, which makes its own area smaller.
 - A reference isn't marked in the `gauge` column where it isolates a treatment itself. It's passed
   over as its own control, for its treated ground.
 - A gauge whose own area is empty neither isolates a treatment nor serves as a control. It's never
@@ -44,8 +41,8 @@ None.
 - In a subtraction, a name that has a quotation mark, or both a space and any kind of dash, is
   quoted as in CSV, so that a reach called "east - upper" isn't read as two gauges.
 - Shares are compared exactly, and printed rounded down.
-- Names are case-sensitive. Headings, the words in the gauge column and the words for untreated
-  ground aren't. Spaces around a cell and blank rows are ignored.
+- Headings, the words in the gauge column and the words for untreated ground may be in any case.
+  Spaces around a cell and blank rows are ignored.
 - A cell or a heading means what a person sees in it. Control and invisible characters are dropped,
   even the joiners in Persian or in an emoji. Any run of spaces or line breaks is one space, and an
   accent is the same however it was typed. Look-alike letters from different alphabets still differ.

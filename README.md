@@ -136,9 +136,9 @@ A possible site's cost, or a budget, is refused if it has exactly three digits a
 since `9.000` could mean nine or nine thousand. Write it with no mark between thousands, as `9000`
 or `9000.00`.
 
-The `error` column is only read with `--gauge-error`. Then, if no column is called `error`, a heading
-that contains the word is refused too. The column and both options for error take at most one
-decimal place, and no % sign.
+The `error` column is only read with `--gauge-error`. Then, if no column is called `error`, a
+heading that contains the word is refused too. The column and both options for error take at most
+one decimal place, and no % sign.
 
 ### Patches
 | Column | What it holds |
@@ -291,6 +291,31 @@ reference. The reason is the first of these that's true of the reference's own a
 `no own area`, `treated ground`, `error over the limit` or `not similar in size`. With no rows, the
 section is left out. If yours is passed over for its size, you can raise `--area-ratio`, though that
 may change the plan.
+
+## What could mislead you
+None of these stops the command, so check your files and the plan for them.
+
+In the files:
+- Errors under a heading such as `accuracy` are missed, and every gauge gets the figure from
+  `--gauge-error`.
+- A ditto mark (`"`) starts a quoted cell, so two of them can swallow a row. A file that's cut short
+  in its last cell is accepted, which can make a treated patch untreated, or a cost of 4000 into 40.
+- Case matters in names, so `burn` and `Burn` are two treatments.
+- A forgotten `flows_into` makes that reach an outlet. If its land is treated, the gauge that it
+  really flows to may be offered as a control.
+
+In the plan:
+- The rest of an isolating gauge's own area may be another treatment. If that one is isolated
+  elsewhere, only the list of patches shows it.
+- A control's subtraction may use the treated gauge's own reading. If that reads high, the control
+  reads low by as much, which exaggerates the effect.
+- A new gauge may be built uphill of a reference. The mark "reference" is then on only a part of
+  that watershed, for which you have no past readings.
+- The ranking is strict, so one treatment with a control is preferred to any number without one. A
+  sliver of a treatment counts as isolating it, however much lies elsewhere, so look at the "treated
+  area" column.
+- On hundreds of sites, the search can stop with money unspent, and a higher `--effort` can isolate
+  more treatments. The report only says that a better plan may exist.
 
 ## What's proved, and what's tested
 A proved rule has been checked by Stet's prover for every possible input. A tested one has only been
